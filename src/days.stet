@@ -1,0 +1,26 @@
+// The calendar, which runs from 0000-01-01 to 9999-12-31.
+import time
+
+// Days are counted, and not kept as dates, so that the day after another is `day + 1`.
+pub type Day = time.DayNumber
+
+pub const first_day = -719_528
+pub const last_day = 2_932_896
+
+pub fn read(date: Str) -> Day? { (try time.Date.parse(date)).day_number() }
+
+pub fn text(day: Day) -> Text { "{time.Date.from_day_number(day)}" }
+
+// A run of days, which includes both of its ends.
+pub data Span { first: Day, last: Day } where first <= last
+
+pub fn Span.has(self, day: Int) -> Bool { @first <= day <= @last }
+
+Span is Shown {
+  fn text(self) -> LogLine {
+    "{time.Date.from_day_number(@first)} to {time.Date.from_day_number(@last)}"
+  }
+}
+
+expect text(first_day) == "0000-01-01" and text(last_day) == "9999-12-31"
+expect read("2024-02-29") == 19_782 and read("2025-02-29") is none

@@ -1,0 +1,49 @@
+// The rates and thresholds that apply in one period.
+
+pub type Amount = Decimal(4)
+
+// A rate's amount is a percentage, and a threshold's is a sum of money.
+pub type Kind = rate | threshold
+
+pub data Label { kind: Kind, name: Text }
+
+pub data Value { label: Label, amount: Amount }
+
+// Two thresholds that are in the wrong order: `later` isn't above `earlier`.
+pub data Disorder { earlier: Value, later: Value }
+
+pub spec fn is_rising(values: [Value]) -> Bool {
+  every later in 0..values.size {
+    every earlier in 0..later {
+      if values[earlier].label.kind == :threshold and values[later].label.kind == :threshold {
+        values[earlier].amount < values[later].amount
+      }
+    }
+  }
+}
+
+pub fn find_disorder(values: [Value]) -> Disorder? {
+  claim (result is none) == is_rising(values)
+
+  var highest: Size? = none
+  for at, value in values {
+    invariant is_rising(values[..at])
+    invariant if highest is some(top) { top < at and values[top].label.kind == :threshold }
+    invariant every seen in 0..at {
+      if values[seen].label.kind == :threshold { highest is some(top) and seen <= top }
+    }
+
+    if value.label.kind != :threshold { continue }
+    if highest is some(top) and value.amount <= values[top].amount {
+      return Disorder { earlier: values[top], later: value }
+    }
+
+    highest = at
+  }
+
+  none
+}
+
+pub fn have_same_labels(one: [Value], other: [Value]) -> Bool {
+  one.size == other.size and every at in 0..one.size { one[at].label == other[at].label }
+}
