@@ -17,9 +17,7 @@ pub data Span { first: Day, last: Day } where first <= last
 pub fn Span.has(self, day: Int) -> Bool { @first <= day <= @last }
 
 Span is Shown {
-  fn text(self) -> LogLine {
-    "{time.Date.from_day_number(@first)} to {time.Date.from_day_number(@last)}"
-  }
+  fn text(self) -> Text { "{text(@first)} to {text(@last)}" }
 }
 
 expect text(first_day) == "0000-01-01" and text(last_day) == "9999-12-31"
