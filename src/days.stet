@@ -14,6 +14,11 @@ pub fn text(day: Day) -> Text { "{time.Date.from_day_number(day)}" }
 // A run of days, which includes both of its ends.
 pub data Span { first: Day, last: Day } where first <= last
 
+// Returns none if there are no such days.
+pub fn Span.of(first: Int, last: Int) -> Span? {
+  if first_day <= first <= last <= last_day { Span { first, last } } else { none }
+}
+
 pub fn Span.has(self, day: Int) -> Bool { @first <= day <= @last }
 
 Span is Shown {

@@ -1,6 +1,7 @@
 // Periods that cover the whole calendar, and the values that apply in each.
+import ./amendment { Amendment }
 import ./days { Day, Span, first_day, last_day }
-import ./values { Value, have_same_labels }
+import ./values { Label, Value, have_same_labels }
 
 pub data Period { span: Span, values: List<Value> }
 
@@ -14,6 +15,12 @@ spec fn ends_before(periods: [Period], end: Int) -> Bool {
   periods[0].span.first == first_day
     and periods[periods.size - 1].span.last + 1 == end
     and every at in 1..periods.size { periods[at].span.first == periods[at - 1].span.last + 1 }
+}
+
+// The values of the last period that has started by `day`.
+spec fn values_on(periods: [Period], day: Int) -> [Value] {
+  last = periods.last() else return []
+  if last.span.first <= day { last.values } else { values_on(periods[..periods.size - 1], day) }
 }
 
 // Why a set of periods isn't a timeline.
@@ -58,6 +65,10 @@ pub fn Timeline.of(periods: [Period]) -> Timeline {
 fn append(edit periods: List<Period>, next: Period) {
   proved require ends_before(periods, next.span.first)
   claim ends_before(periods, next.span.last + 1)
+  claim every day: Day {
+    values_on(periods, day)
+      == if day >= next.span.first { next.values } else { values_on(old periods, day) }
+  }
 
   if periods.last() is some(previous) and previous.values == next.values {
     periods[periods.size - 1].span = Span { first: previous.span.first, last: next.span.last }
@@ -66,10 +77,72 @@ fn append(edit periods: List<Period>, next: Period) {
   }
 }
 
+pub data UnknownLabel { label: Label }
+
+// Cuts each period into its parts before, within and after the amendment's dates, and changes the
+// part within.
+pub fn Timeline.amended(self, amendment: Amendment) -> Timeline {
+  claim succeeds == amendment.only_names(@periods[0].values)
+  claim if succeeds {
+    every day: Day {
+      amendment.turns(values_on(@periods, day), values_on(result.periods, day), day)
+    }
+  }
+
+  if amendment.unknown_label(@periods[0].values) is some(label) { fail UnknownLabel { label } }
+
+  var periods = List<Period>()
+  for at, period in @periods {
+    invariant ends_before(periods, if at == 0 { first_day } else { @periods[at - 1].span.last + 1 })
+    invariant every day: Day {
+      if at > 0 and day <= @periods[at - 1].span.last {
+        amendment.turns(values_on(@periods[..at], day), values_on(periods, day), day)
+      }
+    }
+
+    append_amended(edit periods, period, amendment)
+  }
+
+  Timeline { periods }
+}
+
+fn append_amended(edit periods: List<Period>, period: Period, amendment: Amendment) {
+  proved require ends_before(periods, period.span.first)
+  claim ends_before(periods, period.span.last + 1)
+  claim every day: Day {
+    if day < period.span.first { values_on(periods, day) == values_on(old periods, day) }
+  }
+
+  claim every day: Day {
+    if period.span.has(day) { amendment.turns(period.values, values_on(periods, day), day) }
+  }
+
+  Span { first, last } = period.span
+  if Span.of(first, min(last, amendment.span.first - 1)) is some(before) {
+    append(edit periods, Period { span: before, values: period.values })
+  }
+
+  if Span.of(max(first, amendment.span.first), min(last, amendment.span.last)) is some(within) {
+    append(edit periods, Period { span: within, values: amendment.applied_to(period.values) })
+  }
+
+  if Span.of(max(first, amendment.span.last + 1), last) is some(after) {
+    append(edit periods, Period { span: after, values: period.values })
+  }
+}
+
 pub fn Timeline.period_on(self, day: Day) -> Period {
   claim result.span.has(day) and @periods.has(result)
+  claim result.values == values_on(@periods, day)
 
-  @periods.first_where(period => period.span.has(day)) else panic("every day is in a period")
+  for at, period in reverse @periods {
+    invariant values_on(@periods, day) == values_on(@periods[..at], day)
+    invariant at == @periods.size or day < @periods[at].span.first
+
+    if period.span.first <= day { return period }
+  }
+
+  panic("the first period starts on the calendar's first day")
 }
 
 pub proof fn every_day_is_in_exactly_one_period(timeline: Timeline, day: Day) {
@@ -84,5 +157,15 @@ proof fn covered_once(periods: [Period], end: Int, day: Day) {
 
   if periods.last() is some(last) {
     covered_once(periods[..periods.size - 1], last.span.first, day)
+  }
+}
+
+// The harm that an amendment must never do, in terms of the answers that users get.
+pub proof fn nothing_else_changes(timeline: Timeline, amendment: Amendment, day: Day) {
+  require amendment.only_names(timeline.periods[0].values)
+  claim every value in timeline.period_on(day).values {
+    if not amendment.span.has(day) or not amendment.amounts.has(value.label) {
+      timeline.amended(amendment).period_on(day).values.has(value)
+    }
   }
 }

@@ -1,4 +1,4 @@
-import ./samples { day, rate, span }
+import ./samples { day, rate, span, threshold }
 import ./values { Amount }
 
 fn period(first: Str, last: Str, basic: Amount) -> Period {
@@ -45,4 +45,66 @@ test "an overlap is refused, even if both periods say the same" {
 test "every period lists the same names" {
   other = Period { span: span("2024-03-01", "9999-12-31"), values: [rate("higher", 40)] }
   expect Timeline.of([period("0000-01-01", "2024-02-29", 20), other]) fails :different_labels(_, _)
+}
+
+test "an amendment that cuts across periods splits the outer two, and merges what's now the same" {
+  timeline = Timeline.of([
+    period("0000-01-01", "2023-12-31", 20),
+    period("2024-01-01", "2024-12-31", 21),
+    period("2025-01-01", "9999-12-31", 22),
+  ])
+  amendment = Amendment.of(span("2023-07-01", "2025-06-30"), [rate("basic", 15)])
+  expect timeline.amended(amendment).periods == [
+    period("0000-01-01", "2023-06-30", 20),
+    period("2023-07-01", "2025-06-30", 15),
+    period("2025-07-01", "9999-12-31", 22),
+  ]
+}
+
+test "an amendment can change just the calendar's first or last day" {
+  timeline = Timeline.of([period("0000-01-01", "9999-12-31", 20)])
+  expect timeline.amended(Amendment.of(span("0000-01-01", "0000-01-01"), [
+    rate("basic", 1),
+  ])).periods == [period("0000-01-01", "0000-01-01", 1), period("0000-01-02", "9999-12-31", 20)]
+  expect timeline.amended(Amendment.of(span("9999-12-31", "9999-12-31"), [
+    rate("basic", 1),
+  ])).periods == [period("0000-01-01", "9999-12-30", 20), period("9999-12-31", "9999-12-31", 1)]
+}
+
+test "a misspelled name is refused, and so is a rate that's called a threshold" {
+  timeline = Timeline.of([period("0000-01-01", "9999-12-31", 20)])
+  unknown = each(rate("basik", 1), threshold("basic", 1))
+  expect timeline.amended(Amendment.of(span("2024-01-01", "2024-01-01"), [
+    rate("basic", 1),
+    unknown,
+  ])) fails UnknownLabel { label: unknown.label }
+}
+
+// The model has a row for each of ten days. The first and the last stand for the rest of the
+// calendar.
+type InnerDay = Int where 1 <= it <= 8
+type Choice = Int where 0 <= it <= 2
+data Step { one_end: InnerDay, other_end: InnerDay, a: Choice?, b: Choice? }
+
+fn rates(a: Int?, b: Int?) -> List<Value> {
+  var values = List<Value>()
+  if a is some(units) { values.push(rate("a", Amount.units(units))) }
+  if b is some(units) { values.push(rate("b", Amount.units(units))) }
+  values
+}
+
+test "amendments agree with a table of days, and leave as few periods as they can" (
+  steps: List<Step>,
+) {
+  var timeline =
+    Timeline.of([Period { span: span("0000-01-01", "9999-12-31"), values: rates(0, 0) }])
+  var rows = List.filled(10, (0, 0))
+  for step in steps {
+    (first, last) = (min(step.one_end, step.other_end), max(step.one_end, step.other_end))
+    timeline = timeline.amended(Amendment.of(Span { first, last }, rates(step.a, step.b)))
+    for at in first..=last { rows[at] = (step.a else rows[at].0, step.b else rows[at].1) }
+
+    for at, (a, b) in rows { expect timeline.period_on(at).values == rates(a, b) }
+    expect timeline.periods.size == rows.chunks_by(row => row).size
+  }
 }
