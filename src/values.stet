@@ -7,7 +7,23 @@ pub type Kind = rate | threshold
 
 pub data Label { kind: Kind, name: Text }
 
+Label is Shown {
+  fn text(self) -> Text { "{@kind.name} {@name}" }
+}
+
 pub data Value { label: Label, amount: Amount }
+
+// This is a value's line in a rule file.
+Value is Shown {
+  fn text(self) -> Text {
+    unit = match @label.kind {
+      :rate => "%"
+      :threshold => ""
+    }
+
+    "{@label} {@amount.text().without_trailing_zeros()}{unit}"
+  }
+}
 
 // Two thresholds that are in the wrong order: `later` isn't above `earlier`.
 pub data Disorder { earlier: Value, later: Value }

@@ -1,0 +1,82 @@
+// The text form of a period, which is also that of an amendment:
+//
+//     # A comment
+//     from 2025-04-06
+//     until 2026-04-05
+//     rate basic 20%
+//     threshold allowance 12570
+import ./days { Day, Span, first_day, last_day }
+import ./timeline { Period }
+import ./values { Amount, Kind, Label, Value }
+
+pub table Mistake | message: Str {
+  unknown_line    | "expected `from DATE`, `until DATE`, `rate NAME PERCENT%` or `threshold NAME AMOUNT`"
+  bad_date        | "expected a date that exists, such as 2025-04-06"
+  bad_name        | "a name has only ASCII letters, digits, _ and -"
+  bad_rate        | "expected a percentage with at most 4 decimal places, such as 12.5%"
+  bad_threshold   | "expected an amount with at most 4 decimal places, such as 12570.50"
+  repeated        | "this was already given"
+  ends_too_soon   | "`until` is before `from`"
+  no_values       | "the file has no rate or threshold"
+}
+
+// A mistake in the file as a whole has no line.
+pub data Invalid { mistake: Mistake, line: Int? = none }
+
+Invalid is Shown {
+  fn text(self) -> Text {
+    if @line is some(line) { "line {line}: {@mistake.message}" } else { @mistake.message }
+  }
+}
+
+// What the lines so far have said.
+type Draft { first: Day? = none, last: Day? = none, amounts: Map<Label, Amount> = Map() }
+
+pub fn parse(text: Str) -> Period {
+  var draft = Draft {}
+  for at, line in text.trim_prefix("\u{feff}").lines() {
+    (content, _) = line.cut('#')
+    draft.add(content.words().list()) catch mistake { fail Invalid { mistake, line: at + 1 } }
+  }
+
+  if draft.amounts.is_empty() { fail Invalid { mistake: :no_values } }
+  span = Span.of(draft.first else first_day, draft.last else last_day)
+    else fail Invalid { mistake: :ends_too_soon }
+  Period { span, values: draft.amounts.map((label, amount) => Value { label, amount }) }
+}
+
+fn Draft.add(edit self, words: [Str]) {
+  match words {
+    [] => {}
+    ["from", date] => set_once(edit @first, date)
+    ["until", date] => set_once(edit @last, date)
+    ["rate", name, percentage] => {
+      number = percentage.strip_suffix("%") else fail Mistake.bad_rate
+      @add_value(:rate, name, Amount.read(number) else fail Mistake.bad_rate)
+    }
+    ["threshold", name, number] =>
+      @add_value(:threshold, name, Amount.read(number) else fail Mistake.bad_threshold)
+    else => fail Mistake.unknown_line
+  }
+}
+
+fn set_once(edit day: Day?, date: Str) {
+  if day is not none { fail Mistake.repeated }
+  day = days.read(date) else fail Mistake.bad_date
+}
+
+fn Draft.add_value(edit self, kind: Kind, name: Str, amount: Amount) {
+  if not name.bytes.all(c => c.is_letter() or c.is_digit() or c is '_' | '-') {
+    fail Mistake.bad_name
+  }
+
+  label = Label { kind, name }
+  if @amounts.has(label) { fail Mistake.repeated }
+  @amounts[label] = amount
+}
+
+pub fn format(period: Period) -> Text {
+  var text = "from {days.text(period.span.first)}\nuntil {days.text(period.span.last)}\n"
+  for value in period.values { text.add("{value}\n") }
+  text
+}

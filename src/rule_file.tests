@@ -1,0 +1,65 @@
+import ./samples { rate, span, threshold }
+
+test "a file is read with its comments, blank lines, CR LF and byte-order mark" {
+  text = "\u{feff}# Budget\r\n\r\nuntil 2026-04-05\r\n rate\tbasic  12.5% # was 20%\r\nthreshold basic 100"
+  expect parse(text) == Period {
+    span: span("0000-01-01", "2026-04-05"),
+    values: [rate("basic", 12.5), threshold("basic", 100)],
+  }
+}
+
+test "a period is written with both of its dates" {
+  expect format(parse("from 2025-04-06\nrate basic 20.50%\nrate nil 0%\nthreshold top 1000.00"))
+    == "from 2025-04-06\nuntil 9999-12-31\nrate basic 20.5%\nrate nil 0%\nthreshold top 1000\n"
+}
+
+test "each mistake is reported with its line" {
+  (line, mistake) = each(
+    ("rates b 1%", Mistake.unknown_line),
+    ("rate b 1 %", Mistake.unknown_line),
+    ("until", Mistake.unknown_line),
+    ("until 2025-02-29", Mistake.bad_date),
+    ("rate b/c 1%", Mistake.bad_name),
+    ("rate b 0.2", Mistake.bad_rate),
+    ("rate b 0.00001%", Mistake.bad_rate),
+    ("threshold b 1%", Mistake.bad_threshold),
+    ("threshold b 12,570", Mistake.bad_threshold),
+    ("threshold b 922337203685477.5808", Mistake.bad_threshold),
+    ("rate a 1%", Mistake.repeated),
+    ("from 2025-01-01", Mistake.repeated),
+  )
+  expect parse("from 2025-01-01\nrate a 1%\n{line}\n") fails Invalid { mistake, line: 3 }
+}
+
+test "a file needs a value, and dates that are in order" {
+  expect parse(each("", "from 2025-01-01")) fails Invalid { mistake: :no_values, line: none }
+  expect parse("from 2025-01-02\nuntil 2025-01-01\nrate a 1%") fails Invalid {
+    mistake: :ends_too_soon,
+    line: none,
+  }
+}
+
+test "what's written reads back the same" (
+  span_of_days: Span,
+  first: Amount,
+  rest: List<(Kind, Amount)>,
+) {
+  var values: List<Value> = [rate("first", first)]
+  for at, (kind, amount) in rest {
+    values.push(Value { label: Label { kind, name: "N_{at}-b" }, amount })
+  }
+
+  period = Period { span: span_of_days, values }
+  expect parse(format(period)) == period
+}
+
+test "a damaged file is refused, or is read as a period that can be written" (
+  position: u8,
+  byte: u8?,
+) {
+  var bytes = copy "from 2025-04-06\nuntil 2026-04-05 # end\nrate a 2.5%\nthreshold b -10\n".bytes
+  at = Int(position) % bytes.size
+  if byte is some(new_byte) { bytes[at] = new_byte } else { bytes.truncate(at) }
+  period = parse(bytes.utf8_lossy()) catch Invalid { .. } { return }
+  expect parse(format(period)) == period
+}
