@@ -1,0 +1,127 @@
+// A checked timeline under its date, and the files that hold it.
+import codec
+import json { Json }
+import sha256
+import time
+import ./days { Day, Span }
+import ./rule_file
+import ./timeline { Period, Timeline }
+import ./values { Disorder, find_disorder, is_rising }
+
+// A publication's place in its store's history.
+pub data Stamp { date: Day, previous: Day?, store_created: Day }
+
+pub type Publication { pub readonly stamp: Stamp, pub readonly timeline: Timeline }
+  claim every period in @timeline.periods { is_rising(period.values) }
+
+pub data NotRising { span: Span, disorder: Disorder }
+
+NotRising is Shown {
+  fn text(self) -> Text {
+    "from {@span}, {@disorder.later} isn't above {@disorder.earlier}"
+  }
+}
+
+pub fn Publication.of(stamp: Stamp, take timeline: Timeline) -> Publication {
+  claim succeeds == every period in (old timeline).periods { is_rising(period.values) }
+  claim if succeeds { result.stamp == stamp and result.timeline == old timeline }
+
+  for period in timeline.periods {
+    if find_disorder(period.values) is some(disorder) {
+      fail NotRising { span: period.span, disorder }
+    }
+  }
+
+  Publication { stamp, timeline }
+}
+
+// A publication's files by name: one for each period, and a manifest.
+pub type Files = Map<Text, List<u8>>
+
+const manifest_name = "manifest.json"
+const period_suffix = ".rules"
+
+data Manifest {
+  published: time.Date,
+  previous: time.Date?,
+  store_created: time.Date,
+  // The checksum of each period's file, by its name.
+  sha256: Map<Text, Text>,
+}
+
+Manifest is Json { is_saved = true }
+
+pub fn file_name(span: Span) -> Text {
+  "{days.text(span.first)}_{days.text(span.last)}{period_suffix}"
+}
+
+// Whether a reader could take a file of this name for part of a publication.
+pub fn is_part(name: Str) -> Bool { name == manifest_name or name.ends_with(period_suffix) }
+
+fn checksum(contents: [u8]) -> Text { codec.hex(sha256.sha256(contents)) }
+
+pub fn Publication.files(self) -> Files {
+  var files = Map.of(
+    @timeline.periods,
+    period => (file_name(period.span), rule_file.format(period).into_bytes()),
+  )
+  manifest = Manifest {
+    published: time.Date.from_day_number(@stamp.date),
+    previous: @stamp.previous.map(day => time.Date.from_day_number(day)),
+    store_created: time.Date.from_day_number(@stamp.store_created),
+    sha256: Map.of_pairs(files.map((name, contents) => (name, checksum(contents)))),
+  }
+
+  files[manifest_name] = "{json.pretty(json.encode(manifest))}\n".into_bytes()
+  files
+}
+
+pub data Damaged { date: Day, reason: Text }
+
+Damaged is Shown {
+  fn text(self) -> Text {
+    "the publication of {days.text(@date)} is damaged: {@reason}"
+  }
+}
+
+// Reads the files that were found under `date`, and checks them as if they were new.
+pub fn Publication.from_files(date: Day, files: Files) -> Publication {
+  manifest = read_manifest(date, files)
+  for name, _ in manifest.sha256 {
+    if not files.has(name) { fail Damaged { date, reason: "{name} is missing" } }
+  }
+
+  var periods = List<Period>()
+  for name, contents in files {
+    if name == manifest_name { continue }
+    if manifest.sha256.get(name) != checksum(contents) {
+      fail Damaged { date, reason: "{name} isn't as it was published" }
+    }
+
+    periods.push(rule_file.parse(contents.utf8_lossy()) catch e {
+      fail Damaged { date, reason: "{name}: {e}" }
+    })
+  }
+
+  stamp = Stamp {
+    date,
+    previous: manifest.previous?.day_number(),
+    store_created: manifest.store_created.day_number(),
+  }
+
+  Publication.of(stamp, Timeline.of(periods)) catch e { fail Damaged { date, reason: "{e}" } }
+}
+
+fn read_manifest(date: Day, files: Files) -> Manifest {
+  contents = files.get(manifest_name)
+    else fail Damaged { date, reason: "{manifest_name} is missing" }
+  manifest = json.decode_saved<Manifest>(contents) catch e {
+    fail Damaged { date, reason: "{manifest_name}: {e}" }
+  }
+
+  if manifest.published.day_number() != date {
+    fail Damaged { date, reason: "{manifest_name} is dated {manifest.published}" }
+  }
+
+  manifest
+}
