@@ -1,0 +1,88 @@
+// The folder of publications. Each is a folder that's named by its date, and never changes.
+import io
+import time
+import ./days { Day }
+import ./history { History, known_on }
+import ./publication { Damaged, Files, Publication, Stamp }
+import ./timeline { Timeline }
+
+// A publication is written under this name, and renaming it to its date is what commits it.
+pub const unfinished = ".unfinished-publication"
+
+const read_only = 0o444
+
+// An open store is locked, so its publications are still the ones in `dates`.
+pub type Store {
+  folder: io.Folder,
+  _lock: io.Lock,
+  pub readonly dates: List<Day>,
+  pub readonly today: Day,
+}
+
+pub fn Store.open_to_read(path: Path) -> Store {
+  Store.lock(io.Folder.open_to_read(path), shared: true)
+}
+
+pub fn Store.open_or_create(path: Path) -> Store {
+  Store.lock(io.Folder.open_or_create(path), shared: false)
+}
+
+fn Store.lock(take folder: io.Folder, shared: Bool) -> Store {
+  lock = folder.lock(shared: shared)
+
+  // The clock is read under the lock, so a writer that waits past midnight can't publish under a
+  // day that a reader has already seen end.
+  today = time.date(Clock.now()).day_number()
+
+  // A writer may have been killed just after its rename. Nobody may be told of that publication
+  // while a power cut could still take it away.
+  folder.sync()
+
+  dates = folder.list_names().filter_map(name => days.read(name)).sorted()
+  Store { folder, _lock: lock, dates, today }
+}
+
+pub fn Store.load(self, date: Day) -> Publication {
+  Publication.from_files(date, @read_files(days.text(date)))
+}
+
+fn Store.read_files(self, name: Str) -> Files {
+  folder = @folder.subfolder(name)
+  var files = Files()
+  for file in folder.list_names() {
+    if publication.is_part(file) { files[file] = folder.read(file) }
+  }
+
+  files
+}
+
+pub fn Store.latest(self) -> Publication? { @load(try @dates.last()) }
+
+// Returns the publication that was the latest at the end of the day `known`.
+pub fn Store.as_known_on(self, known: Day) -> Publication? { @load(try known_on(@dates, known)) }
+
+// Checks the date and the timeline, and returns what would be published.
+pub fn Store.prepare(self, date: Day, take timeline: Timeline) -> Publication {
+  created = @latest()?.stamp.store_created else @today
+  if History { dates: @dates, created }.refusal(date, @today) is some(refusal) { fail refusal }
+  Publication.of(Stamp { date, previous: @dates.last(), store_created: created }, timeline)
+}
+
+pub fn Store.publish(take self, date: Day, take timeline: Timeline) -> Publication {
+  prepared = @prepare(date, timeline)
+  @folder.remove_tree(unfinished)
+  @folder.make_folders(unfinished, durable: false)
+  for name, contents in prepared.files() {
+    @folder.create_new("{unfinished}/{name}", replacing: none, mode: read_only).add(contents)
+  }
+
+  @folder.sync_tree(unfinished)
+
+  // What's checked last is the files themselves, by the code that readers will use.
+  if Publication.from_files(date, @read_files(unfinished)) != prepared {
+    fail Damaged { date, reason: "it didn't read back as it was written" }
+  }
+
+  @folder.rename_new(unfinished, days.text(date))
+  prepared
+}
