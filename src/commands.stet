@@ -1,23 +1,29 @@
 // What each command does. Each returns its output, so that the store is unlocked before a slow
 // reader gets any of it.
 import io
+import ./amendment { Amendment }
 import ./days { Day }
 import ./publication { Publication }
 import ./rule_file
 import ./store { Store }
-import ./timeline { Period, Timeline }
+import ./timeline { Period, Timeline, UnknownLabel }
+import ./values { Label }
 
 pub type Refusal =
-  | invalid_file(name: Text, rule_file.Invalid)
+  | invalid_file(file: Text, rule_file.Invalid)
+  | unknown_label(file: Text, Label)
   | already_started
+  | not_started
   | nothing_known(Day)
   | not_known_yet(Day)
 
 Refusal is Shown {
   fn text(self) -> Text {
     match self {
-      :invalid_file(name, invalid) => "{name}: {invalid}"
+      :invalid_file(file, invalid) => "{file}: {invalid}"
+      :unknown_label(file, label) => "{file}: the rules have no {label}"
       :already_started => "the store already has publications, so it can only be amended"
+      :not_started => "the store has no publication to amend"
       :nothing_known(day) => "nothing had been published by {days.text(day)}"
       :not_known_yet(day) => "nobody can say yet what will be known on {days.text(day)}"
     }
@@ -39,15 +45,39 @@ pub fn init(path: Path, files: [Path], date: Day?) -> Text {
     fail Refusal.already_started
   }
 
-  report("published", store.publish(date else store.today, timeline))
+  report(store.publish(date else store.today, timeline))
+}
+
+// The amendments are applied in order, and only their result has to have rising thresholds.
+pub fn amend(path: Path, files: [Path], date: Day?, is_dry_run: Bool) -> Text {
+  // The files are read before the store is locked, since one may be a pipe that keeps us waiting.
+  changes = files.map(file => read_rule_file(file))
+  store = if is_dry_run { Store.open_to_read(path) } else { Store.open_to_edit(path) }
+  latest = store.latest() else fail Refusal.not_started
+
+  var timeline = latest.timeline
+  for at, change in changes {
+    timeline = timeline.amended(
+      Amendment.of(change.span, change.values)
+    ) catch UnknownLabel { label } {
+      fail Refusal.unknown_label("{files[at]}", label)
+    }
+  }
+
+  if timeline == latest.timeline { return nothing_to_publish(latest) }
+  if is_dry_run {
+    return all_periods("would publish", store.prepare(date else store.today, timeline))
+  }
+
+  report(store.publish(date else store.today, timeline))
 }
 
 fn nothing_to_publish(latest: Publication) -> Text {
   "nothing to publish: the publication of {days.text(latest.stamp.date)} already says this\n"
 }
 
-fn report(verb: Str, published: Publication) -> Text {
-  var text = "{verb} {days.text(published.stamp.date)}\n"
+fn report(published: Publication) -> Text {
+  var text = "published {days.text(published.stamp.date)}\n"
   for period in published.timeline.periods { text.add("  {publication.file_name(period.span)}\n") }
   text
 }
@@ -55,6 +85,15 @@ fn report(verb: Str, published: Publication) -> Text {
 pub fn show(path: Path, day: Day, known: Day?) -> Text {
   published = known_publication(path, known)
   "# published {days.text(published.stamp.date)}\n{rule_file.format(published.timeline.period_on(day))}"
+}
+
+pub fn periods(path: Path, known: Day?) -> Text {
+  all_periods("published", known_publication(path, known))
+}
+
+fn all_periods(verb: Str, shown: Publication) -> Text {
+  files = shown.timeline.periods.map(period => rule_file.format(period))
+  "# {verb} {days.text(shown.stamp.date)}\n{files.join("\n")}"
 }
 
 fn known_publication(path: Path, asked: Day?) -> Publication {

@@ -9,8 +9,10 @@ import ./publication { Damaged }
 // Publishes tax rules as one file for each period, and shows what applied on one date as known on
 // another.
 type Command =
-  | init(store: cli.File, periods: Files, Init)    // make the first publication from period files
+  | init(store: cli.File, periods: Files, Init)  // make the first publication from period files
+  | amend(store: cli.File, amendments: Files, Amend)  // publish the latest rules with amendments
   | show(store: cli.File, date: time.Date, Known)  // print the rules that apply on a date
+  | periods(store: cli.File, Known)  // print the rules of every period
 
 Command is cli.Cli
 
@@ -20,11 +22,17 @@ data Init {
   date: time.Date?,  // the publication date, if it isn't today
 }
 
+data Amend {
+  date: time.Date?,  // the publication date, if it isn't today
+  dry_run: Bool,     // check and print the new periods, but don't publish them
+}
+
 data Known {
   known: time.Date?,  // answer as known on this date, and not today
 }
 
 Init is cli.Cli { date as "--date DATE" }
+Amend is cli.Cli { date as "--date DATE" }
 Known is cli.Cli { known as "--known DATE" }
 
 const refused = 1
@@ -34,6 +42,13 @@ fn run(command: Command) -> Text {
   match command {
     :init(store, files, options) =>
       commands.init(store.path(), files.map(file => file.path()), options.date?.day_number())
+    :amend(store, files, options) => commands.amend(
+      store.path(),
+      files.map(file => file.path()),
+      options.date?.day_number(),
+      options.dry_run,
+    )
+    :periods(store, options) => commands.periods(store.path(), options.known?.day_number())
     :show(store, date, options) =>
       commands.show(store.path(), date.day_number(), options.known?.day_number())
   }

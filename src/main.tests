@@ -5,14 +5,21 @@ const before =
   "until 2024-04-05\nrate basic 20%\nthreshold allowance 12000\nthreshold higher 50000\n"
 
 const after = "from 2024-04-06\nrate basic 20%\nthreshold allowance 12500\nthreshold higher 50000\n"
+const relief = "from 2024-01-01\nuntil 2024-06-30\nrate basic 15%\n"
+const rise = "from 2024-03-01\nthreshold higher 60000\n"
 
 // Runs a test's commands on a machine that has some rule files, at noon on 2026-06-01.
 fn with_tool(scene: fn()) {
-  scenarios.run(main, autostart: false, files: [("before", before), ("after", after)], () => {
-    noon = time.parse("2026-06-01T12:00:00Z") else panic("that's a time")
-    move_clock(noon - Clock.now())
-    scene()
-  })
+  scenarios.run(
+    main,
+    autostart: false,
+    files: [("before", before), ("after", after), ("relief", relief), ("rise", rise)],
+    () => {
+      noon = time.parse("2026-06-01T12:00:00Z") else panic("that's a time")
+      move_clock(noon - Clock.now())
+      scene()
+    },
+  )
 }
 
 // The same, with a first publication in the folder `store`.
@@ -91,5 +98,95 @@ test "a wrong command line exits with 2" with scenarios {
   with_store(() => {
     expect run_command(each("", "init store", "show store 2025-02-29")).exit_code == 2
     expect output("--help").contains("usage")
+  })
+}
+
+test "a retroactive amendment splits periods, and what was known earlier stays" with scenarios {
+  with_store(() => {
+    known_then = output("periods store")
+    expect output("amend store relief --date 2024-09-01") == """
+      published 2024-09-01
+        0000-01-01_2023-12-31.rules
+        2024-01-01_2024-04-05.rules
+        2024-04-06_2024-06-30.rules
+        2024-07-01_9999-12-31.rules
+
+      """
+    expect output("show store 2024-06-30 --known 2024-09-01") == """
+      # published 2024-09-01
+      from 2024-04-06
+      until 2024-06-30
+      rate basic 15%
+      threshold allowance 12500
+      threshold higher 50000
+
+      """
+    expect output("show store 2024-06-30 --known 2024-08-31").contains("rate basic 20%")
+    expect output("periods store --known 2024-08-31") == known_then
+  })
+}
+
+test "thresholds are checked in every period, after the last of several amendments" with scenarios {
+  with_store(() => {
+    write_file("lower", "threshold higher 12200\n")
+    write_file("lowest", "threshold allowance 100\n")
+    expect run_command("amend store lower") == failure(
+      1,
+      "from 2024-04-06 to 9999-12-31, threshold higher 12200 isn't above threshold allowance 12500",
+    )
+    expect output("amend store lower lowest")
+      == "published 2026-06-01\n  0000-01-01_9999-12-31.rules\n"
+  })
+}
+
+test "of two amendments to the same value, the later one wins" with scenarios {
+  with_store(() => {
+    write_file("again", "from 2024-06-30\nrate basic 1%\n")
+    _ = output("amend store relief again")
+    expect output("show store 2024-06-29").contains("basic 15%")
+    expect output("show store 2024-06-30").contains("basic 1%")
+  })
+}
+
+test "an amendment needs rules that have its names" with scenarios {
+  with_store(() => {
+    write_file("typo", "rate basik 1%\n")
+    write_file("empty/notes", "")
+    expect run_command("amend store relief typo")
+      == failure(1, "typo: the rules have no rate basik")
+    expect run_command("amend empty relief") == failure(1, "the store has no publication to amend")
+    expect output("periods store").starts_with("# published 2024-03-01\n")
+  })
+}
+
+test "a date has one publication, and repeating an amendment changes nothing" with scenarios {
+  with_store(() => {
+    _ = output("amend store relief")
+    expect output("amend store relief")
+      == "nothing to publish: the publication of 2026-06-01 already says this\n"
+    expect run_command("amend store rise {each("", "--date 2025-01-01")}")
+      == failure(1, "a publication has to be dated after the latest one, 2026-06-01")
+  })
+}
+
+test "nothing can be backdated after the store's first day" with scenarios {
+  with_store(() => {
+    backdated =
+      failure(1, "a publication can be dated in the past only on the day that the store is created")
+    move_clock(48h)
+    expect run_command("amend store relief --date 2026-06-02") == backdated
+    expect output("amend store relief").starts_with("published 2026-06-03\n")
+    move_clock(48h)
+    expect run_command("amend store rise --date 2026-06-04") == backdated
+  })
+}
+
+test "a dry run prints what would be published, and publishes nothing" with scenarios {
+  with_store(() => {
+    known_then = output("periods store")
+    preview = output("amend store relief --dry-run")
+    expect output("periods store") == known_then
+    _ = output("amend store relief")
+    expect preview == output("periods store").replace("# published", "# would publish")
   })
 }

@@ -23,6 +23,10 @@ pub fn Store.open_to_read(path: Path) -> Store {
   Store.lock(io.Folder.open_to_read(path), shared: true)
 }
 
+pub fn Store.open_to_edit(path: Path) -> Store {
+  Store.lock(io.Folder.open_to_edit(path), shared: false)
+}
+
 pub fn Store.open_or_create(path: Path) -> Store {
   Store.lock(io.Folder.open_or_create(path), shared: false)
 }
