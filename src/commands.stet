@@ -5,7 +5,7 @@ import ./amendment { Amendment }
 import ./days { Day }
 import ./publication { Publication }
 import ./rule_file
-import ./store { Store }
+import ./store { Access, Store }
 import ./timeline { Period, Timeline, UnknownLabel }
 import ./values { Label }
 
@@ -13,7 +13,7 @@ pub type Refusal =
   | invalid_file(file: Text, rule_file.Invalid)
   | unknown_label(file: Text, Label)
   | already_started
-  | not_started
+  | no_publications(store: Text)
   | nothing_known(Day)
   | not_known_yet(Day)
 
@@ -23,7 +23,7 @@ Refusal is Shown {
       :invalid_file(file, invalid) => "{file}: {invalid}"
       :unknown_label(file, label) => "{file}: the rules have no {label}"
       :already_started => "the store already has publications, so it can only be amended"
-      :not_started => "the store has no publication to amend"
+      :no_publications(store) => "there are no publications in {store}"
       :nothing_known(day) => "nothing had been published by {days.text(day)}"
       :not_known_yet(day) => "nobody can say yet what will be known on {days.text(day)}"
     }
@@ -34,6 +34,16 @@ fn read_rule_file(path: Path) -> Period {
   // A reader takes a pipe too. Bytes that aren't UTF-8 can only pass inside a comment.
   text = io.reader(path).read_all().utf8_lossy()
   rule_file.parse(text) catch invalid { fail Refusal.invalid_file("{path}", invalid) }
+}
+
+// An init that's cut short may leave an empty folder or none, so both get the same answer.
+fn open_started(path: Path, access: Access) -> Store {
+  store = Store.open(path, access) catch io.Error { reason: :missing, .. } {
+    fail Refusal.no_publications("{path}")
+  }
+
+  if store.dates.is_empty() { fail Refusal.no_publications("{path}") }
+  store
 }
 
 pub fn init(path: Path, files: [Path], date: Day?) -> Text {
@@ -52,8 +62,8 @@ pub fn init(path: Path, files: [Path], date: Day?) -> Text {
 pub fn amend(path: Path, files: [Path], date: Day?, is_dry_run: Bool) -> Text {
   // The files are read before the store is locked, since one may be a pipe that keeps us waiting.
   changes = files.map(file => read_rule_file(file))
-  store = if is_dry_run { Store.open_to_read(path) } else { Store.open_to_edit(path) }
-  latest = store.latest() else fail Refusal.not_started
+  store = open_started(path, if is_dry_run { :reading } else { :writing })
+  latest = store.latest() else panic("a started store has a publication")
 
   var timeline = latest.timeline
   for at, change in changes {
@@ -97,8 +107,16 @@ fn all_periods(verb: Str, shown: Publication) -> Text {
 }
 
 fn known_publication(path: Path, asked: Day?) -> Publication {
-  store = Store.open_to_read(path)
+  store = open_started(path, :reading)
   known = asked else store.today
   if known > store.today { fail Refusal.not_known_yet(known) }
   store.as_known_on(known) else fail Refusal.nothing_known(known)
+}
+
+pub fn recover(path: Path) -> Text {
+  if Store.open(path, :writing).discard_unfinished() {
+    "discarded an unfinished publication\n"
+  } else {
+    "nothing to discard\n"
+  }
 }

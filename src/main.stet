@@ -13,6 +13,7 @@ type Command =
   | amend(store: cli.File, amendments: Files, Amend)  // publish the latest rules with amendments
   | show(store: cli.File, date: time.Date, Known)  // print the rules that apply on a date
   | periods(store: cli.File, Known)  // print the rules of every period
+  | recover(store: cli.File)  // discard an unfinished publication
 
 Command is cli.Cli
 
@@ -51,6 +52,7 @@ fn run(command: Command) -> Text {
     :periods(store, options) => commands.periods(store.path(), options.known?.day_number())
     :show(store, date, options) =>
       commands.show(store.path(), date.day_number(), options.known?.day_number())
+    :recover(store) => commands.recover(store.path())
   }
 }
 

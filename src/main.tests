@@ -1,5 +1,8 @@
 // These tests run the real main on a simulated machine.
-import server/scenarios { CommandResult, move_clock, read_file, run_command, write_file }
+import server/scenarios {
+  CommandResult, check_all_or_nothing, check_concurrent, move_clock, power_loss, read_file,
+  run_command, write_file,
+}
 
 const before =
   "until 2024-04-05\nrate basic 20%\nthreshold allowance 12000\nthreshold higher 50000\n"
@@ -68,8 +71,7 @@ test "init refuses bad rules, and publishes nothing" with scenarios {
     expect run_command("init store before after --date 2026-06-02")
       == failure(1, "a publication can't be dated in the future")
     expect run_command("init store nowhere") == failure(3, "nowhere: no such file or folder")
-    expect run_command("show store 2025-01-01")
-      == failure(1, "nothing had been published by 2026-06-01")
+    expect run_command("show store 2025-01-01") == failure(1, "there are no publications in store")
   })
 }
 
@@ -154,7 +156,7 @@ test "an amendment needs rules that have its names" with scenarios {
     write_file("empty/notes", "")
     expect run_command("amend store relief typo")
       == failure(1, "typo: the rules have no rate basik")
-    expect run_command("amend empty relief") == failure(1, "the store has no publication to amend")
+    expect run_command("amend empty relief") == failure(1, "there are no publications in empty")
     expect output("periods store").starts_with("# published 2024-03-01\n")
   })
 }
@@ -188,5 +190,77 @@ test "a dry run prints what would be published, and publishes nothing" with scen
     expect output("periods store") == known_then
     _ = output("amend store relief")
     expect preview == output("periods store").replace("# published", "# would publish")
+  })
+}
+
+const leftover = "store/.unfinished-publication/0000-01-01_9999-12-31.rules"
+
+test "recovery discards an unfinished publication, and nothing else" with scenarios {
+  with_store(() => {
+    known_then = output("periods store")
+    write_file(leftover, "rate bas")
+    write_file("store/notes", "mine")
+    expect output("periods store") == known_then
+    expect output("recover store") == "discarded an unfinished publication\n"
+    expect read_file(leftover) is none and read_file("store/notes") == "mine"
+    expect output("recover store") == "nothing to discard\n"
+    expect output("periods store") == known_then
+  })
+}
+
+test "the next publication has nothing of an unfinished one" with scenarios {
+  with_store(() => {
+    write_file(leftover, "rate bas")
+    _ = output("amend store relief")
+    expect read_file(leftover) is none
+    expect read_file("store/2026-06-01/0000-01-01_9999-12-31.rules") is none
+  })
+}
+
+test "whatever fails, the first publication appears whole or not at all" with scenarios {
+  with_tool(() => check_all_or_nothing("init store before after", reads: ["periods store"]))
+}
+
+test "whatever fails, an amendment appears whole or not at all" with scenarios {
+  with_store(() => check_all_or_nothing("amend store relief", reads: [
+    "periods store",
+    "periods store --known 2026-05-31",
+  ]))
+}
+
+test "an answer that's given after a crash outlasts recovery and a power cut" with scenarios {
+  with_store(() => {
+    simulate(() => _ = run_command("amend store relief"))
+    answer = output("periods store")
+    power_loss()
+    _ = output("recover store")
+    expect not output("recover store").contains("unfinished")
+    expect output("periods store") == answer
+  })
+}
+
+table Concurrent  | arguments: Str {
+  amend_earlier   | "amend store relief --date 2025-01-01"
+  amend_today     | "amend store rise"
+  amend_today_too | "amend store relief"
+  read            | "periods store"
+  recover         | "recover store"
+}
+
+test "two commands at once act as if one ran after the other" with scenarios {
+  set_time_limit(120s)
+  (first, second) = (each(Concurrent.all), each(Concurrent.all))
+  with_store(() => check_concurrent(first.arguments, second.arguments, reads: [
+    "periods store",
+    "periods store --known 2025-01-01",
+  ]))
+}
+
+test "of two first publications at once, one wins" with scenarios {
+  with_tool(() => {
+    write_file("other", "rate basic 1%\n")
+    check_concurrent("init store before after", "init store other --date 2025-01-01", reads: [
+      "periods store",
+    ])
   })
 }

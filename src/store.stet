@@ -19,20 +19,21 @@ pub type Store {
   pub readonly today: Day,
 }
 
-pub fn Store.open_to_read(path: Path) -> Store {
-  Store.lock(io.Folder.open_to_read(path), shared: true)
-}
-
-pub fn Store.open_to_edit(path: Path) -> Store {
-  Store.lock(io.Folder.open_to_edit(path), shared: false)
-}
+// Readers share the store, and a writer has it alone.
+pub type Access = reading | writing
 
 pub fn Store.open_or_create(path: Path) -> Store {
-  Store.lock(io.Folder.open_or_create(path), shared: false)
+  io.make_folders(path)
+  Store.open(path, :writing)
 }
 
-fn Store.lock(take folder: io.Folder, shared: Bool) -> Store {
-  lock = folder.lock(shared: shared)
+pub fn Store.open(path: Path, access: Access) -> Store {
+  folder = match access {
+    :reading => io.Folder.open_to_read(path)
+    :writing => io.Folder.open_to_edit(path)
+  }
+
+  lock = folder.lock(shared: access == :reading)
 
   // The clock is read under the lock, so a writer that waits past midnight can't publish under a
   // day that a reader has already seen end.
@@ -74,7 +75,7 @@ pub fn Store.prepare(self, date: Day, take timeline: Timeline) -> Publication {
 
 pub fn Store.publish(take self, date: Day, take timeline: Timeline) -> Publication {
   prepared = @prepare(date, timeline)
-  @folder.remove_tree(unfinished)
+  _ = @discard_unfinished()
   @folder.make_folders(unfinished, durable: false)
   for name, contents in prepared.files() {
     @folder.create_new("{unfinished}/{name}", replacing: none, mode: read_only).add(contents)
@@ -89,4 +90,11 @@ pub fn Store.publish(take self, date: Day, take timeline: Timeline) -> Publicati
 
   @folder.rename_new(unfinished, days.text(date))
   prepared
+}
+
+// Returns whether there was anything to discard. Under the lock, it can only be a dead writer's.
+pub fn Store.discard_unfinished(self) -> Bool {
+  if not @folder.exists(unfinished) { return false }
+  @folder.remove_tree(unfinished)
+  true
 }
