@@ -120,3 +120,14 @@ pub fn recover(path: Path) -> Text {
     "nothing to discard\n"
   }
 }
+
+pub fn verify(path: Path) -> Text {
+  store = open_started(path, :reading)
+  var text = ""
+  for date in store.dates {
+    period_count = store.verified(date).timeline.periods.size
+    text.add("{days.text(date)} is intact: {period_count.with_noun("period", "periods")}\n")
+  }
+
+  text
+}

@@ -5,6 +5,27 @@ import system
 import time
 import ./commands
 import ./publication { Damaged }
+import ./store { Store, unfinished }
+
+// Nothing is removed but the unfinished publication, and nothing is written outside it.
+claim before io.Folder.remove_tree(_, path, _) { path == unfinished }
+claim before io.Folder.create_new(_, path, _, _, _) { path.starts_with("{unfinished}/") }
+claim never uses io.Folder.rename_new except [Store.publish]
+
+// Those are the only ways to change a file. In particular, none is ever overwritten.
+claim never uses files except [
+  files.read,
+  io.make_folders,
+  io.Folder.open_to_edit,
+  io.Folder.lock,
+  io.Folder.sync,
+  io.Folder.sync_tree,
+  io.Folder.make_folders,
+  io.Folder.create_new,
+  io.File.add,
+  io.Folder.rename_new,
+  io.Folder.remove_tree,
+]
 
 // Publishes tax rules as one file for each period, and shows what applied on one date as known on
 // another.
@@ -13,6 +34,7 @@ type Command =
   | amend(store: cli.File, amendments: Files, Amend)  // publish the latest rules with amendments
   | show(store: cli.File, date: time.Date, Known)  // print the rules that apply on a date
   | periods(store: cli.File, Known)  // print the rules of every period
+  | verify(store: cli.File)  // check and list every publication
   | recover(store: cli.File)  // discard an unfinished publication
 
 Command is cli.Cli
@@ -52,6 +74,7 @@ fn run(command: Command) -> Text {
     :periods(store, options) => commands.periods(store.path(), options.known?.day_number())
     :show(store, date, options) =>
       commands.show(store.path(), date.day_number(), options.known?.day_number())
+    :verify(store) => commands.verify(store.path())
     :recover(store) => commands.recover(store.path())
   }
 }

@@ -1,7 +1,8 @@
 // These tests run the real main on a simulated machine.
+import io
 import server/scenarios {
-  CommandResult, check_all_or_nothing, check_concurrent, move_clock, power_loss, read_file,
-  run_command, write_file,
+  CommandResult, check_all_or_nothing, check_concurrent, main_host, move_clock, power_loss,
+  read_file, run_command, write_file,
 }
 
 const before =
@@ -262,5 +263,58 @@ test "of two first publications at once, one wins" with scenarios {
     check_concurrent("init store before after", "init store other --date 2025-01-01", reads: [
       "periods store",
     ])
+  })
+}
+
+// Publications of 2024-03-01, 2025-01-01 and 2026-06-01.
+fn with_three_publications(scene: fn()) {
+  with_store(() => {
+    _ = output("amend store relief --date 2025-01-01")
+    _ = output("amend store rise")
+    scene()
+  })
+}
+
+test "verify lists the publications" with scenarios {
+  with_three_publications(() => {
+    expect output("verify store") == """
+      2024-03-01 is intact: 2 periods
+      2025-01-01 is intact: 4 periods
+      2026-06-01 is intact: 5 periods
+
+      """
+  })
+}
+
+test "an edited publication gives no answer, and the others still do" with scenarios {
+  with_three_publications(() => {
+    name = "2024-07-01_9999-12-31.rules"
+    write_file("store/2025-01-01/{name}", "rate basic 0%\n")
+    expect run_command(each("verify store", "show store 2025-01-01 --known 2025-01-01"))
+      == failure(3, "the publication of 2025-01-01 is damaged: {name} isn't as it was published")
+    expect output("periods store --known 2024-12-31").starts_with("# published 2024-03-01")
+    expect output("periods store").starts_with("# published 2026-06-01")
+  })
+}
+
+test "a removed publication isn't answered for by the one before it" with scenarios {
+  with_three_publications(() => {
+    date = each("2024-03-01", "2025-01-01")
+    main_host().run_function(() => io.remove_tree("store/{date}"))
+    expect run_command(each("verify store", "periods store --known {date}"))
+      == failure(3, "the publication of {date} is damaged: its folder is missing")
+  })
+}
+
+test "a publication that's slipped in from another store gives no answer" with scenarios {
+  with_three_publications(() => {
+    _ = output("init other before after --date 2025-06-01")
+    main_host().run_function(() => io.rename("other/2025-06-01", "store/2025-06-01"))
+    (command, date, neighbor) = each(
+      ("verify store", "2025-06-01", "2025-01-01"),
+      ("periods store --known 2025-06-01", "2026-06-01", "2025-06-01"),
+    )
+    reason = "it follows the publication of {neighbor}, which its manifest contradicts"
+    expect run_command(command) == failure(3, "the publication of {date} is damaged: {reason}")
   })
 }

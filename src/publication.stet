@@ -38,7 +38,7 @@ pub fn Publication.of(stamp: Stamp, take timeline: Timeline) -> Publication {
 // A publication's files by name: one for each period, and a manifest.
 pub type Files = Map<Text, List<u8>>
 
-const manifest_name = "manifest.json"
+pub const manifest_name = "manifest.json"
 const period_suffix = ".rules"
 
 data Manifest {
@@ -103,13 +103,18 @@ pub fn Publication.from_files(date: Day, files: Files) -> Publication {
     })
   }
 
-  stamp = Stamp {
+  stamp = Stamp.from_files(date, files)
+  Publication.of(stamp, Timeline.of(periods)) catch e { fail Damaged { date, reason: "{e}" } }
+}
+
+// Reads only the manifest among the files.
+pub fn Stamp.from_files(date: Day, files: Files) -> Stamp {
+  manifest = read_manifest(date, files)
+  Stamp {
     date,
     previous: manifest.previous?.day_number(),
     store_created: manifest.store_created.day_number(),
   }
-
-  Publication.of(stamp, Timeline.of(periods)) catch e { fail Damaged { date, reason: "{e}" } }
 }
 
 fn read_manifest(date: Day, files: Files) -> Manifest {

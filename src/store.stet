@@ -47,15 +47,15 @@ pub fn Store.open(path: Path, access: Access) -> Store {
   Store { folder, _lock: lock, dates, today }
 }
 
-pub fn Store.load(self, date: Day) -> Publication {
-  Publication.from_files(date, @read_files(days.text(date)))
+fn Store.load(self, date: Day) -> Publication {
+  Publication.from_files(date, @read_files(days.text(date), publication.is_part))
 }
 
-fn Store.read_files(self, name: Str) -> Files {
+fn Store.read_files(self, name: Str, is_wanted: fn(Str) -> Bool) -> Files {
   folder = @folder.subfolder(name)
   var files = Files()
   for file in folder.list_names() {
-    if publication.is_part(file) { files[file] = folder.read(file) }
+    if is_wanted(file) { files[file] = folder.read(file) }
   }
 
   files
@@ -64,16 +64,70 @@ fn Store.read_files(self, name: Str) -> Files {
 pub fn Store.latest(self) -> Publication? { @load(try @dates.last()) }
 
 // Returns the publication that was the latest at the end of the day `known`.
-pub fn Store.as_known_on(self, known: Day) -> Publication? { @load(try known_on(@dates, known)) }
+pub fn Store.as_known_on(self, known: Day) -> Publication? {
+  // If someone has removed the right publication, only the next one can tell.
+  if @dates.first_where(date => date > known) is some(next) {
+    manifest = @read_files(days.text(next), file => file == publication.manifest_name)
+    @check_previous(Stamp.from_files(next, manifest))
+  }
+
+  @load(try known_on(@dates, known))
+}
+
+// Returns one of the publications, after checking both its files and its place in the history.
+pub fn Store.verified(self, date: Day) -> Publication {
+  loaded = @load(date)
+  @check_previous(loaded.stamp)
+  loaded
+}
+
+fn Store.check_previous(self, stamp: Stamp) {
+  found = @dates.last_where(date => date < stamp.date)
+  if found == stamp.previous { return }
+  if stamp.previous is some(date) and not @dates.has(date) {
+    fail Damaged { date, reason: "its folder is missing" }
+  }
+
+  // Either of the two may be the one that doesn't belong, so both are named.
+  neighbor = found.map(date => "the publication of {days.text(date)}") else "nothing"
+  fail Damaged { date: stamp.date, reason: "it follows {neighbor}, which its manifest contradicts" }
+}
 
 // Checks the date and the timeline, and returns what would be published.
 pub fn Store.prepare(self, date: Day, take timeline: Timeline) -> Publication {
+  claim if succeeds {
+    result.stamp.date == date and result.timeline == old timeline
+  }
+
+  claim if succeeds {
+    date <= @today and every earlier in @dates { earlier < date }
+  }
+
+  claim if succeeds { History.refusal(date: date, today: @today) returned none }
+
   created = @latest()?.stamp.store_created else @today
   if History { dates: @dates, created }.refusal(date, @today) is some(refusal) { fail refusal }
   Publication.of(Stamp { date, previous: @dates.last(), store_created: created }, timeline)
 }
 
 pub fn Store.publish(take self, date: Day, take timeline: Timeline) -> Publication {
+  // The date and the files are checked, and the files are on the disk, before they're committed.
+  claim before io.Folder.rename_new(_, from, to, durable, _) {
+    from == unfinished
+      and to == days.text(date)
+      and durable
+      and last Store.prepare(date: date) returned prepared
+      and last Publication.from_files returned written
+      and written == prepared
+  }
+
+  claim before io.Folder.rename_new(_, _, _, _, _) {
+    io.Folder.sync_tree(path: unfinished) returned _
+  }
+
+  claim before io.Folder.create_new(_, _, _, _, _) { io.Folder.sync_tree never called }
+  claim if succeeds { io.Folder.rename_new returned _ }
+
   prepared = @prepare(date, timeline)
   _ = @discard_unfinished()
   @folder.make_folders(unfinished, durable: false)
@@ -84,7 +138,7 @@ pub fn Store.publish(take self, date: Day, take timeline: Timeline) -> Publicati
   @folder.sync_tree(unfinished)
 
   // What's checked last is the files themselves, by the code that readers will use.
-  if Publication.from_files(date, @read_files(unfinished)) != prepared {
+  if Publication.from_files(date, @read_files(unfinished, publication.is_part)) != prepared {
     fail Damaged { date, reason: "it didn't read back as it was written" }
   }
 
