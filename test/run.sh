@@ -1,10 +1,20 @@
 #!/bin/sh
-# Tries the built program, $PROGRAM, on a real disk. It runs in an empty folder.
+# Tries the built program, $PROGRAM, with real files, pipes and locks. It runs in an empty folder.
 set -eu
 
 printf 'rate basic 20%%\nthreshold allowance 12000\n' > first
-"$PROGRAM" init store first --date 2024-03-01
+"$PROGRAM" init store first --date 2000-01-01
 "$PROGRAM" show store 2025-01-01 | grep -qx 'rate basic 20%'
 
-# Published files are read-only.
-test "$(stat -c %A store/2024-03-01/manifest.json | tr -cd w)" = ""
+# Published files are read-only, and can start another store.
+test "$(stat -c %A store/2000-01-01/manifest.json | tr -cd w)" = ""
+"$PROGRAM" init copy store/2000-01-01/*.rules
+
+# An amendment can come from a pipe.
+echo 'rate basic 21%' | "$PROGRAM" amend store /dev/stdin --dry-run | grep -qx 'rate basic 21%'
+
+# A writer waits for whoever holds the folder's lock, as a backup might.
+echo 'rate basic 22%' > waits
+code=0
+flock --shared store timeout 1 "$PROGRAM" amend store waits || code=$?
+test "$code" = 124

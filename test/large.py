@@ -1,0 +1,69 @@
+#!/usr/bin/env python3
+"""Publishes 5,000 periods of 50 values, and then 200 amendments, whose first try is killed."""
+import datetime
+import os
+import pathlib
+import random
+import subprocess
+import time
+
+DAYS, VALUES, AMENDMENTS = 5000, 50, 200
+START = datetime.date(2000, 1, 1)
+
+
+def run(*arguments):
+    command = [os.environ["PROGRAM"], *arguments]
+    return subprocess.run(command, check=True, stdout=subprocess.PIPE, text=True).stdout
+
+
+def rule_file(first, last, rates):
+    """The first and the last of the days stand for the rest of the calendar."""
+    since = "0000-01-01" if first == 0 else START + datetime.timedelta(first)
+    until = "9999-12-31" if last == DAYS - 1 else START + datetime.timedelta(last)
+    lines = "".join(f"rate r{name} {rate}%\n" for name, rate in rates.items())
+    return f"from {since}\nuntil {until}\n{lines}"
+
+
+def save(name, text):
+    pathlib.Path(name).write_text(text)
+    return name
+
+
+def listing(date, rows):
+    return f"# published {date}\n" + "\n".join(rule_file(day, day, row) for day, row in enumerate(rows))
+
+
+# No amendment names r0, so each day stays a period of its own.
+rows = [{name: day for name in range(VALUES)} for day in range(DAYS)]
+periods = [save(f"p{day}", rule_file(day, day, row)) for day, row in enumerate(rows)]
+run("init", "store", *periods, "--date", "2020-01-01")
+known_then = listing("2020-01-01", rows)
+
+random.seed(1)
+amendments = []
+for number in range(AMENDMENTS):
+    first, last = sorted(random.randrange(DAYS) for _ in range(2))
+    rates = {random.randrange(1, VALUES): random.randrange(100)}
+    amendments.append(save(f"a{number}", rule_file(first, last, rates)))
+    for row in rows[first : last + 1]:
+        row.update(rates)
+
+# Kill a writer as soon as it has started on its files.
+unfinished = pathlib.Path("store/.unfinished-publication")
+writer = subprocess.Popen([os.environ["PROGRAM"], "amend", "store", *amendments], stdout=subprocess.DEVNULL)
+while writer.poll() is None and not unfinished.exists():
+    time.sleep(0.001)
+writer.kill()
+writer.wait()
+
+# On a busy machine, it may have committed before the kill reached it.
+if unfinished.exists():
+    assert run("periods", "store") == known_then
+    assert run("recover", "store") == "discarded an unfinished publication\n"
+    assert os.listdir("store") == ["2020-01-01"]
+    run("amend", "store", *amendments)
+
+_, today = sorted(os.listdir("store"))
+assert run("periods", "store") == listing(today, rows)
+assert run("periods", "store", "--known", "2020-12-31") == known_then
+assert run("verify", "store").count(f"intact: {DAYS:,} periods") == 2
