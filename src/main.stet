@@ -93,7 +93,7 @@ fn main() -> u8 {
     }
   }
 
-  io.write_stdout(output) catch e {
+  io.with_stdout(add => add(output)) catch e {
     return report(broken, "the command finished, but its output was lost: {e}")
   }
 

@@ -2,7 +2,7 @@
 import io
 import server/scenarios {
   CommandResult, check_all_or_nothing, check_concurrent, main_host, move_clock, power_loss,
-  read_file, run_command, write_file,
+  read_file, run_command, start_command, write_file,
 }
 
 const before =
@@ -316,5 +316,13 @@ test "a publication that's slipped in from another store gives no answer" with s
     )
     reason = "it follows the publication of {neighbor}, which its manifest contradicts"
     expect run_command(command) == failure(3, "the publication of {date} is damaged: {reason}")
+  })
+}
+
+test "a reader that goes away ends the tool quietly" with scenarios {
+  with_store(() => {
+    process = start_command("periods store")
+    process.close_output()
+    expect process.wait_for_exit(1m) == 141 and process.stderr() == ""
   })
 }
