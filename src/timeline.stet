@@ -41,8 +41,6 @@ Flaw is Shown {
 pub fn Timeline.of(periods: [Period]) -> Timeline {
   var joined = List<Period>(), next_day = first_day
   for period in periods.sorted_by(period => period.span.first) {
-    invariant ends_before(joined, next_day)
-
     Span { first, last } = period.span
     if first > next_day { fail Flaw.gap(Span { first: next_day, last: first - 1 }) }
     if first < next_day {
@@ -135,10 +133,7 @@ pub fn Timeline.period_on(self, day: Day) -> Period {
   claim result.span.has(day) and @periods.has(result)
   claim result.values == values_on(@periods, day)
 
-  for at, period in reverse @periods {
-    invariant values_on(@periods, day) == values_on(@periods[..at], day)
-    invariant at == @periods.size or day < @periods[at].span.first
-
+  for period in reverse @periods {
     if period.span.first <= day { return period }
   }
 

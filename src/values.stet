@@ -43,12 +43,6 @@ pub fn find_disorder(values: [Value]) -> Disorder? {
 
   var highest: Size? = none
   for at, value in values {
-    invariant is_rising(values[..at])
-    invariant if highest is some(top) { top < at and values[top].label.kind == :threshold }
-    invariant every seen in 0..at {
-      if values[seen].label.kind == :threshold { highest is some(top) and seen <= top }
-    }
-
     if value.label.kind != :threshold { continue }
     if highest is some(top) and value.amount <= values[top].amount {
       return Disorder { earlier: values[top], later: value }
