@@ -13,3 +13,15 @@
 4. A later publication never changes an answer about what was known earlier.
 5. A publication appears whole or not at all, whatever crashes, and one that was reported as published is never lost.
 6. Recovery discards only unfinished publications.
+
+## Other rules
+- "As known on" a date means at the end of that day. So an answer about today can change until today has a publication, and a known date in the future is refused.
+- The calendar runs from 0000-01-01 to 9999-12-31.
+- Neighboring periods with the same values are published as one.
+- If the result of `init` or `amend` is what the latest publication already says, nothing is published, whatever `--date` is, and the exit code is 0.
+- With several amendments, the later one wins, and only their combined result has to have rising thresholds.
+- A name has only ASCII letters, digits, _ and -. A rate and a threshold may share one.
+- A rate needs its % sign. Amounts may be negative, and rates may be over 100%. A number that doesn't fit, with over 4 decimal places or beyond about 922 trillion, is refused and never rounded.
+- Published files are read-only. Names in a store that aren't dates are left alone, and so are files in a publication that aren't its manifest and don't end in .rules.
+- A question also reads the manifest of the next publication, to notice a missing one, and gets no answer if that manifest is damaged.
+- A command waits for as long as another holds the store's lock. Readers don't wait for each other.
