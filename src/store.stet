@@ -117,7 +117,8 @@ pub fn Store.publish(take self, date: Day, take timeline: Timeline) -> Publicati
       and to == days.text(date)
       and durable
       and last Store.prepare(date: date) returned prepared
-      and last Publication.from_files returned written
+      and last Store.read_files(name: unfinished) returned found
+      and last Publication.from_files(date: date, files: found) returned written
       and written == prepared
   }
 
