@@ -12,7 +12,18 @@ claim before io.Folder.remove_tree(_, path, _) { path == unfinished }
 claim before io.Folder.create_new(_, path, _, _, _) { path.starts_with("{unfinished}/") }
 claim never uses io.Folder.rename_new except [Store.publish]
 
-// Those are the only ways to change a file. In particular, none is ever overwritten.
+// Each of those needs the lock that keeps everyone else out, so what's removed is no live writer's.
+claim before io.Folder.remove_tree(_, _, _) { io.Folder.lock(shared: false) returned _ }
+claim before io.Folder.create_new(_, _, _, _, _) { io.Folder.lock(shared: false) returned _ }
+claim before io.Folder.rename_new(_, _, _, _, _) { io.Folder.lock(shared: false) returned _ }
+
+// A command takes one lock and has one "today", so it can't act on what it saw under an earlier
+// lock.
+claim before Store.open(_, _) { Store.open never called }
+claim never uses io.Folder.lock except [Store.open]
+claim never uses Clock.now except [Store.open]
+
+// There's no other way to change a file. In particular, none is ever overwritten.
 claim never uses files except [
   files.read,
   io.make_folders,

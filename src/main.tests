@@ -1,5 +1,6 @@
 // These tests run the real main on a simulated machine.
 import io
+import sim
 import server/scenarios {
   CommandResult, check_all_or_nothing, check_concurrent, main_host, move_clock, power_loss,
   read_file, run_command, start_command, write_file,
@@ -263,6 +264,29 @@ test "of two first publications at once, one wins" with scenarios {
     check_concurrent("init store before after", "init store other --date 2025-01-01", reads: [
       "periods store",
     ])
+  })
+}
+
+test "a writer that midnight overtakes never changes an answer about the day that ended"
+    with scenarios {
+  with_store(() => {
+    move_clock(24h)
+    question = "periods store --known 2026-06-02"
+    operation = each(1..=100)
+    (report, answer) = sim.pause_at_file_operation(
+      operation,
+      1s,  // After a long wait for the lock, the reader would say so on standard error.
+      () => output("amend store relief"),
+      _ => {
+        move_clock(24h)
+        output(question)
+      },
+    )
+
+    if operation == 1 { expect report.starts_with("published 2026-06-03\n") }
+    if operation == 100 { expect answer is none }  // So no operation was left out.
+    if answer is some(given) { expect output(question) == given }
+    expect output("show store 2024-01-01").contains("rate basic 15%")
   })
 }
 

@@ -28,6 +28,20 @@ pub fn Store.open_or_create(path: Path) -> Store {
 }
 
 pub fn Store.open(path: Path, access: Access) -> Store {
+  // The day and the dates are both found out under the lock.
+  claim before Clock.now() { io.Folder.lock(shared: access == :reading) returned _ }
+  claim before io.Folder.list_names(_, _) { io.Folder.lock(shared: access == :reading) returned _ }
+  claim if succeeds {
+    last Clock.now returned now and result.today == time.date(now).day_number()
+  }
+
+  // The store keeps that lock, and it's the lock of the store's own folder.
+  claim if succeeds {
+    any io.Folder.lock(locked, _, _) returned held {
+      identical(locked, result.folder) and identical(held, result._lock)
+    }
+  }
+
   folder = match access {
     :reading => io.Folder.open_to_read(path)
     :writing => io.Folder.open_to_edit(path)
