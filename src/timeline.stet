@@ -1,12 +1,14 @@
 // Periods that cover the whole calendar, and the values that apply in each.
 import ./amendment { Amendment }
 import ./days { Day, Span, first_day, last_day }
-import ./values { Label, Value, have_same_labels }
+import ./values { Label, Value, have_same_labels, same_labels }
 
 pub data Period { span: Span, values: List<Value> }
 
 pub type Timeline { pub readonly periods: List<Period> }
   claim ends_before(@periods, last_day + 1)
+  claim all_labeled_as(@periods, @periods[0].values)
+  claim is_merged(@periods)
 
 // Whether the periods run from the calendar's first day to the day before `end`, each starting on
 // the day after the one before it.
@@ -15,6 +17,26 @@ spec fn ends_before(periods: [Period], end: Int) -> Bool {
   periods[0].span.first == first_day
     and periods[periods.size - 1].span.last + 1 == end
     and every at in 1..periods.size { periods[at].span.first == periods[at - 1].span.last + 1 }
+}
+
+// Whether each period lists the same names as `values`, in the same order.
+spec fn all_labeled_as(periods: [Period], values: [Value]) -> Bool {
+  every period in periods { same_labels(period.values, values) }
+}
+
+// Whether no two neighbors say the same.
+spec fn is_merged(periods: [Period]) -> Bool {
+  every at in 1..periods.size { periods[at].values != periods[at - 1].values }
+}
+
+spec fn count_on(periods: [Period], day: Int) -> Int {
+  periods.count(period => period.span.first <= day <= period.span.last)
+}
+
+// What a set of period files has to be, in whatever order they're given.
+spec fn is_timeline(periods: [Period]) -> Bool {
+  (every day: Day { count_on(periods, day) == 1 })
+    and every period in periods { all_labeled_as(periods, period.values) }
 }
 
 // The values of the last period that has started by `day`.
@@ -39,8 +61,37 @@ Flaw is Shown {
 
 // Makes a timeline of periods that are in any order. Neighbors that say the same become one period.
 pub fn Timeline.of(periods: [Period]) -> Timeline {
+  claim succeeds == is_timeline(periods)
+
+  // Each day has the values that its own period gave it.
+  claim if succeeds {
+    every period in periods {
+      every day in period.span.first..=period.span.last {
+        values_on(result.periods, day) == period.values
+      }
+    }
+  }
+
   var joined = List<Period>(), next_day = first_day
-  for period in periods.sorted_by(period => period.span.first) {
+  in_order = periods.sorted_by(period => period.span.first)
+  prove every day: Day { count_on(in_order, day) == count_on(periods, day) }
+  for at, period in in_order {
+    invariant ends_before(joined, next_day) and is_merged(joined)
+    invariant ends_before(in_order[..at], next_day)
+    invariant (at == 0) == (joined.size == 0)
+    invariant at == 0 or all_labeled_as(joined, in_order[0].values)
+    invariant every done in 0..at { same_labels(in_order[done].values, in_order[0].values) }
+    invariant every done in 0..at { in_order[done].span.last < next_day }
+    invariant every day: Day {
+      count_on(in_order[..at], day) == if day < next_day { 1 } else { 0 }
+    }
+
+    invariant every done in 0..at {
+      every day in in_order[done].span.first..=in_order[done].span.last {
+        values_on(joined, day) == in_order[done].values
+      }
+    }
+
     Span { first, last } = period.span
     if first > next_day { fail Flaw.gap(Span { first: next_day, last: first - 1 }) }
     if first < next_day {
@@ -63,6 +114,11 @@ pub fn Timeline.of(periods: [Period]) -> Timeline {
 fn append(edit periods: List<Period>, next: Period) {
   proved require ends_before(periods, next.span.first)
   claim ends_before(periods, next.span.last + 1)
+  claim if is_merged(old periods) { is_merged(periods) }
+  claim every period in periods {
+    period.values == next.values or any was in old periods { was.values == period.values }
+  }
+
   claim every day: Day {
     values_on(periods, day)
       == if day >= next.span.first { next.values } else { values_on(old periods, day) }
@@ -80,7 +136,7 @@ pub data UnknownLabel { label: Label }
 // Cuts each period into its parts before, within and after the amendment's dates, and changes the
 // part within.
 pub fn Timeline.amended(self, amendment: Amendment) -> Timeline {
-  claim succeeds == amendment.only_names(@periods[0].values)
+  claim every period in @periods { succeeds == amendment.only_names(period.values) }
   claim if succeeds {
     every day: Day {
       amendment.turns(values_on(@periods, day), values_on(result.periods, day), day)
@@ -92,6 +148,7 @@ pub fn Timeline.amended(self, amendment: Amendment) -> Timeline {
   var periods = List<Period>()
   for at, period in @periods {
     invariant ends_before(periods, if at == 0 { first_day } else { @periods[at - 1].span.last + 1 })
+    invariant all_labeled_as(periods, @periods[0].values) and is_merged(periods)
     invariant every day: Day {
       if at > 0 and day <= @periods[at - 1].span.last {
         amendment.turns(values_on(@periods[..at], day), values_on(periods, day), day)
@@ -107,6 +164,8 @@ pub fn Timeline.amended(self, amendment: Amendment) -> Timeline {
 fn append_amended(edit periods: List<Period>, period: Period, amendment: Amendment) {
   proved require ends_before(periods, period.span.first)
   claim ends_before(periods, period.span.last + 1)
+  claim if is_merged(old periods) { is_merged(periods) }
+  claim if all_labeled_as(old periods, period.values) { all_labeled_as(periods, period.values) }
   claim every day: Day {
     if day < period.span.first { values_on(periods, day) == values_on(old periods, day) }
   }

@@ -45,6 +45,8 @@ test "an overlap is refused, even if both periods say the same" {
 test "every period lists the same names" {
   other = Period { span: span("2024-03-01", "9999-12-31"), values: [rate("higher", 40)] }
   expect Timeline.of([period("0000-01-01", "2024-02-29", 20), other]) fails :different_labels(_, _)
+  expect flaw([other, period("0000-01-01", "2024-02-29", 20)])
+    == "the periods 0000-01-01 to 2024-02-29 and 2024-03-01 to 9999-12-31 don't list the same names in the same order"
 }
 
 test "an amendment that cuts across periods splits the outer two, and merges what's now the same" {

@@ -54,6 +54,12 @@ pub fn find_disorder(values: [Value]) -> Disorder? {
   none
 }
 
+pub spec fn same_labels(one: [Value], other: [Value]) -> Bool {
+  one.map(value => value.label) == other.map(value => value.label)
+}
+
 pub fn have_same_labels(one: [Value], other: [Value]) -> Bool {
+  claim result == same_labels(one, other)
+
   one.size == other.size and every at in 0..one.size { one[at].label == other[at].label }
 }
