@@ -1,10 +1,19 @@
 // What an amendment is, and what it does to one period.
 import ./days { Span }
-import ./values { Amount, Label, Value }
+import ./values { Amount, Label, Value, has_no_repeats }
 
 pub data Amendment { span: Span, amounts: Map<Label, Amount> }
 
 pub fn Amendment.of(span: Span, values: [Value]) -> Amendment {
+  claim result.span == span
+  claim every label: Label {
+    result.amounts.has(label) == values.any(value => value.label == label)
+  }
+
+  claim if has_no_repeats(values) {
+    every value in values { result.amounts.get(value.label) == value.amount }
+  }
+
   Amendment { span, amounts: Map.of(values, value => (value.label, value.amount)) }
 }
 

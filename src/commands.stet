@@ -1,13 +1,12 @@
 // What each command does. Each returns its output, so that the store is unlocked before a slow
 // reader gets any of it.
 import io
-import ./amendment { Amendment }
 import ./days { Day }
 import ./publication { Publication }
 import ./rule_file
 import ./store { Access, Store }
-import ./timeline { Period, Timeline, UnknownLabel }
-import ./values { Label }
+import ./timeline { Inapplicable, Period, Timeline }
+import ./values { Label, has_no_repeats }
 
 pub type Refusal =
   | invalid_file(file: Text, rule_file.Invalid)
@@ -31,6 +30,8 @@ Refusal is Shown {
 }
 
 fn read_rule_file(path: Path) -> Period {
+  claim if succeeds { has_no_repeats(result.values) }
+
   // A reader takes a pipe too. Bytes that aren't UTF-8 can only pass inside a comment.
   text = io.reader(path).read_all().utf8_lossy()
   rule_file.parse(text) catch invalid { fail Refusal.invalid_file("{path}", invalid) }
@@ -65,13 +66,8 @@ pub fn amend(path: Path, files: [Path], date: Day?, is_dry_run: Bool) -> Text {
   store = open_started(path, if is_dry_run { :reading } else { :writing })
   latest = store.latest() else panic("a started store has a publication")
 
-  var timeline = latest.timeline
-  for at, change in changes {
-    timeline = timeline.amended(
-      Amendment.of(change.span, change.values)
-    ) catch UnknownLabel { label } {
-      fail Refusal.unknown_label("{files[at]}", label)
-    }
+  timeline = latest.timeline.amended_by(changes) catch Inapplicable { position, label } {
+    fail Refusal.unknown_label("{files[position]}", label)
   }
 
   if timeline == latest.timeline { return nothing_to_publish(latest) }

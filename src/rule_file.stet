@@ -7,7 +7,7 @@
 //     threshold allowance 12570
 import ./days { Day, Span, first_day, last_day }
 import ./timeline { Period }
-import ./values { Amount, Kind, Label, Value }
+import ./values { Amount, Kind, Label, Value, has_no_repeats }
 
 pub table Mistake | message: Str {
   unknown_line    | "expected `from DATE`, `until DATE`, `rate NAME PERCENT%` or `threshold NAME AMOUNT`"
@@ -33,6 +33,8 @@ Invalid is Shown {
 type Draft { first: Day? = none, last: Day? = none, amounts: Map<Label, Amount> = Map() }
 
 pub fn parse(text: Str) -> Period {
+  claim if succeeds { result.values.size > 0 and has_no_repeats(result.values) }
+
   var draft = Draft {}
   for at, line in text.trim_prefix("\u{feff}").lines() {
     (content, _) = line.cut('#')

@@ -1,7 +1,7 @@
 // Periods that cover the whole calendar, and the values that apply in each.
 import ./amendment { Amendment }
 import ./days { Day, Span, first_day, last_day }
-import ./values { Label, Value, have_same_labels, same_labels }
+import ./values { Amount, Label, Value, has_no_repeats, have_same_labels, same_labels }
 
 pub data Period { span: Span, values: List<Value> }
 
@@ -35,6 +35,7 @@ spec fn count_on(periods: [Period], day: Int) -> Int {
 
 // What a set of period files has to be, in whatever order they're given.
 spec fn is_timeline(periods: [Period]) -> Bool {
+  opaque
   (every day: Day { count_on(periods, day) == 1 })
     and every period in periods { all_labeled_as(periods, period.values) }
 }
@@ -159,6 +160,61 @@ pub fn Timeline.amended(self, amendment: Amendment) -> Timeline {
   }
 
   Timeline { periods }
+}
+
+// The amount that `value` has on `day` after these amendment files: that of the last one that names
+// both it and the day, or else its own.
+spec fn amount_after(changes: [Period], day: Int, value: Value) -> Amount {
+  change = changes.last() else return value.amount
+  if change.span.first <= day <= change.span.last
+      and change.values.first_where(named => named.label == value.label) is some(named) {
+    named.amount
+  } else {
+    amount_after(changes[..changes.size - 1], day, value)
+  }
+}
+
+// Whether `now` is this timeline with these amendment files, and with no other difference.
+pub spec fn Timeline.becomes(self, changes: [Period], now: Timeline) -> Bool {
+  opaque
+  every day: Day {
+    (had, has) = (values_on(@periods, day), values_on(now.periods, day))
+    has.size == had.size and every at in 0..had.size {
+      has[at].label == had[at].label and has[at].amount == amount_after(changes, day, had[at])
+    }
+  }
+}
+
+// Whether the timeline has each name in this amendment file.
+spec fn Timeline.knows(self, change: Period) -> Bool {
+  opaque
+  every named in change.values {
+    any value in @periods[0].values { value.label == named.label }
+  }
+}
+
+// The amendment at this position names something that the rules don't have.
+pub data Inapplicable { position: Size, label: Label }
+
+// Applies what some amendment files say, in order.
+pub fn Timeline.amended_by(self, changes: [Period]) -> Timeline {
+  proved require every change in changes { has_no_repeats(change.values) }
+  claim succeeds == every change in changes { @knows(change) }
+  claim if succeeds { @becomes(changes, result) }
+
+  var timeline = self
+  for position, change in changes {
+    invariant @becomes(changes[..position], timeline)
+    invariant same_labels(timeline.periods[0].values, @periods[0].values)
+    invariant every done in changes[..position] { @knows(done) }
+
+    amendment = Amendment.of(change.span, change.values)
+    timeline = timeline.amended(amendment) catch UnknownLabel { label } {
+      fail Inapplicable { position, label }
+    }
+  }
+
+  timeline
 }
 
 fn append_amended(edit periods: List<Period>, period: Period, amendment: Amendment) {

@@ -82,6 +82,19 @@ test "a misspelled name is refused, and so is a rate that's called a threshold" 
   ])) fails UnknownLabel { label: unknown.label }
 }
 
+test "of several amendments the last one wins, and the first with an unknown name is reported" {
+  timeline = Timeline.of([period("0000-01-01", "9999-12-31", 20)])
+  (wide, narrow) = (period("0000-01-01", "2024-12-31", 1), period("2024-01-01", "2024-12-31", 2))
+  rest = period("2025-01-01", "9999-12-31", 20)
+  expect timeline.amended_by([]) == timeline
+  expect timeline.amended_by([narrow, wide]).periods == [wide, rest]
+  expect timeline.amended_by([wide, narrow]).periods
+    == [period("0000-01-01", "2023-12-31", 1), narrow, rest]
+
+  typo = Period { ..wide, values: [rate("basik", 1)] }
+  expect timeline.amended_by([wide, typo, typo]) fails Inapplicable { position: 1, .. }
+}
+
 // The model has a row for each of ten days. The first and the last stand for the rest of the
 // calendar.
 type InnerDay = Int where 1 <= it <= 8

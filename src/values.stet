@@ -54,6 +54,8 @@ pub fn find_disorder(values: [Value]) -> Disorder? {
   none
 }
 
+pub spec fn has_no_repeats(values: [Value]) -> Bool { values.all_distinct(value => value.label) }
+
 pub spec fn same_labels(one: [Value], other: [Value]) -> Bool {
   one.map(value => value.label) == other.map(value => value.label)
 }
