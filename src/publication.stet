@@ -86,6 +86,10 @@ Damaged is Shown {
 
 // Reads the files that were found under `date`, and checks them as if they were new.
 pub fn Publication.from_files(date: Day, files: Files) -> Publication {
+  claim if succeeds {
+    result.stamp.date == date and result.stamp == Stamp.from_files(date, files)
+  }
+
   manifest = read_manifest(date, files)
   for name, _ in manifest.sha256 {
     if not files.has(name) { fail Damaged { date, reason: "{name} is missing" } }

@@ -18,6 +18,7 @@ pub type Store {
   pub readonly dates: List<Day>,
   pub readonly today: Day,
 }
+  claim @dates.is_sorted()
 
 // Readers share the store, and a writer has it alone.
 pub type Access = reading | writing
@@ -42,6 +43,13 @@ pub fn Store.open(path: Path, access: Access) -> Store {
     }
   }
 
+  // The publications are just the entries whose names are dates.
+  claim if succeeds {
+    last io.Folder.list_names(path: "") returned names and every date: Day {
+      result.dates.has(date) == names.any(name => days.read(name) == date)
+    }
+  }
+
   folder = match access {
     :reading => io.Folder.open_to_read(path)
     :writing => io.Folder.open_to_edit(path)
@@ -62,6 +70,13 @@ pub fn Store.open(path: Path, access: Access) -> Store {
 }
 
 fn Store.load(self, date: Day) -> Publication {
+  claim if succeeds {
+    result.stamp.date == date
+      and last Store.read_files(name: days.text(date)) returned files
+      and last Publication.from_files(date: date, files: files) returned loaded
+      and result == loaded
+  }
+
   Publication.from_files(date, @read_files(days.text(date), publication.is_part))
 }
 
@@ -75,10 +90,25 @@ fn Store.read_files(self, name: Str, is_wanted: fn(Str) -> Bool) -> Files {
   files
 }
 
-pub fn Store.latest(self) -> Publication? { @load(try @dates.last()) }
+// Whether `found` is the publication that was read from the folder of `date`, or both are none.
+spec fn was_loaded(found: Publication?, date: Day?) -> Bool {
+  if date is some(day) {
+    last Store.load(date: day) returned loaded and found == loaded and loaded.stamp.date == day
+  } else {
+    found is none
+  }
+}
+
+pub fn Store.latest(self) -> Publication? {
+  claim if succeeds { was_loaded(result, @dates.max()) }
+
+  @load(try @dates.last())
+}
 
 // Returns the publication that was the latest at the end of the day `known`.
 pub fn Store.as_known_on(self, known: Day) -> Publication? {
+  claim if succeeds { was_loaded(result, known_on(@dates, known)) }
+
   // If someone has removed the right publication, only the next one can tell.
   if @dates.first_where(date => date > known) is some(next) {
     manifest = @read_files(days.text(next), file => file == publication.manifest_name)
