@@ -10,11 +10,13 @@
 1. In every publication, each day of the calendar is in exactly one period.
 2. In every published period, each threshold is above the ones before it.
 3. An amendment changes the values that it names, on the days that it names, and nothing else.
-4. A later publication never changes an answer about what was known earlier.
+4. A publication never changes what was known on a day before its own date, and its date is after that of every earlier publication. Unless it's made on the store's first day, it's dated today, so it changes no answer about a day that has ended. On that first day it may be backdated, and then it changes what was known from its date on, even where that answer was already given.
 5. A publication appears whole or not at all, whatever crashes, and one that was reported as published is never lost.
 6. Recovery discards only unfinished publications.
 
 ## Other rules
+- The store's first day, on which it counts as created, is the day by the clock on which its first publication was made, whatever that one's `--date`.
+- A command's "today" is the day on which it gets the store's lock, even if it finishes after midnight.
 - "As known on" a date means at the end of that day. So an answer about today can change until today has a publication, and a known date in the future is refused.
 - The calendar runs from 0000-01-01 to 9999-12-31.
 - Neighboring periods with the same values are published as one.

@@ -58,10 +58,21 @@ pub proof fn published_days_are_settled(history: History, date: Day, today: Day,
   }
 }
 
-// After the store's first day, what was known on any day that has ended is settled too.
+// That limit is exact: from its own date on, the new publication is what was known, even if it's
+// backdated and those days have been asked about.
+pub proof fn later_days_change(history: History, date: Day, today: Day, later: [Day]) {
+  require history.allows(date, today), is_permutation(later, history.dates + [date])
+  claim every known: Day {
+    if known >= date {
+      known_on(later, known) == date and known_on(history.dates, known) != date
+    }
+  }
+}
+
+// Except on the store's first day, what was known on any day that has ended is settled too.
 pub proof fn past_days_are_settled(history: History, date: Day, today: Day, later: [Day]) {
   require history.allows(date, today), is_permutation(later, history.dates + [date])
-  require today > history.created
+  require today != history.created
   claim every known: Day {
     if known < today { known_on(later, known) == known_on(history.dates, known) }
   }

@@ -173,15 +173,43 @@ test "a date has one publication, and repeating an amendment changes nothing" wi
   })
 }
 
+fn backdated() -> CommandResult {
+  failure(1, "a publication can be dated in the past only on the day that the store is created")
+}
+
 test "nothing can be backdated after the store's first day" with scenarios {
   with_store(() => {
-    backdated =
-      failure(1, "a publication can be dated in the past only on the day that the store is created")
     move_clock(48h)
-    expect run_command("amend store relief --date 2026-06-02") == backdated
+    expect run_command("amend store relief --date 2026-06-02") == backdated()
     expect output("amend store relief").starts_with("published 2026-06-03\n")
     move_clock(48h)
-    expect run_command("amend store rise --date 2026-06-04") == backdated
+    expect run_command("amend store rise --date 2026-06-04") == backdated()
+  })
+}
+
+test "however many publications there are, backdating stays closed" with scenarios {
+  with_three_publications(() => {
+    for percent in 1..=4 {
+      move_clock(48h)
+      write_file("next", "rate basic {percent}%\n")
+      yesterday = "2026-06-0{2 * percent}"
+      for option in ["", "--dry-run"] {
+        expect run_command("amend store next --date {yesterday} {option}") == backdated()
+      }
+
+      _ = output("amend store next")
+    }
+  })
+}
+
+test "on the store's first day, a backdated publication changes what was known from its date on"
+    with scenarios {
+  with_store(() => {
+    expect output("show store 2024-05-01 --known 2025-01-01").contains("basic 20%")
+    _ = output("amend store relief --date 2024-09-01")
+    expect output("show store 2024-05-01 --known {each("2024-09-01", "2025-01-01")}")
+      .contains("basic 15%")
+    expect output("show store 2024-05-01 --known 2024-08-31").contains("basic 20%")
   })
 }
 

@@ -137,6 +137,15 @@ fn Store.check_previous(self, stamp: Stamp) {
   fail Damaged { date: stamp.date, reason: "it follows {neighbor}, which its manifest contradicts" }
 }
 
+// Whether `day` is the store's first day: today if it's empty, or else as its latest manifest says.
+spec fn was_created_on(store: Store, day: Day) -> Bool {
+  if store.dates.max() is some(latest) {
+    last Store.load(date: latest) returned loaded and loaded.stamp.store_created == day
+  } else {
+    day == store.today
+  }
+}
+
 // Checks the date and the timeline, and returns what would be published.
 pub fn Store.prepare(self, date: Day, take timeline: Timeline) -> Publication {
   claim if succeeds {
@@ -147,7 +156,35 @@ pub fn Store.prepare(self, date: Day, take timeline: Timeline) -> Publication {
     date <= @today and every earlier in @dates { earlier < date }
   }
 
-  claim if succeeds { History.refusal(date: date, today: @today) returned none }
+  claim if succeeds { result.stamp.previous == @dates.max() }
+
+  // The first publication records the day on which it's made, and each later one copies that.
+  claim if succeeds { was_created_on(self, result.stamp.store_created) }
+
+  // That day is the one that decides whether the date is allowed, and an allowed date isn't
+  // refused.
+  claim if succeeds {
+    History { dates: @dates, created: result.stamp.store_created }.allows(date, @today)
+  }
+
+  claim if fails history.Refusal(_) {
+    every created: Day {
+      if was_created_on(self, created) {
+        not History { dates: @dates, created }.allows(date, @today)
+      }
+    }
+  }
+
+  // The harm: on any other day, what was known on a day that has ended must stay as it was.
+  claim if succeeds and @today != result.stamp.store_created {
+    every known: Day {
+      every later: List<Day> {
+        if known < @today and is_permutation(later, @dates + [date]) {
+          known_on(later, known) == known_on(@dates, known)
+        }
+      }
+    }
+  }
 
   created = @latest()?.stamp.store_created else @today
   if History { dates: @dates, created }.refusal(date, @today) is some(refusal) { fail refusal }
