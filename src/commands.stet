@@ -2,6 +2,7 @@
 // reader gets any of it.
 import io
 import ./days { Day }
+import ./history { known_on }
 import ./publication { Publication }
 import ./rule_file
 import ./store { Access, Store }
@@ -31,10 +32,30 @@ Refusal is Shown {
 
 fn read_rule_file(path: Path) -> Period {
   claim if succeeds { has_no_repeats(result.values) }
+  claim if succeeds {
+    io.reader(path) returned _
+      and last io.Reader.read_all returned contents
+      and last rule_file.parse(text: contents.utf8_lossy()) returned parsed
+      and result == parsed
+  }
 
   // A reader takes a pipe too. Bytes that aren't UTF-8 can only pass inside a comment.
   text = io.reader(path).read_all().utf8_lossy()
   rule_file.parse(text) catch invalid { fail Refusal.invalid_file("{path}", invalid) }
+}
+
+fn read_rule_files(files: [Path]) -> List<Period> {
+  claim if succeeds {
+    result.size == files.size and every at, period in result {
+      any read_rule_file(path) returned found { path == files[at] and found == period }
+    }
+  }
+
+  claim if succeeds {
+    every period in result { has_no_repeats(period.values) }
+  }
+
+  files.map(file => read_rule_file(file))
 }
 
 // An init that's cut short may leave an empty folder or none, so both get the same answer.
@@ -48,7 +69,24 @@ fn open_started(path: Path, access: Access) -> Store {
 }
 
 pub fn init(path: Path, files: [Path], date: Day?) -> Text {
-  timeline = Timeline.of(files.map(file => read_rule_file(file)))
+  // It publishes just what the files say, under the date that was asked for, in an empty store.
+  claim before Store.publish(into, dated, rules) {
+    into.dates.is_empty()
+      and dated == (date else into.today)
+      and last read_rule_files(files) returned given
+      and rules == Timeline.of(given)
+  }
+
+  // If it succeeds without publishing, the latest publication already says that.
+  claim if succeeds and Store.publish never called {
+    last read_rule_files(files) returned given
+      and last Store.latest returned some(found)
+      and found.timeline == Timeline.of(given)
+  }
+
+  claim if succeeds { Store.publish never failed }
+
+  timeline = Timeline.of(read_rule_files(files))
   store = Store.open_or_create(path)
   if store.latest() is some(latest) {
     // The same command again, as after a crash that hid whether it had finished.
@@ -59,10 +97,30 @@ pub fn init(path: Path, files: [Path], date: Day?) -> Text {
   report(store.publish(date else store.today, timeline))
 }
 
+spec fn is_latest_amended(files: [Path], rules: Timeline) -> Bool {
+  last read_rule_files(files) returned changes
+    and last Store.latest returned some(latest)
+    and latest.timeline.becomes(changes, rules)
+}
+
 // The amendments are applied in order, and only their result has to have rising thresholds.
 pub fn amend(path: Path, files: [Path], date: Day?, is_dry_run: Bool) -> Text {
+  // It publishes the latest rules with just these amendments, under the date that was asked for.
+  claim before Store.publish(into, dated, rules) {
+    not is_dry_run and dated == (date else into.today) and is_latest_amended(files, rules)
+  }
+
+  // If it succeeds without publishing, it's a dry run, or the amendments change nothing.
+  claim if succeeds and not is_dry_run and Store.publish never called {
+    last Store.latest returned some(found) and is_latest_amended(files, found.timeline)
+  }
+
+  claim if succeeds { Store.publish never failed }
+
+  claim before Store.open(_, access) { (access == :reading) == is_dry_run }
+
   // The files are read before the store is locked, since one may be a pipe that keeps us waiting.
-  changes = files.map(file => read_rule_file(file))
+  changes = read_rule_files(files)
   store = open_started(path, if is_dry_run { :reading } else { :writing })
   latest = store.latest() else panic("a started store has a publication")
 
@@ -89,11 +147,22 @@ fn report(published: Publication) -> Text {
 }
 
 pub fn show(path: Path, day: Day, known: Day?) -> Text {
+  // It prints the period that has the day, in the publication that was known then.
+  claim if succeeds {
+    last known_publication(path, known) returned found
+      and result
+        == "# published {days.text(found.stamp.date)}\n{rule_file.format(found.timeline.period_on(day))}"
+  }
+
   published = known_publication(path, known)
   "# published {days.text(published.stamp.date)}\n{rule_file.format(published.timeline.period_on(day))}"
 }
 
 pub fn periods(path: Path, known: Day?) -> Text {
+  claim if succeeds {
+    last known_publication(path, known) returned found and result == all_periods("published", found)
+  }
+
   all_periods("published", known_publication(path, known))
 }
 
@@ -103,6 +172,22 @@ fn all_periods(verb: Str, shown: Publication) -> Text {
 }
 
 fn known_publication(path: Path, asked: Day?) -> Publication {
+  claim if succeeds {
+    any Store.as_known_on(opened, day) returned found {
+      found == result
+        and day == (asked else opened.today)
+        and day <= opened.today
+        and result.stamp.date == known_on(opened.dates, day)
+    }
+  }
+
+  // It only says that nothing was known if that's so.
+  claim if fails Refusal.nothing_known(day) {
+    any Store.as_known_on(opened, _) returned _ {
+      day == (asked else opened.today) and known_on(opened.dates, day) is none
+    }
+  }
+
   store = open_started(path, :reading)
   known = asked else store.today
   if known > store.today { fail Refusal.not_known_yet(known) }

@@ -201,6 +201,7 @@ pub fn Store.publish(take self, date: Day, take timeline: Timeline) -> Publicati
       and last Store.read_files(name: unfinished) returned found
       and last Publication.from_files(date: date, files: found) returned written
       and written == prepared
+      and written.timeline == old timeline
   }
 
   claim before io.Folder.rename_new(_, _, _, _, _) {
@@ -208,7 +209,11 @@ pub fn Store.publish(take self, date: Day, take timeline: Timeline) -> Publicati
   }
 
   claim before io.Folder.create_new(_, _, _, _, _) { io.Folder.sync_tree never called }
+  claim before io.File.add(_, _) { io.Folder.sync_tree never called }
   claim if succeeds { io.Folder.rename_new returned _ }
+  claim if succeeds {
+    result.stamp.date == date and result.timeline == old timeline
+  }
 
   prepared = @prepare(date, timeline)
   _ = @discard_unfinished()
