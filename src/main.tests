@@ -5,6 +5,7 @@ import server/scenarios {
   CommandResult, check_all_or_nothing, check_concurrent, main_host, move_clock, power_loss,
   read_file, run_command, start_command, write_file,
 }
+import ./model { Change, Model, Outcome, Row, june, slot_dates }
 
 const before =
   "until 2024-04-05\nrate basic 20%\nthreshold allowance 12000\nthreshold higher 50000\n"
@@ -377,4 +378,103 @@ test "a reader that goes away ends the tool quietly" with scenarios {
     process.close_output()
     expect process.wait_for_exit(1m) == 141 and process.stderr() == ""
   })
+}
+
+// A drawn history starts on 2026-06-06. A step waits for some days, and then runs one command.
+const start_day = 6
+
+type Wait = Int where 0 <= it <= 2
+type DaysBack = Int where -1 <= it <= 4
+type Action = amend(Change, Change?) | dry_run(Change) | init([Row; 4]) | recover
+data Step { wait: Wait, action: Action, days_back: DaysBack? }
+
+fn outcome_of(arguments: Str) -> Outcome {
+  ran = run_command(arguments)
+  if ran.exit_code == 1 { return :refused }
+  expect ran.exit_code == 0
+  if ran.stdout.starts_with("nothing to publish") { :unchanged } else { :published }
+}
+
+// Takes the step in both the program and the model.
+fn take_step(edit model: Model, step: Step) {
+  move_clock(24h * step.wait)
+  model.today += step.wait
+  date = model.today - (step.days_back else 0)
+  option = if step.days_back is none { "" } else { "--date {june(date)}" }
+  match step.action {
+    :init(rows) => {
+      for at, row in rows { write_file("p{at}", row.file(at, at)) }
+      expect outcome_of("init store p2 p0 p3 p1 {option}") == model.init(rows, date)
+    }
+    :amend(first, second) => {
+      var changes: List<Change> = [first]
+      if second is some(change) { changes.push(change) }
+      for at, change in changes { write_file("a{at}", change.file()) }
+      files = if second is none { "a0" } else { "a0 a1" }
+      expect outcome_of("amend store {files} {option}") == model.amend(changes, date)
+    }
+    :dry_run(change) => {
+      write_file("a0", change.file())
+      var discarded = copy model
+      expect outcome_of("amend store a0 --dry-run {option}") == discarded.amend([change], date)
+    }
+    :recover => {
+      write_file(leftover, "rate bas")
+      expect output("recover store") == "discarded an unfinished publication\n"
+    }
+  }
+}
+
+// Asks about every pair of dates after each step.
+fn check_history(steps: [Step]) {
+  with_tool(() => {
+    move_clock(24h * (start_day - 1))
+    var model = Model.new(start_day), settled = Map<Text, CommandResult>()
+    for step in steps {
+      take_step(edit model, step)
+      for known in 1..=model.today + 1 {
+        for slot in 0..=3 {
+          question = "show store {slot_dates[slot]} --known {june(known)}"
+          answer = run_command(question)
+          if model.show(slot, known) is some(text) {
+            expect answer == CommandResult { stdout: text }
+          } else {
+            expect answer.exit_code == 1 and answer.stdout == ""
+          }
+
+          // Whatever the model says, an answer about a day that has ended is given for good.
+          if settled.get(question) is some(earlier) { expect answer == earlier }
+          if model.first_day is some(first) and model.today > first and known < model.today {
+            settled[question] = answer
+          }
+        }
+      }
+    }
+  })
+}
+
+test "on both dates, any history of commands agrees with a model" (
+  first: [Row; 4],
+  days_back: DaysBack?,
+  later: [Step; 8],
+) with scenarios {
+  set_time_limit(120s)
+  var steps: List<Step> = [Step { wait: 0, action: :init(first), days_back }]
+  steps.extend(later)
+  check_history(steps)
+}
+
+// Most of the steps above are refused, so here each day has an amendment that's nearly always
+// valid.
+test "on both dates, a long history of publications agrees with a model" (changes: [Change; 8])
+    with scenarios {
+  set_time_limit(120s)
+  row = Row { rate: 0, low: 0, top: 3 }
+  var steps: List<Step> = [Step { wait: 0, action: :init([row; 4]), days_back: 2 }]
+  for at, change in changes {
+    action = Action.amend(Change { ..change, rate: (at + 1) % 3 }, none)
+    steps.push(Step { wait: 1, action, days_back: none })
+  }
+
+  check_history(steps)
 }
