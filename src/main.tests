@@ -350,6 +350,33 @@ test "an edited publication gives no answer, and the others still do" with scena
   })
 }
 
+test "a period file that's added to a publication is damage, and other files aren't"
+    with scenarios {
+  with_store(() => {
+    known_then = output("periods store")
+    write_file("store/2024-03-01/notes.txt", "mine")
+    write_file("store/2024-03-02.bak/notes.rules", "mine")
+    expect output("periods store") == known_then
+    write_file("store/2024-03-01/extra.rules", relief)
+    expect run_command(each("verify store", "periods store", "amend store rise")) == failure(
+      3,
+      "the publication of 2024-03-01 is damaged: extra.rules isn't as it was published",
+    )
+  })
+}
+
+test "a question gets no answer if its manifest or the next one is damaged" with scenarios {
+  with_three_publications(() => {
+    write_file("store/2025-01-01/manifest.json", "\{")
+    refused = run_command("periods store --known {each("2024-12-31", "2025-01-01")}")
+    expect refused.exit_code == 3 and refused.stdout == ""
+    expect refused.stderr.starts_with(
+      "taxrules: the publication of 2025-01-01 is damaged: manifest.json: "
+    )
+    expect output("periods store").starts_with("# published 2026-06-01")
+  })
+}
+
 test "a removed publication isn't answered for by the one before it" with scenarios {
   with_three_publications(() => {
     date = each("2024-03-01", "2025-01-01")

@@ -67,3 +67,18 @@ test "files that match their manifest are still checked" {
   files[early] = copy forged.bytes
   expect damage(files) == "no period covers 2025-04-05 to 2025-04-05"
 }
+
+test "whichever byte is damaged, no other rules are read" {
+  published = sample(60)
+  intact = published.files()
+  for name, contents in intact {
+    for at, byte in contents {
+      var files = copy intact
+      files[name][at] = byte ^ 1
+      loaded = Publication.from_files(published.stamp.date, files) catch Damaged { .. } { continue }
+
+      // The manifest has no checksum, so its other two dates may have changed.
+      expect name == manifest_name and loaded.timeline == published.timeline
+    }
+  }
+}

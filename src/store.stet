@@ -43,6 +43,11 @@ pub fn Store.open(path: Path, access: Access) -> Store {
     }
   }
 
+  // Whatever a killed writer had committed is on the disk before anyone learns of it.
+  claim before io.Folder.list_names(_, _) {
+    after io.Folder.lock(_, _, _) returned _ { io.Folder.sync(path: "") returned _ }
+  }
+
   // The publications are just the entries whose names are dates.
   claim if succeeds {
     last io.Folder.list_names(path: "") returned names and every date: Day {

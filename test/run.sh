@@ -18,3 +18,9 @@ echo 'rate basic 22%' > waits
 code=0
 flock --shared store timeout 1 "$PROGRAM" amend store waits || code=$?
 test "$code" = 124
+
+# Readers don't wait for each other, but they do wait for a writer.
+flock --shared store timeout 20 "$PROGRAM" show store 2025-01-01 > /dev/null
+code=0
+flock --exclusive store timeout 1 "$PROGRAM" show store 2025-01-01 || code=$?
+test "$code" = 124
