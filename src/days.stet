@@ -14,10 +14,6 @@ pub fn text(day: Day) -> Text { "{time.Date.from_day_number(day)}" }
 // A publication's folder is found under its own date, and no other name is taken for that date.
 pub proof fn each_day_has_one_name(day: Day, name: Str) {
   claim (read(name) == day) == (name == text(day))
-
-  time.date_round_trip_from_day(day)
-  time.date_text_round_trip(time.Date.from_day_number(day), name)
-  if time.Date.parse(name) is some(date) { time.epoch_day_round_trip(date) }
 }
 
 // A run of days, which includes both of its ends.
