@@ -37,7 +37,7 @@ Build it with `stet build`, which writes tmp/main. Then:
 | `verify STORE` | Checks and lists every publication. |
 | `recover STORE` | Discards what an interrupted publication left. The next publication does that too. |
 
-`--date` and `--known` default to today, in UTC. A date has at most one publication. A past `--date` is for loading earlier publications, in order, and works only on the day that the store is created.
+`--date` and `--known` default to today, in UTC. A date has at most one publication. A past `--date` is for loading earlier publications, in order, and works only on the day that the store is created. Until that day ends, answers aren't final: above, `--known 2025-01-01` gives 20% before the `amend` and 17.5% after it.
 
 It exits with 1 if it refuses or has no answer, 2 for a wrong command line, and 3 if a file can't be read or written or the store is damaged. After a crash, just run the command again.
 
@@ -49,18 +49,44 @@ A publication is the folder STORE/DATE, which has its period files and a manifes
 
 ## What's proved
 
-- Each day of the calendar is in exactly one of a publication's periods.
-- Applying an amendment gives the values that it names their new amounts on its days, and leaves every other value and day as it was. It's refused only for a name that the rules don't have.
+The proofs start from what the parser made of a file, from the names that the store's folder listed, and from what the clock said. They end at the text of an answer, or at the calls that write a publication.
+
+**Periods and amendments**
+- Each day of the calendar is in exactly one of a publication's periods. They all list the same names in the same order, and no two neighbors say the same.
+- A set of periods is joined into one timeline exactly when it covers each day once, with the same names throughout. Each day then keeps the values that its file gave it.
+- After any number of amendments, a value on a day has the amount from the last one that names both, and otherwise is as it was. Applying them fails only for a name that the rules don't have.
 - Thresholds are checked whenever a publication is made or read, and that check passes exactly when they rise in every period.
-- The publication that's chosen for a known date is the latest one on or before it. Adding a publication under a date that's allowed doesn't change that choice for any earlier date. After the store's first day, it doesn't change it for any day that has ended.
-- A publication is renamed into place only after its date was checked and its files were synced, and after a check that they read back as what was prepared.
-- Files are only created in the unfinished publication, and nothing else is ever removed.
+
+**What was known earlier**
+- The first publication records the day on which it's made as the store's first day, and each later one copies that from the latest.
+- A date is allowed exactly when it's after every publication so far, and is either today or, on the store's first day, in the past.
+- A new publication doesn't change which one was known on any day before its date. Except on the store's first day, that covers every day that has ended. On that first day, a backdated one does change it, from its own date on.
+- A command locks the store once. Only then does it read the clock, and sync and list the publications.
+
+**Commands**
+- `init` publishes only the periods that its files gave, and only in an empty store. `amend` publishes only the latest rules with just its amendments, and never in a dry run. Both use the date that was asked for, or else today. If either succeeds without publishing, other than in a dry run, the latest publication already has those rules.
+- `show` and `periods` answer from the folder of the latest publication on or before the known date, and never for a known date in the future. They say that nothing had been published by then only if that's so. `show` prints the period that has the date.
+
+**Files**
+- A publication is renamed into place only after its date was checked, its files were synced and they passed the read-back check below. Nothing is written to them after the sync.
+- Files are only created in the unfinished publication, and nothing else is ever removed. Creating, renaming and removing them all come after the command has got the lock that keeps everyone else out.
+
+## What's checked at run time
+
+- Before each commit, the new files are read back, and have to give the same dates and rules. That they always will isn't proved.
+- Each time that a publication is read, its period files are checked against their checksums, and its periods and thresholds as if they were new.
 
 ## What's only tested
 
-- Reading and writing rule files, joining the first period files, and merging neighbors that say the same.
-- That the commands give the proved parts the right files, dates and clock, and print their answers.
-- That a publication is all or nothing under a simulated kill, power cut or disk failure at each file operation, and that two commands at once act as if one ran first.
-- That an edited, added or missing period file, or a missing publication, is reported in place of an answer.
+- Reading and writing rule files and manifests, gathering them from a publication's folder, and the wording of answers. The claims on `show` and `periods` use the same formatting code as the commands do.
+- Reading the command line, the exit codes, what a dry run prints, `verify`, and that `recover` does discard the unfinished publication.
+- That a valid command is carried out from end to end. Drawn histories of commands are compared with a model, by asking `show` about each day as known on each day.
+- That the lock is held until the command has finished with the store: two commands at once act as if one ran first, and a writer that midnight overtakes changes no answer.
+- That a publication is all or nothing, and isn't lost once it's reported, under a simulated kill, power cut or disk failure at each file operation.
+- That an edited, added or missing period file, an unreadable manifest or a missing publication is reported in place of an answer.
 
-The clock is trusted. The checksums catch accidents and not forgery, and nothing records a latest publication whose whole folder someone has removed.
+## What's trusted
+
+- The clock. If it's set back, a day that had ended can get a publication after all, provided that's later than the latest one.
+- That only taxrules changes a store. The checksums catch accidents and not forgery, and nothing records a latest publication whose whole folder someone has removed. A manifest has no checksum of its own, so a changed `store_created` in the latest one goes unnoticed, and allows backdating on the day that it names.
+- That other programs take a shared flock on STORE, if they need an answer to be final. Otherwise they may look just after midnight, while a writer is still finishing the previous day's publication.
