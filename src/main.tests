@@ -203,14 +203,32 @@ test "however many publications there are, backdating stays closed" with scenari
   })
 }
 
-test "on the store's first day, a backdated publication changes what was known from its date on"
+fn unsettled(known: Str) -> CommandResult {
+  failure(
+    1,
+    "what was known on {known} isn't settled until the store's first day, 2026-06-01, has ended",
+  )
+}
+
+test "on the store's first day, a past day that can still get a publication has no answer yet"
     with scenarios {
   with_store(() => {
-    expect output("show store 2024-05-01 --known 2025-01-01").contains("basic 20%")
+    known = each("2024-03-02", "2025-01-01", "2026-05-31")
+    question = "{each("show store 2024-05-01", "periods store")} --known {known}"
+    expect run_command(question) == unsettled(known)
+    move_clock(24h)
+    expect output(question).starts_with("# published 2024-03-01\n")
+  })
+}
+
+test "on the store's first day, a backdated publication is what was known from its date on"
+    with scenarios {
+  with_store(() => {
     _ = output("amend store relief --date 2024-09-01")
-    expect output("show store 2024-05-01 --known {each("2024-09-01", "2025-01-01")}")
-      .contains("basic 15%")
+    expect output("show store 2024-05-01 --known 2024-09-01").contains("basic 15%")
     expect output("show store 2024-05-01 --known 2024-08-31").contains("basic 20%")
+    move_clock(24h)
+    expect output("show store 2024-05-01 --known 2025-01-01").contains("basic 15%")
   })
 }
 
