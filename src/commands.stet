@@ -2,7 +2,7 @@
 // reader gets any of it.
 import io
 import ./days { Day }
-import ./history { known_on }
+import ./history { History, known_on }
 import ./publication { Publication }
 import ./rule_file
 import ./store { Access, Store }
@@ -178,6 +178,17 @@ fn known_publication(path: Path, asked: Day?) -> Publication {
         and day == (asked else opened.today)
         and day <= opened.today
         and result.stamp.date == known_on(opened.dates, day)
+    }
+  }
+
+  // The harm: no publication that's allowed from now on may change an answer about a day that has
+  // ended.
+  claim if succeeds {
+    any Store.as_known_on(opened, day) returned _ {
+      day == opened.today
+        or History { dates: opened.dates, created: result.stamp.store_created }.is_closed_through(
+          day, opened.today,
+        )
     }
   }
 

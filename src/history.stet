@@ -37,6 +37,15 @@ pub spec fn History.allows(self, date: Day, today: Day) -> Bool {
     and every earlier in @dates { earlier < date }
 }
 
+// Whether nothing may be published under `known` or an earlier date, today or on any later day.
+pub spec fn History.is_closed_through(self, known: Day, today: Day) -> Bool {
+  every date: Day {
+    every day: Day {
+      if day >= today and @allows(date, day) { date > known }
+    }
+  }
+}
+
 // Returns why nothing may be published under `date` today, or none if it may.
 pub fn History.refusal(self, date: Day, today: Day) -> Refusal? {
   claim (result is none) == @allows(date, today)

@@ -489,7 +489,9 @@ fn check_history(steps: [Step]) {
 
           // Whatever the model says, an answer about a day that has ended is given for good.
           if settled.get(question) is some(earlier) { expect answer == earlier }
-          if model.first_day is some(first) and model.today > first and known < model.today {
+          is_answer = answer.exit_code == 0 or answer.stderr.contains("nothing had been published")
+          is_after_first_day = model.first_day is some(first) and model.today > first
+          if known < model.today and (is_answer or is_after_first_day) {
             settled[question] = answer
           }
         }
@@ -521,5 +523,23 @@ test "on both dates, a long history of publications agrees with a model" (change
     steps.push(Step { wait: 1, action, days_back: none })
   }
 
+  check_history(steps)
+}
+
+// Nor do they often load several publications on the first day, so here each of its past days may
+// get one.
+test "on both dates, a history that's loaded on the first day agrees with a model" (
+  changes: [Change?; 4],
+) with scenarios {
+  set_time_limit(120s)
+  row = Row { rate: 0, low: 0, top: 3 }
+  var steps: List<Step> = [Step { wait: 0, action: :init([row; 4]), days_back: 4 }]
+  for at, change in changes {
+    if change is some(drawn) {
+      steps.push(Step { wait: 0, action: :amend(drawn, none), days_back: 3 - at })
+    }
+  }
+
+  steps.push(Step { wait: 1, action: :recover, days_back: none })
   check_history(steps)
 }
