@@ -37,7 +37,7 @@ Build it with `stet build`, which writes tmp/main. Then:
 | `verify STORE` | Checks and lists every publication. |
 | `recover STORE` | Discards what an interrupted publication left. The next publication does that too. |
 
-`--date` and `--known` default to today, in UTC. A date has at most one publication. A past `--date` is for loading earlier publications, in order, and works only on the day that the store is created. Until that day ends, answers aren't final: above, `--known 2025-01-01` gives 20% before the `amend` and 17.5% after it.
+`--date` and `--known` default to today, in UTC. A date has at most one publication. A past `--date` is for loading earlier publications, in order, and works only on the day that the store is created. Until that day ends, a past `--known` that's after the latest publication gets no answer, since one could still be loaded for it.
 
 It exits with 1 if it refuses or has no answer, 2 for a wrong command line, and 3 if a file can't be read or written or the store is damaged. After a crash, just run the command again.
 
@@ -60,7 +60,8 @@ The proofs start from what the parser made of a file, from the names that the st
 **What was known earlier**
 - The first publication records the day on which it's made as the store's first day, and each later one copies that from the latest.
 - A date is allowed exactly when it's after every publication so far, and is either today or, on the store's first day, in the past.
-- A new publication doesn't change which one was known on any day before its date. Except on the store's first day, that covers every day that has ended. On that first day, a backdated one does change it, from its own date on.
+- A new publication doesn't change which one was known on any day before its date.
+- Once `show` or `periods` has answered about a day that has ended, no publication is allowed on or before that day. They call a day unsettled only if one still is.
 - A command locks the store once. Only then does it read the clock, and sync and list the publications.
 
 **Commands**

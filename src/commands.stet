@@ -16,6 +16,7 @@ pub type Refusal =
   | no_publications(store: Text)
   | nothing_known(Day)
   | not_known_yet(Day)
+  | unsettled(Day, first_day: Day)
 
 Refusal is Shown {
   fn text(self) -> Text {
@@ -26,6 +27,7 @@ Refusal is Shown {
       :no_publications(store) => "there are no publications in {store}"
       :nothing_known(day) => "nothing had been published by {days.text(day)}"
       :not_known_yet(day) => "nobody can say yet what will be known on {days.text(day)}"
+      :unsettled(day, first_day) => "what was known on {days.text(day)} isn't settled until the store's first day, {days.text(first_day)}, has ended"
     }
   }
 }
@@ -199,10 +201,26 @@ fn known_publication(path: Path, asked: Day?) -> Publication {
     }
   }
 
+  // It only holds back an answer that could still change.
+  claim if fails Refusal.unsettled(day, created) {
+    any Store.as_known_on(opened, _) returned some(found) {
+      day == asked
+        and day < opened.today
+        and created == found.stamp.store_created
+        and not History { dates: opened.dates, created }.is_closed_through(day, opened.today)
+    }
+  }
+
   store = open_started(path, :reading)
   known = asked else store.today
   if known > store.today { fail Refusal.not_known_yet(known) }
-  store.as_known_on(known) else fail Refusal.nothing_known(known)
+  found = store.as_known_on(known) else fail Refusal.nothing_known(known)
+  created = found.stamp.store_created
+  if History { dates: store.dates, created }.is_unsettled(known, store.today) {
+    fail Refusal.unsettled(known, created)
+  }
+
+  found
 }
 
 pub fn recover(path: Path) -> Text {

@@ -56,6 +56,13 @@ pub fn History.refusal(self, date: Day, today: Day) -> Refusal? {
   none
 }
 
+// Whether `known` has ended, and yet can still get a publication by backdating.
+pub fn History.is_unsettled(self, known: Day, today: Day) -> Bool {
+  claim result == (known < today and not @is_closed_through(known, today))
+
+  known < today and today <= @created and @dates.all(date => date < known)
+}
+
 // Once a day has a publication, or one has followed it, what was known on that day is settled,
 // whatever the clock says. `later` is the dates after one more publication.
 pub proof fn published_days_are_settled(history: History, date: Day, today: Day, later: [Day]) {
@@ -68,7 +75,7 @@ pub proof fn published_days_are_settled(history: History, date: Day, today: Day,
 }
 
 // That limit is exact: from its own date on, the new publication is what was known, even if it's
-// backdated and those days have been asked about.
+// backdated. That's why an unsettled day has no answer.
 pub proof fn later_days_change(history: History, date: Day, today: Day, later: [Day]) {
   require history.allows(date, today), is_permutation(later, history.dates + [date])
   claim every known: Day {

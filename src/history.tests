@@ -19,6 +19,16 @@ test "after that, a publication is dated today" {
   expect history.refusal(each(21, 30), today: 31) == :backdated
 }
 
+test "a past day after the latest publication is unsettled until the first day has ended" {
+  history = History { dates: [10, 20], created: 30 }
+  expect history.is_unsettled(each(21, 29), today: 30)
+  expect not history.is_unsettled(each(5, 15, 20, 30), today: 30)
+  expect not history.is_unsettled(each(21, 30), today: 31)
+
+  // A clock that has gone back will reach the first day again.
+  expect history.is_unsettled(21, today: 25)
+}
+
 test "a clock that has gone back can't publish before the latest publication" {
   expect History { dates: [10, 20], created: 10 }.refusal(15, today: 15) == :not_after(20)
 }

@@ -271,10 +271,13 @@ test "whatever fails, the first publication appears whole or not at all" with sc
 }
 
 test "whatever fails, an amendment appears whole or not at all" with scenarios {
-  with_store(() => check_all_or_nothing("amend store relief", reads: [
-    "periods store",
-    "periods store --known 2026-05-31",
-  ]))
+  with_store(() => {
+    move_clock(24h)
+    check_all_or_nothing("amend store relief", reads: [
+      "periods store",
+      "periods store --known 2026-05-31",
+    ])
+  })
 }
 
 test "an answer that's given after a crash outlasts recovery and a power cut" with scenarios {

@@ -85,6 +85,8 @@ fn Model.publish(edit self, rows: [Row; 4], date: Int) -> Outcome {
 // What `show` prints, or none if it has no answer.
 pub fn Model.show(self, slot: Slot, known: Int) -> Text? {
   if known > @today { return none }
+  may_be_loaded = @today == @first_day and @published.all(each => each.date < known)
+  if known < @today and may_be_loaded { return none }
   Published { date, rows } = try @published.last_where(each => each.date <= known)
   var first: Int = slot, last: Int = slot
   while first > 0 and rows[first - 1] == rows[slot] { first -= 1 }
