@@ -420,6 +420,21 @@ test "a publication that's slipped in from another store gives no answer" with s
   })
 }
 
+test "a latest publication that's from a copy of the store isn't answered from or amended"
+    with scenarios {
+  with_store(() => {
+    _ = output("amend store relief --date 2025-01-01")
+    _ = output("init other before after --date 2024-03-01")
+    _ = output("amend other rise --date 2025-06-01")
+    main_host().run_function(() => io.rename("other/2025-06-01", "store/2025-06-01"))
+    move_clock(24h)
+    reason = "it follows the publication of 2025-01-01, which its manifest contradicts"
+    expect run_command(each("show store 2024-05-01", "amend store relief", "verify store"))
+      == failure(3, "the publication of 2025-06-01 is damaged: {reason}")
+    expect output("show store 2024-05-01 --known 2024-12-31").contains("basic 20%")
+  })
+}
+
 test "a reader that goes away ends the tool quietly" with scenarios {
   with_store(() => {
     process = start_command("periods store")
