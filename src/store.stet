@@ -74,7 +74,19 @@ pub fn Store.open(path: Path, access: Access) -> Store {
   Store { folder, _lock: lock, dates, today }
 }
 
+// Whether the publication with this stamp was made just after the one that's before it here.
+spec fn Store.is_in_place(self, stamp: Stamp) -> Bool {
+  if stamp.previous is some(previous) {
+    @dates.has(previous)
+      and previous < stamp.date
+      and every date in @dates { date <= previous or date >= stamp.date }
+  } else {
+    every date in @dates { date >= stamp.date }
+  }
+}
+
 fn Store.load(self, date: Day) -> Publication {
+  claim if succeeds { @is_in_place(result.stamp) }
   claim if succeeds {
     result.stamp.date == date
       and last Store.read_files(name: days.text(date)) returned files
@@ -131,6 +143,8 @@ pub fn Store.verified(self, date: Day) -> Publication {
 }
 
 fn Store.check_previous(self, stamp: Stamp) {
+  claim succeeds == @is_in_place(stamp)
+
   found = @dates.last_where(date => date < stamp.date)
   if found == stamp.previous { return }
   if stamp.previous is some(date) and not @dates.has(date) {
