@@ -69,6 +69,7 @@ The proofs start from what the parser made of a file, from the names that the st
 - `show` and `periods` answer from the folder of the latest publication on or before the known date, and never for a known date in the future. They say that nothing had been published by then only if that's so. `show` prints the period that has the date.
 
 **Files**
+- A publication is only loaded if its manifest names the date of the one before it in the store.
 - A publication is renamed into place only after its date was checked, its files were synced and they passed the read-back check below. Nothing is written to them after the sync.
 - Files are only created in the unfinished publication, and nothing else is ever removed. Creating, renaming and removing them all come after the command has got the lock that keeps everyone else out.
 

@@ -235,7 +235,7 @@ pub fn verify(path: Path) -> Text {
   store = open_started(path, :reading)
   var text = ""
   for date in store.dates {
-    period_count = store.verified(date).timeline.periods.size
+    period_count = store.load(date).timeline.periods.size
     text.add("{days.text(date)} is intact: {period_count.with_noun("period", "periods")}\n")
   }
 

@@ -407,6 +407,17 @@ test "a removed publication isn't answered for by the one before it" with scenar
   })
 }
 
+test "a publication isn't used while the one before it is missing" with scenarios {
+  with_three_publications(() => {
+    known_then = output("periods store")
+    main_host().run_function(() => io.rename("store/2025-01-01", "elsewhere"))
+    expect run_command(each("periods store", "amend store relief"))
+      == failure(3, "the publication of 2025-01-01 is damaged: its folder is missing")
+    main_host().run_function(() => io.rename("elsewhere", "store/2025-01-01"))
+    expect output("periods store") == known_then
+  })
+}
+
 test "a publication that's slipped in from another store gives no answer" with scenarios {
   with_three_publications(() => {
     _ = output("init other before after --date 2025-06-01")

@@ -85,7 +85,8 @@ spec fn Store.is_in_place(self, stamp: Stamp) -> Bool {
   }
 }
 
-fn Store.load(self, date: Day) -> Publication {
+// Returns one of the publications, after checking both its files and its place in the history.
+pub fn Store.load(self, date: Day) -> Publication {
   claim if succeeds { @is_in_place(result.stamp) }
   claim if succeeds {
     result.stamp.date == date
@@ -94,7 +95,9 @@ fn Store.load(self, date: Day) -> Publication {
       and result == loaded
   }
 
-  Publication.from_files(date, @read_files(days.text(date), publication.is_part))
+  loaded = Publication.from_files(date, @read_files(days.text(date), publication.is_part))
+  @check_previous(loaded.stamp)
+  loaded
 }
 
 fn Store.read_files(self, name: Str, is_wanted: fn(Str) -> Bool) -> Files {
@@ -133,13 +136,6 @@ pub fn Store.as_known_on(self, known: Day) -> Publication? {
   }
 
   @load(try known_on(@dates, known))
-}
-
-// Returns one of the publications, after checking both its files and its place in the history.
-pub fn Store.verified(self, date: Day) -> Publication {
-  loaded = @load(date)
-  @check_previous(loaded.stamp)
-  loaded
 }
 
 fn Store.check_previous(self, stamp: Stamp) {
