@@ -398,6 +398,19 @@ test "a question gets no answer if its manifest or the next one is damaged" with
   })
 }
 
+test "a changed first day in a manifest is damage, and doesn't reopen backdating" with scenarios {
+  with_store(() => {
+    move_clock(48h)
+    path = "store/2024-03-01/manifest.json"
+    manifest = read_file(path) else panic("it was published")
+    write_file(path, manifest.replace("2026-06-01", "2026-06-03"))
+    expect run_command(each("amend store relief --date 2025-01-01", "verify store")) == failure(
+      3,
+      "the publication of 2024-03-01 is damaged: manifest.json isn't as it was published",
+    )
+  })
+}
+
 test "a removed publication isn't answered for by the one before it" with scenarios {
   with_three_publications(() => {
     date = each("2024-03-01", "2025-01-01")
