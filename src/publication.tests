@@ -68,17 +68,16 @@ test "files that match their manifest are still checked" {
   expect damage(files) == "no period covers 2025-04-05 to 2025-04-05"
 }
 
-test "whichever byte is damaged, no other rules are read" {
+test "whichever bit is damaged, no other rules or dates are read" {
+  bit: u8 = each(1, 2, 4, 8, 16, 32, 64, 128)
   published = sample(60)
   intact = published.files()
   for name, contents in intact {
     for at, byte in contents {
       var files = copy intact
-      files[name][at] = byte ^ 1
+      files[name][at] = byte ^ bit
       loaded = Publication.from_files(published.stamp.date, files) catch Damaged { .. } { continue }
-
-      // The manifest has no checksum, so its other two dates may have changed.
-      expect name == manifest_name and loaded.timeline == published.timeline
+      expect name == manifest_name and loaded == published
     }
   }
 }
