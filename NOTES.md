@@ -24,7 +24,7 @@
 - With several amendments, the later one wins, and only their combined result has to have rising thresholds.
 - A name has only ASCII letters, digits, _ and -. A rate and a threshold may share one.
 - A rate needs its % sign. Amounts may be negative, and rates may be over 100%. A number that doesn't fit, with over 4 decimal places or beyond about 922 trillion, is refused and never rounded.
-- Published files are read-only. Names in a store that aren't dates are left alone, and so are files in a publication that aren't its manifest and don't end in .rules.
+- Published files are read-only. Names in a store that aren't dates are left alone, and so are files in a publication that aren't manifest.json or manifest.sha256 and don't end in .rules.
 - A publication is only answered from or amended if the one before it in the store is the one that its manifest names. So it can't be used while that one's folder is missing.
 - A question also reads the manifest of the next publication, to notice a missing one, and gets no answer if that manifest is damaged.
 - A command waits for as long as another holds the store's lock. Readers don't wait for each other.

@@ -45,7 +45,7 @@ It exits with 1 if it refuses or has no answer, 2 for a wrong command line, and 
 
 Periods and amendments are written as `show` prints them, and `#` starts a comment. Both dates are included, and one that's left out means that end of the calendar. Numbers are exact, to 4 decimal places. Every period lists the same names in the same order, with its thresholds from lowest to highest. An amendment lists only what it changes.
 
-A publication is the folder STORE/DATE, which has its period files and a manifest.json of their checksums. It's written under a hidden name, synced, read back and renamed into place, under an flock on STORE. So other programs can read the dated folders directly.
+A publication is the folder STORE/DATE, which has its period files, a manifest.json of their checksums, and that file's own checksum in manifest.sha256. It's written under a hidden name, synced, read back and renamed into place, under an flock on STORE. So other programs can read the dated folders directly.
 
 ## What's proved
 
@@ -76,7 +76,7 @@ The proofs start from what the parser made of a file, from the names that the st
 ## What's checked at run time
 
 - Before each commit, the new files are read back, and have to give the same dates and rules. That they always will isn't proved.
-- Each time that a publication is read, its period files are checked against their checksums, and its periods and thresholds as if they were new.
+- Each time that a publication is read, its period files and its manifest are checked against their checksums, and its periods and thresholds as if they were new.
 
 ## What's only tested
 
@@ -85,10 +85,10 @@ The proofs start from what the parser made of a file, from the names that the st
 - That a valid command is carried out from end to end. Drawn histories of commands are compared with a model, by asking `show` about each day as known on each day.
 - That the lock is held until the command has finished with the store: two commands at once act as if one ran first, and a writer that midnight overtakes changes no answer.
 - That a publication is all or nothing, and isn't lost once it's reported, under a simulated kill, power cut or disk failure at each file operation.
-- That an edited, added or missing period file, an unreadable manifest or a missing publication is reported in place of an answer.
+- That an edited, added or missing period file, a damaged manifest or a missing publication is reported in place of an answer.
 
 ## What's trusted
 
 - The clock. If it's set back, a day that had ended can get a publication after all, provided that's later than the latest one.
-- That only taxrules changes a store. The checksums catch accidents and not forgery, and nothing records a latest publication whose whole folder someone has removed. A manifest has no checksum of its own, so a changed `store_created` in the latest one goes unnoticed, and allows backdating on the day that it names.
+- That only taxrules changes a store. The checksums catch accidents and not forgery, and nothing records a latest publication whose whole folder someone has removed. A manifest that has no manifest.sha256, as from earlier versions, is taken at its word about the store's first day.
 - That other programs take a shared flock on STORE, if they need an answer to be final. Otherwise they may look just after midnight, while a writer is still finishing the previous day's publication.

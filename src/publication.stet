@@ -35,10 +35,11 @@ pub fn Publication.of(stamp: Stamp, take timeline: Timeline) -> Publication {
   Publication { stamp, timeline }
 }
 
-// A publication's files by name: one for each period, and a manifest.
+// A publication's files by name: one for each period, a manifest, and the manifest's checksum.
 pub type Files = Map<Text, List<u8>>
 
-pub const manifest_name = "manifest.json"
+const manifest_name = "manifest.json"
+const seal_name = "manifest.sha256"
 const period_suffix = ".rules"
 
 data Manifest {
@@ -56,9 +57,14 @@ pub fn file_name(span: Span) -> Text {
 }
 
 // Whether a reader could take a file of this name for part of a publication.
-pub fn is_part(name: Str) -> Bool { name == manifest_name or name.ends_with(period_suffix) }
+pub fn is_part(name: Str) -> Bool { is_for_manifest(name) or name.ends_with(period_suffix) }
+
+pub fn is_for_manifest(name: Str) -> Bool { name == manifest_name or name == seal_name }
 
 fn checksum(contents: [u8]) -> Text { codec.hex(sha256.sha256(contents)) }
+
+// The manifest's checksum, as sha256sum prints it.
+fn seal(manifest: [u8]) -> List<u8> { "{checksum(manifest)}  {manifest_name}\n".into_bytes() }
 
 pub fn Publication.files(self) -> Files {
   var files = Map.of(
@@ -73,6 +79,7 @@ pub fn Publication.files(self) -> Files {
   }
 
   files[manifest_name] = "{json.pretty(json.encode(manifest))}\n".into_bytes()
+  files[seal_name] = seal(files[manifest_name])
   files
 }
 
@@ -97,7 +104,7 @@ pub fn Publication.from_files(date: Day, files: Files) -> Publication {
 
   var periods = List<Period>()
   for name, contents in files {
-    if name == manifest_name { continue }
+    if is_for_manifest(name) { continue }
     if manifest.sha256.get(name) != checksum(contents) {
       fail Damaged { date, reason: "{name} isn't as it was published" }
     }
@@ -126,6 +133,11 @@ fn read_manifest(date: Day, files: Files) -> Manifest {
     else fail Damaged { date, reason: "{manifest_name} is missing" }
   manifest = json.decode_saved<Manifest>(contents) catch e {
     fail Damaged { date, reason: "{manifest_name}: {e}" }
+  }
+
+  // Earlier versions published no seal.
+  if files.get(seal_name) is some(saved) and saved != seal(contents) {
+    fail Damaged { date, reason: "{manifest_name} isn't as it was published" }
   }
 
   if manifest.published.day_number() != date {

@@ -38,7 +38,13 @@ test "thresholds have to rise in every period" {
 
 test "a publication is a file for each period and a manifest, and reads back the same" {
   files = sample(60).files()
-  expect files.keys() == [early, "2025-04-06_9999-12-31.rules", "manifest.json"]
+  expect files.keys() == [early, "2025-04-06_9999-12-31.rules", "manifest.json", "manifest.sha256"]
+  expect Publication.from_files(day("2025-03-01"), files) == sample(60)
+}
+
+test "a publication from before manifests had a checksum is still read" {
+  var files = sample(60).files()
+  _ = files.swap_remove(seal_name)
   expect Publication.from_files(day("2025-03-01"), files) == sample(60)
 }
 
@@ -64,20 +70,19 @@ test "files that match their manifest are still checked" {
   var files = sample(60).files()
   forged = "until 2025-04-04\nthreshold low 10\nthreshold top 50\n"
   files[manifest_name] = files[manifest_name].replace(checksum(files[early]), checksum(forged))
+  files[seal_name] = seal(files[manifest_name])
   files[early] = copy forged.bytes
   expect damage(files) == "no period covers 2025-04-05 to 2025-04-05"
 }
 
-test "whichever bit is damaged, no other rules or dates are read" {
+test "whichever bit is damaged, that's noticed" {
   bit: u8 = each(1, 2, 4, 8, 16, 32, 64, 128)
-  published = sample(60)
-  intact = published.files()
+  intact = sample(60).files()
   for name, contents in intact {
     for at, byte in contents {
       var files = copy intact
       files[name][at] = byte ^ bit
-      loaded = Publication.from_files(published.stamp.date, files) catch Damaged { .. } { continue }
-      expect name == manifest_name and loaded == published
+      expect damage(files) != "none"
     }
   }
 }

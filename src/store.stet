@@ -131,7 +131,7 @@ pub fn Store.as_known_on(self, known: Day) -> Publication? {
 
   // If someone has removed the right publication, only the next one can tell.
   if @dates.first_where(date => date > known) is some(next) {
-    manifest = @read_files(days.text(next), file => file == publication.manifest_name)
+    manifest = @read_files(days.text(next), publication.is_for_manifest)
     @check_previous(Stamp.from_files(next, manifest))
   }
 

@@ -10,6 +10,9 @@ printf 'rate basic 20%%\nthreshold allowance 12000\n' > first
 test "$(stat -c %A store/2000-01-01/manifest.json | tr -cd w)" = ""
 "$PROGRAM" init copy store/2000-01-01/*.rules
 
+# Other programs can check a manifest.
+(cd store/2000-01-01 && sha256sum --check --quiet manifest.sha256)
+
 # An amendment can come from a pipe.
 echo 'rate basic 21%' | "$PROGRAM" amend store /dev/stdin --dry-run | grep -qx 'rate basic 21%'
 
