@@ -1,6 +1,7 @@
 // These tests run the real main on a simulated machine.
 import io
 import sim
+import tasks
 import server/scenarios {
   CommandResult, check_all_or_nothing, check_concurrent, main_host, move_clock, power_loss,
   read_file, run_command, start_command, write_file,
@@ -456,6 +457,31 @@ test "a latest publication that's from a copy of the store isn't answered from o
     expect run_command(each("show store 2024-05-01", "amend store relief", "verify store"))
       == failure(3, "the publication of 2025-06-01 is damaged: {reason}")
     expect output("show store 2024-05-01 --known 2024-12-31").contains("basic 20%")
+  })
+}
+
+// Puts the folder `backup` in the store's place, and keeps the store as `aside`.
+fn swap_in_backup() {
+  io.rename("store", "aside")
+  io.rename("backup", "store")
+}
+
+test "a writer that waits while the store is replaced doesn't publish in the old one"
+    with scenarios {
+  with_store(() => {
+    _ = output("init backup before after --date 2024-03-01")
+    var lock: io.Lock? = main_host().run_function(() => io.lock("store/"))
+    writer = start_command("amend store relief")
+    _ = tasks.sleep(1s)
+    main_host().run_function(() => {
+      swap_in_backup()
+      _ = lock.take()
+    })
+
+    expect writer.wait_for_exit(1m) == 3
+    expect writer.stderr() == "taxrules: store: it has changed since it was read\n"
+    expect output("verify aside") == "2024-03-01 is intact: 2 periods\n"
+    expect output("amend store relief").starts_with("published 2026-06-01\n")
   })
 }
 
