@@ -485,6 +485,33 @@ test "a writer that waits while the store is replaced doesn't publish in the old
   })
 }
 
+test "whenever a store is replaced under its lock, a later publication is in the new one"
+    with scenarios {
+  with_store(() => {
+    _ = output("init backup before after --date 2024-03-01")
+    manifest = "2026-06-01/manifest.json"
+    operation = each(1..=100)
+    (outcome, was_published) = sim.pause_at_file_operation(
+      operation,
+      1s,
+      () => run_command("amend store relief"),
+      _ => main_host().run_function(() => {
+        _lock = io.lock("store/")
+        had_it = io.exists("store/2026-06-01")
+        swap_in_backup()
+        had_it
+      }),
+    )
+
+    if operation == 1 { expect outcome.exit_code == 0 }
+    if operation == 100 { expect was_published is none }  // So no operation was left out.
+    if was_published == false {
+      expect read_file("aside/{manifest}") is none
+      expect (outcome.exit_code == 0) == (read_file("store/{manifest}") is not none)
+    }
+  })
+}
+
 test "a reader that goes away ends the tool quietly" with scenarios {
   with_store(() => {
     process = start_command("periods store")
