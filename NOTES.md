@@ -27,4 +27,4 @@
 - Published files are read-only. Names in a store that aren't dates are left alone, and so are files in a publication that aren't manifest.json or manifest.sha256 and don't end in .rules.
 - A publication is only answered from or amended if the one before it in the store is the one that its manifest names. So it can't be used while that one's folder is missing.
 - A question also reads the manifest of the next publication, to notice a missing one, and gets no answer if that manifest is damaged.
-- A command waits for as long as another holds the store's lock. Readers don't wait for each other.
+- A command waits for as long as another holds the store's lock. Readers don't wait for each other. If the store's folder was moved or replaced meanwhile, the command does nothing and exits with 3.

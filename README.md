@@ -83,7 +83,7 @@ The proofs start from what the parser made of a file, from the names that the st
 - Reading and writing rule files and manifests, gathering them from a publication's folder, and the wording of answers. The claims on `show` and `periods` use the same formatting code as the commands do.
 - Reading the command line, the exit codes, what a dry run prints, `verify`, and that `recover` does discard the unfinished publication.
 - That a valid command is carried out from end to end. Drawn histories of commands are compared with a model, by asking `show` about each day as known on each day.
-- That the lock is held until the command has finished with the store: two commands at once act as if one ran first, and a writer that midnight overtakes changes no answer.
+- That the lock is held until the command has finished with the store: two commands at once act as if one ran first, a writer that midnight overtakes changes no answer, and none publishes in a folder that was replaced while it waited.
 - That a publication is all or nothing, and isn't lost once it's reported, under a simulated kill, power cut or disk failure at each file operation.
 - That an edited, added or missing period file, a damaged manifest or a missing publication is reported in place of an answer.
 

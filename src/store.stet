@@ -62,6 +62,9 @@ pub fn Store.open(path: Path, access: Access) -> Store {
 
   lock = folder.lock(shared: access == :reading)
 
+  // Whoever had the lock may have moved this folder away, as a restore from a backup does.
+  if not is_at(folder, path) { fail io.error(path, :changed) }
+
   // The clock is read under the lock, so a writer that waits past midnight can't publish under a
   // day that a reader has already seen end.
   today = time.date(Clock.now()).day_number()
@@ -72,6 +75,10 @@ pub fn Store.open(path: Path, access: Access) -> Store {
 
   dates = folder.list_names().filter_map(name => days.read(name)).sorted()
   Store { folder, _lock: lock, dates, today }
+}
+
+fn is_at(folder: io.Folder, path: Path) -> Bool {
+  folder.stat() is some(opened) and io.stat(path) is some(named) and named.is_same_file(opened)
 }
 
 // Whether the publication with this stamp was made just after the one that's before it here.
