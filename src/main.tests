@@ -165,6 +165,14 @@ test "an amendment needs rules that have its names" with scenarios {
   })
 }
 
+test "an amendment whose dates would be lost in a comment is refused" with scenarios {
+  with_store(() => {
+    write_file("pasted", "# Relief\rfrom 2024-01-01\runtil 2024-06-30\nrate basic 15%\n")
+    expect run_command("amend store pasted")
+      == failure(1, "pasted: line 1: a comment has a line break in it that isn't LF or CR LF")
+  })
+}
+
 test "a date has one publication, and repeating an amendment changes nothing" with scenarios {
   with_store(() => {
     _ = output("amend store relief")
