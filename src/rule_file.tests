@@ -53,6 +53,36 @@ test "what's written reads back the same" (
   expect parse(format(period)) == period
 }
 
+// All that Unicode counts as ending a line, and what CR LF becomes if it's converted twice.
+table Ending | text: Str  | must_work: Bool {
+  lf         | "\n"       | true
+  cr_lf      | "\r\n"     | true
+  cr_cr_lf   | "\r\r\n"   | true
+  cr         | "\r"       | false
+  vertical   | "\u{b}"    | false
+  form_feed  | "\u{c}"    | false
+  next_line  | "\u{85}"   | false
+  line       | "\u{2028}" | false
+  paragraph  | "\u{2029}" | false
+}
+
+test "however its lines end, a file is read as an editor shows it, or is refused" (
+  endings: [(Bool, Ending); 4],
+) {
+  var text = ""
+  for at, line in ["", "from 2024-01-01", "rate a 1%", "until 2024-06-30"] {
+    (has_comment, ending) = endings[at]
+    text.add("{line}{if has_comment { " # £5 – see §2…" } else { "" }}{ending.text}")
+  }
+
+  period = parse(text) catch Invalid { .. } {
+    expect endings.any(((_, ending)) => not ending.must_work)
+    return
+  }
+
+  expect period == Period { span: span("2024-01-01", "2024-06-30"), values: [rate("a", 1)] }
+}
+
 test "a damaged file is refused, or is read as a period that can be written" (
   position: u8,
   byte: u8?,
