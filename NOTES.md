@@ -22,6 +22,7 @@
 - Neighboring periods with the same values are published as one.
 - If the result of `init` or `amend` is what the latest publication already says, nothing is published, whatever `--date` is, and the exit code is 0.
 - With several amendments, the later one wins, and only their combined result has to have rising thresholds.
+- Lines end with LF or CR LF. A comment with any other line break in it, such as a lone CR, is refused.
 - A name has only ASCII letters, digits, _ and -. A rate and a threshold may share one.
 - A rate needs its % sign. Amounts may be negative, and rates may be over 100%. A number that doesn't fit, with over 4 decimal places or beyond about 922 trillion, is refused and never rounded.
 - Published files are read-only. Names in a store that aren't dates are left alone, and so are files in a publication that aren't manifest.json or manifest.sha256 and don't end in .rules.

@@ -11,6 +11,7 @@ import ./values { Amount, Kind, Label, Value, has_no_repeats }
 
 pub table Mistake | message: Str {
   unknown_line    | "expected `from DATE`, `until DATE`, `rate NAME PERCENT%` or `threshold NAME AMOUNT`"
+  hidden_line     | "a comment has a line break in it that isn't LF or CR LF"
   bad_date        | "expected a date that exists, such as 2025-04-06"
   bad_name        | "a name has only ASCII letters, digits, _ and -"
   bad_rate        | "expected a percentage with at most 4 decimal places, such as 12.5%"
@@ -37,7 +38,11 @@ pub fn parse(text: Str) -> Period {
 
   var draft = Draft {}
   for at, line in text.trim_prefix("\u{feff}").lines() {
-    (content, _) = line.cut('#')
+    (content, comment) = line.cut('#')
+    if comment is some(remark) and hides_a_line(remark) {
+      fail Invalid { mistake: :hidden_line, line: at + 1 }
+    }
+
     draft.add(content.words().list()) catch mistake { fail Invalid { mistake, line: at + 1 } }
   }
 
@@ -45,6 +50,13 @@ pub fn parse(text: Str) -> Period {
   span = Span.of(draft.first else first_day, draft.last else last_day)
     else fail Invalid { mistake: :ends_too_soon }
   Period { span, values: draft.amounts.map((label, amount) => Value { label, amount }) }
+}
+
+// An editor may start a new line at any of these, so that what follows doesn't look like a comment.
+fn hides_a_line(comment: Str) -> Bool {
+  ["\r", "\u{b}", "\u{c}", "\u{85}", "\u{2028}", "\u{2029}"].any(
+    line_break => comment.trim_end().contains(line_break)
+  )
 }
 
 fn Draft.add(edit self, words: [Str]) {
