@@ -201,7 +201,11 @@ fn known_publication(path: Path, asked: Day?) -> Publication {
     }
   }
 
-  // It only holds back an answer that could still change.
+  // It only holds back an answer that's about the future, or could still change.
+  claim if fails Refusal.not_known_yet(day) {
+    day == asked and any open_started(_, _) returned opened { day > opened.today }
+  }
+
   claim if fails Refusal.unsettled(day, created) {
     any Store.as_known_on(opened, _) returned some(found) {
       day == asked

@@ -36,7 +36,10 @@ pub fn Store.open(path: Path, access: Access) -> Store {
     last Clock.now returned now and result.today == time.date(now).day_number()
   }
 
-  // The store keeps that lock, and it's the lock of the store's own folder.
+  // There's only that lock, the store keeps it, and it's the lock of the folder at `path`.
+  claim io.Folder.lock.calls.size <= 1
+  claim before io.Folder.open_to_read(opened) { opened == path }
+  claim before io.Folder.open_to_edit(opened) { opened == path }
   claim if succeeds {
     any io.Folder.lock(locked, _, _) returned held {
       identical(locked, result.folder) and identical(held, result._lock)
