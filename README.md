@@ -61,7 +61,7 @@ The proofs start from what the parser made of a file, from the names that the st
 - The first publication records the day on which it's made as the store's first day, and each later one copies that from the latest.
 - A date is allowed exactly when it's after every publication so far, and is either today or, on the store's first day, in the past.
 - A new publication doesn't change which one was known on any day before its date.
-- Once `show` or `periods` has answered about a day that has ended, no publication is allowed on or before that day. They call a day unsettled only if one still is.
+- Once `show` or `periods` has answered as known on a day that has ended, no publication is allowed on or before that day. They call a day unsettled only if one still is.
 - A command locks the store once. Only then does it read the clock, and sync and list the publications.
 
 **Commands**
@@ -85,10 +85,10 @@ The proofs start from what the parser made of a file, from the names that the st
 - That a valid command is carried out from end to end. Drawn histories of commands are compared with a model, by asking `show` about each day as known on each day.
 - That the lock is held until the command has finished with the store: two commands at once act as if one ran first, a writer that midnight overtakes changes no answer, and none publishes in a folder that was replaced while it waited.
 - That a publication is all or nothing, and isn't lost once it's reported, under a simulated kill, power cut or disk failure at each file operation.
-- That an edited, added or missing period file, a damaged manifest or a missing publication is reported in place of an answer.
+- That an edited, added or missing period file, a damaged manifest or a missing publication other than the latest is reported in place of an answer.
 
 ## What's trusted
 
-- The clock. If it's set back, a day that had ended can get a publication after all, provided that's later than the latest one.
-- That only taxrules changes a store. The checksums catch accidents and not forgery, and nothing records a latest publication whose whole folder someone has removed. A manifest that has no manifest.sha256, as from earlier versions, is taken at its word about the store's first day.
+- The clock. If it's set back, a day that had ended can get a publication after all, provided that's later than the latest one. If it's ahead, a publication gets that date, and no other can be made until the date has passed.
+- That only taxrules changes a store. The checksums catch accidents and not forgery, and nothing notices if the latest publication's whole folder is removed, or if a folder is swapped for another store's whose dates fit. A manifest that has no manifest.sha256, as from earlier versions, is taken at its word about the store's first day.
 - That other programs take a shared flock on STORE, if they need an answer to be final. Otherwise they may look just after midnight, while a writer is still finishing the previous day's publication.
