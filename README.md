@@ -89,6 +89,7 @@ The proofs start from what the parser made of a file, from the names that the st
 
 ## What's trusted
 
-- The clock. If it's set back, a day that had ended can get a publication after all, provided that's later than the latest one. If it's ahead, a publication gets that date, and no other can be made until the date has passed.
+- The clock. If it's set back, a day that had ended can get a publication after all, provided that's later than the latest one. If it's ahead, a publication gets that date, and no other can be made until the date has passed. After the store's first day, giving `--date` catches a wrong clock: the publication is refused unless the two agree.
+- That a rule file is whole. It has no end mark, so if it's cut short, `threshold allowance 12570` may become 125, and the lines after it are lost. `--dry-run` shows that.
 - That only taxrules changes a store. The checksums catch accidents and not forgery, and nothing notices if the latest publication's whole folder is removed, or if a folder is swapped for another store's whose dates fit. A manifest that has no manifest.sha256, as from earlier versions, is taken at its word about the store's first day.
 - That other programs take a shared flock on STORE, if they need an answer to be final. Otherwise they may look just after midnight, while a writer is still finishing the previous day's publication.
