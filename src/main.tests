@@ -6,6 +6,7 @@ import server/scenarios {
   CommandResult, check_all_or_nothing, check_concurrent, main_host, move_clock, power_loss,
   read_file, run_command, start_command, write_file,
 }
+import ./example
 import ./model { Change, Model, Outcome, Row, june, slot_dates }
 
 const before =
@@ -465,6 +466,62 @@ test "a latest publication that's from a copy of the store isn't answered from o
     expect run_command(each("show store 2024-05-01", "amend store relief", "verify store"))
       == failure(3, "the publication of 2025-06-01 is damaged: {reason}")
     expect output("show store 2024-05-01 --known 2024-12-31").contains("basic 20%")
+  })
+}
+
+const example_dates: List<Text> = ["2024-03-01", "2024-09-01", "2025-03-01"]
+
+// Makes the store in README.md's example, where the relief is 17.5%.
+fn publish_example(store: Str, relief_rate: Str) {
+  write_file("a.rules", example.period("0000-01-01", "2024-04-05", "20%"))
+  write_file("b.rules", example.period("2024-04-06", "9999-12-31", "20%"))
+  write_file("flood", "from 2024-01-01\nuntil 2024-06-30\nrate basic {relief_rate}\n")
+  expect output("init {store} a.rules b.rules --date 2024-03-01")
+    == "published 2024-03-01\n  0000-01-01_2024-04-05.rules\n  2024-04-06_9999-12-31.rules\n"
+  expect output("amend {store} flood --date 2024-09-01") == """
+    published 2024-09-01
+      0000-01-01_2023-12-31.rules
+      2024-01-01_2024-04-05.rules
+      2024-04-06_2024-06-30.rules
+      2024-07-01_9999-12-31.rules
+
+    """
+}
+
+fn publish_budget(store: Str) {
+  write_file("budget", "from 2025-04-06\nrate higher 42%\n")
+  expect output("amend {store} budget --date 2025-03-01").starts_with("published 2025-03-01\n")
+}
+
+// The store S has the example and then a budget.
+fn with_example(scene: fn()) {
+  with_tool(() => {
+    publish_example("S", "17.5%")
+    publish_budget("S")
+    scene()
+  })
+}
+
+const example_intact = "2024-03-01 is intact: 2 periods\n2024-09-01 is intact: 4 periods\n2025-03-01 is intact: 5 periods\n"
+
+fn move(from: Path, to: Path) { main_host().run_function(() => io.rename(from, to)) }
+
+fn lost(date: Str) -> CommandResult {
+  failure(3, "the publication of {date} is damaged: its folder is missing")
+}
+
+test "a lost latest publication is noticed until it's put back" with scenarios {
+  with_example(() => {
+    move("S/2025-03-01", "elsewhere")
+    if each(false, true) { expect output("recover S") == "nothing to discard\n" }
+    for command in ["show S 2025-05-01", "verify S", "amend S budget"] {
+      expect run_command(command) == lost("2025-03-01")
+    }
+
+    expect output("show S 2024-05-01 --known 2024-10-01").contains("rate basic 17.5%")
+    move("elsewhere", "S/2025-03-01")
+    expect output("show S 2025-05-01").contains("rate higher 42%")
+    expect output("verify S") == example_intact
   })
 }
 
