@@ -525,6 +525,83 @@ test "a lost latest publication is noticed until it's put back" with scenarios {
   })
 }
 
+// The days on which the example's publications appeared, the days before those, and its first day.
+const known_dates: List<Text> = [
+  "2024-02-29", "2024-03-01", "2024-08-31", "2024-09-01", "2025-02-28", "2025-03-01", "2026-06-01",
+]
+
+fn ask_on_every_date() -> List<CommandResult> {
+  known_dates.map(known => run_command("periods S --known {known}"))
+}
+
+const commands_on_latest: List<Text> = [
+  "verify S",
+  "init S a.rules b.rules",
+  "amend S relief",
+  "amend S relief --dry-run",
+  "amend S flood",
+]
+
+fn is_refused_for(outcome: CommandResult, dates: [Text]) -> Bool {
+  outcome.exit_code == 3
+    and outcome.stdout == ""
+    and dates.any(date => outcome.stderr.contains(date))
+}
+
+fn names_in(store: Path) -> List<Text> { main_host().run_function(() => io.list_names(store)) }
+
+test "whichever folders are lost, no answer changes and nothing is built on the loss"
+    with scenarios {
+  with_example(() => {
+    move_clock(each(0h, 24h))
+    answers = ask_on_every_date()
+    gone = example_dates.filter(_ => each(false, true))
+    for date in gone { move("S/{date}", "./{date}") }
+    _ = output("recover S")
+    names = names_in("S")
+
+    are_latest = gone == example_dates.last_items(gone.size)
+    for at, outcome in ask_on_every_date() {
+      if not are_latest {
+        expect outcome == answers[at] or is_refused_for(outcome, gone)
+      } else if gone.any(date => date <= known_dates[at]) {
+        expect is_refused_for(outcome, gone)
+      } else {
+        expect outcome == answers[at]
+      }
+    }
+
+    if not gone.is_empty() { expect is_refused_for(run_command("verify S"), gone) }
+    if gone.has("2025-03-01") {
+      for command in commands_on_latest { expect is_refused_for(run_command(command), gone) }
+    }
+
+    expect names_in("S") == names
+    for date in gone { move("./{date}", "S/{date}") }
+    expect ask_on_every_date() == answers and output("verify S") == example_intact
+  })
+}
+
+test "whatever fails, the store isn't damaged, and what anyone has seen can't be lost unnoticed"
+    with scenarios {
+  with_tool(() => {
+    command = each("init store before after", "amend store relief")
+    if command.starts_with("amend") { _ = output("init store before after --date 2024-03-01") }
+    simulate(() => _ = run_command(command))
+
+    // No writer has run since, so nothing has been repaired.
+    verified = run_command("verify store")
+    expect verified.exit_code == 0 or verified == failure(1, "there are no publications in store")
+    if not verified.stdout.contains("2026-06-01") { return }
+
+    power_loss()
+    move("store/2026-06-01", "elsewhere")
+    expect run_command("periods store") == lost("2026-06-01")
+    expect output("recover store") == "nothing to discard\n"
+    expect run_command(command) == lost("2026-06-01")
+  })
+}
+
 // Puts the folder `backup` in the store's place, and keeps the store as `aside`.
 fn swap_in_backup() {
   io.rename("store", "aside")
