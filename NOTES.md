@@ -10,7 +10,9 @@
 3. An amendment changes the values that it names, on the days that it names, and nothing else.
 4. A publication never changes what was known on a day before its own date, and its date is after that of every earlier publication. It never changes an answer that was given as known on a day that has ended.
 5. A publication appears whole or not at all, whatever crashes, and one that was reported as published is never lost.
-6. Recovery discards only unfinished publications.
+6. Recovery discards only unfinished publications, and never makes the store accept a loss.
+7. A crash alone never leaves a store that counts as damaged.
+8. A lost or damaged ledger may stop an answer, but never changes one.
 
 ## Other rules
 - A publication may be dated in the past only on the store's first day, and never in the future.

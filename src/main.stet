@@ -4,18 +4,29 @@ import io
 import system
 import time
 import ./commands
+import ./ledger { DamagedLedger }
 import ./publication { Damaged }
-import ./store { Store, unfinished }
+import ./store { Store, ledger_name, next_ledger, unfinished }
 
-// Nothing is removed but the unfinished publication, and nothing is written outside it.
+// Nothing is removed but the unfinished publication and its ledger, and nothing is written outside
+// it.
+claim before io.Folder.remove(_, path, _) { path == next_ledger }
 claim before io.Folder.remove_tree(_, path, _) { path == unfinished }
 claim before io.Folder.create_new(_, path, _, _, _) { path.starts_with("{unfinished}/") }
 claim never uses io.Folder.rename_new except [Store.publish]
+
+// Only the ledger is ever replaced.
+claim before io.Folder.rename(_, from, to, _, _) {
+  (from.starts_with("{unfinished}/") and to == next_ledger)
+    or (from == next_ledger and to == ledger_name)
+}
 
 // Each of those needs the lock that keeps everyone else out, so what's removed is no live writer's.
 claim before io.Folder.remove_tree(_, _, _) { io.Folder.lock(shared: false) returned _ }
 claim before io.Folder.create_new(_, _, _, _, _) { io.Folder.lock(shared: false) returned _ }
 claim before io.Folder.rename_new(_, _, _, _, _) { io.Folder.lock(shared: false) returned _ }
+claim before io.Folder.remove(_, _, _) { io.Folder.lock(shared: false) returned _ }
+claim before io.Folder.rename(_, _, _, _, _) { io.Folder.lock(shared: false) returned _ }
 
 // A command takes one lock and has one "today", so it can't act on what it saw under an earlier
 // lock.
@@ -23,7 +34,7 @@ claim before Store.open(_, _) { Store.open never called }
 claim never uses io.Folder.lock except [Store.open]
 claim never uses Clock.now except [Store.open]
 
-// There's no other way to change a file. In particular, none is ever overwritten.
+// There's no other way to change a file. In particular, none is ever changed in place.
 claim never uses files except [
   files.read,
   io.make_folders,
@@ -34,7 +45,9 @@ claim never uses files except [
   io.Folder.make_folders,
   io.Folder.create_new,
   io.File.add,
+  io.Folder.rename,
   io.Folder.rename_new,
+  io.Folder.remove,
   io.Folder.remove_tree,
 ]
 
@@ -100,6 +113,7 @@ fn main() -> u8 {
     return match e {
       io.Error(error) => report(broken, error.unquoted())
       Damaged(damage) => report(broken, "{damage}")
+      DamagedLedger(damage) => report(broken, "{damage}")
       else => report(refused, "{e}")
     }
   }

@@ -332,7 +332,7 @@ test "a writer that midnight overtakes never changes an answer about the day tha
   with_store(() => {
     move_clock(24h)
     question = "periods store --known 2026-06-02"
-    operation = each(1..=100)
+    operation = each(1..=150)
     (report, answer) = sim.pause_at_file_operation(
       operation,
       1s,  // After a long wait for the lock, the reader would say so on standard error.
@@ -344,7 +344,7 @@ test "a writer that midnight overtakes never changes an answer about the day tha
     )
 
     if operation == 1 { expect report.starts_with("published 2026-06-03\n") }
-    if operation == 100 { expect answer is none }  // So no operation was left out.
+    if operation == 150 { expect answer is none }  // So no operation was left out.
     if answer is some(given) { expect output(question) == given }
     expect output("show store 2024-01-01").contains("rate basic 15%")
   })
@@ -602,6 +602,85 @@ test "whatever fails, the store isn't damaged, and what anyone has seen can't be
   })
 }
 
+fn unlisted(date: Str) -> CommandResult {
+  failure(
+    3,
+    "the publication of {date} is damaged: the store's ledger doesn't list it, or is missing",
+  )
+}
+
+test "a ledger that's lost, damaged or out of date stops the store until it's put back"
+    with scenarios {
+  with_tool(() => {
+    publish_example("S", "17.5%")
+    earlier = read_file("S/.ledger") else panic("it was published")
+    publish_budget("S")
+    move("S/.ledger", "elsewhere")
+    refusal = match each("lost", "damaged", "out of date") {
+      "lost" => unlisted("2025-03-01")
+      "damaged" => {
+        write_file("S/.ledger", "")
+        failure(3, "the store's ledger is damaged")
+      }
+      else => {
+        write_file("S/.ledger", earlier)
+        unlisted("2025-03-01")
+      }
+    }
+
+    _ = run_command("recover S")
+    for command in ["show S 2025-05-01", "amend S relief", "init S a.rules b.rules"] {
+      expect run_command(command) == refusal
+    }
+
+    move("elsewhere", "S/.ledger")
+    expect output("verify S") == example_intact
+  })
+}
+
+fn write_files(store: Str, files: Map<Text, Text>) {
+  for path, text in files { write_file("{store}/{path}", text) }
+}
+
+test "a store from before the ledger is read and amended, and what's new in it is protected"
+    with scenarios {
+  with_tool(() => {
+    write_files("old", example.old_first())
+    write_files("old", example.old_relief("17.5%"))
+    question = "show old 2024-05-01 --known 2024-10-01"
+    answer = "# published 2024-09-01\n{example.period("2024-04-06", "2024-06-30", "17.5%")}"
+    expect output(question) == answer
+    expect output("amend old relief").starts_with("published 2026-06-01\n")
+    expect output("verify old").count("is intact") == 3
+    move("old/2026-06-01", "elsewhere")
+    expect run_command("show old 2024-05-01") == lost("2026-06-01")
+    expect output(question) == answer
+  })
+}
+
+test "whatever fails, a store from before the ledger is amended whole or not at all"
+    with scenarios {
+  with_tool(() => {
+    write_files("old", example.old_first())
+    check_all_or_nothing("amend old relief", reads: ["verify old"])
+  })
+}
+
+test "whatever fails during recovery, the discarded publication doesn't count as lost"
+    with scenarios {
+  with_store(() => {
+    // This is what a writer leaves if it's killed just before it commits.
+    _ = output("init other before after --date 2024-03-01")
+    _ = output("amend other relief")
+    move("other/2026-06-01", "store/.unfinished-publication")
+    move("other/.ledger", "store/.next-ledger")
+    check_all_or_nothing("recover store", reads: ["verify store"])
+    _ = output("recover store")
+    expect names_in("store") == [".ledger", "2024-03-01"]
+    expect output("verify store") == "2024-03-01 is intact: 2 periods\n"
+  })
+}
+
 // Puts the folder `backup` in the store's place, and keeps the store as `aside`.
 fn swap_in_backup() {
   io.rename("store", "aside")
@@ -632,7 +711,7 @@ test "whenever a store is replaced under its lock, a later publication is in the
   with_store(() => {
     _ = output("init backup before after --date 2024-03-01")
     manifest = "2026-06-01/manifest.json"
-    operation = each(1..=100)
+    operation = each(1..=150)
     (outcome, was_published) = sim.pause_at_file_operation(
       operation,
       1s,
@@ -646,7 +725,7 @@ test "whenever a store is replaced under its lock, a later publication is in the
     )
 
     if operation == 1 { expect outcome.exit_code == 0 }
-    if operation == 100 { expect was_published is none }  // So no operation was left out.
+    if operation == 150 { expect was_published is none }  // So no operation was left out.
     if was_published == false {
       expect read_file("aside/{manifest}") is none
       expect (outcome.exit_code == 0) == (read_file("store/{manifest}") is not none)

@@ -9,7 +9,13 @@ import ./timeline { Period, Timeline }
 import ./values { Disorder, find_disorder, is_rising }
 
 // A publication's place in its store's history.
-pub data Stamp { date: Day, previous: Day?, store_created: Day }
+pub data Stamp {
+  date: Day,
+  previous: Day?,
+  store_created: Day,
+  // Earlier versions kept no ledger. This tells their stores from one that has lost it.
+  in_ledger: Bool = true,
+}
 
 pub type Publication { pub readonly stamp: Stamp, pub readonly timeline: Timeline }
   claim every period in @timeline.periods { is_rising(period.values) }
@@ -46,6 +52,7 @@ data Manifest {
   published: time.Date,
   previous: time.Date?,
   store_created: time.Date,
+  in_ledger: Bool = false,
   // The checksum of each period's file, by its name.
   sha256: Map<Text, Text>,
 }
@@ -61,7 +68,7 @@ pub fn is_part(name: Str) -> Bool { is_for_manifest(name) or name.ends_with(peri
 
 pub fn is_for_manifest(name: Str) -> Bool { name == manifest_name or name == seal_name }
 
-fn checksum(contents: [u8]) -> Text { codec.hex(sha256.sha256(contents)) }
+pub fn checksum(contents: [u8]) -> Text { codec.hex(sha256.sha256(contents)) }
 
 // The manifest's checksum, as sha256sum prints it.
 fn seal(manifest: [u8]) -> List<u8> { "{checksum(manifest)}  {manifest_name}\n".into_bytes() }
@@ -75,6 +82,7 @@ pub fn Publication.files(self) -> Files {
     published: time.Date.from_day_number(@stamp.date),
     previous: @stamp.previous.map(day => time.Date.from_day_number(day)),
     store_created: time.Date.from_day_number(@stamp.store_created),
+    in_ledger: @stamp.in_ledger,
     sha256: Map.of_pairs(files.map((name, contents) => (name, checksum(contents)))),
   }
 
@@ -125,6 +133,7 @@ pub fn Stamp.from_files(date: Day, files: Files) -> Stamp {
     date,
     previous: manifest.previous?.day_number(),
     store_created: manifest.store_created.day_number(),
+    in_ledger: manifest.in_ledger,
   }
 }
 

@@ -3,11 +3,21 @@ import io
 import time
 import ./days { Day }
 import ./history { History, known_on }
+import ./ledger { Ledger }
 import ./publication { Damaged, Files, Publication, Stamp }
 import ./timeline { Timeline }
 
 // A publication is written under this name, and renaming it to its date is what commits it.
 pub const unfinished = ".unfinished-publication"
+
+pub const ledger_name = ".ledger"
+
+// The ledger that lists the unfinished publication too. It counts as soon as nothing has the name
+// `unfinished`, so one rename commits them both, and no crash can leave one without the other.
+pub const next_ledger = ".next-ledger"
+
+// It's written here first, so that `next_ledger` is always whole.
+const draft_ledger = ".unfinished-publication/ledger"
 
 const read_only = 0o444
 
@@ -15,10 +25,17 @@ const read_only = 0o444
 pub type Store {
   folder: io.Folder,
   _lock: io.Lock,
+  listed: Ledger,
+  // The dates that have a folder.
+  present: List<Day>,
+  // Those, and the ones that have lost it.
   pub readonly dates: List<Day>,
   pub readonly today: Day,
 }
-  claim @dates.is_sorted()
+  claim @dates.is_sorted() and @present.is_sorted()
+  claim every date: Day {
+    @dates.has(date) == (@present.has(date) or @listed.has(date))
+  }
 
 // Readers share the store, and a writer has it alone.
 pub type Access = reading | writing
@@ -51,10 +68,10 @@ pub fn Store.open(path: Path, access: Access) -> Store {
     after io.Folder.lock(_, _, _) returned _ { io.Folder.sync(path: "") returned _ }
   }
 
-  // The publications are just the entries whose names are dates.
+  // The folders are just the entries whose names are dates.
   claim if succeeds {
     last io.Folder.list_names(path: "") returned names and every date: Day {
-      result.dates.has(date) == names.any(name => days.read(name) == date)
+      result.present.has(date) == names.any(name => days.read(name) == date)
     }
   }
 
@@ -76,8 +93,27 @@ pub fn Store.open(path: Path, access: Access) -> Store {
   // while a power cut could still take it away.
   folder.sync()
 
-  dates = folder.list_names().filter_map(name => days.read(name)).sorted()
-  Store { folder, _lock: lock, dates, today }
+  names = folder.list_names()
+  listed = read_ledger(folder, names)
+
+  // Such a writer also left its last step undone.
+  if access == :writing and current_ledger(names) == next_ledger {
+    folder.rename(next_ledger, ledger_name)
+  }
+
+  present = names.filter_map(name => days.read(name)).sorted()
+  dates = (listed + present.filter(date => not listed.has(date))).sorted()
+  Store { folder, _lock: lock, listed, present, dates, today }
+}
+
+// Returns the name of the ledger that counts, in a store whose folder has these names.
+fn current_ledger(names: [Text]) -> Text {
+  if names.has(next_ledger) and not names.has(unfinished) { next_ledger } else { ledger_name }
+}
+
+fn read_ledger(folder: io.Folder, names: [Text]) -> Ledger {
+  name = current_ledger(names)
+  if names.has(name) { ledger.parse(folder.read(name)) } else { Ledger() }
 }
 
 fn is_at(folder: io.Folder, path: Path) -> Bool {
@@ -87,11 +123,11 @@ fn is_at(folder: io.Folder, path: Path) -> Bool {
 // Whether the publication with this stamp was made just after the one that's before it here.
 spec fn Store.is_in_place(self, stamp: Stamp) -> Bool {
   if stamp.previous is some(previous) {
-    @dates.has(previous)
+    @present.has(previous)
       and previous < stamp.date
-      and every date in @dates { date <= previous or date >= stamp.date }
+      and every date in @present { date <= previous or date >= stamp.date }
   } else {
-    every date in @dates { date >= stamp.date }
+    every date in @present { date >= stamp.date }
   }
 }
 
@@ -105,9 +141,22 @@ pub fn Store.load(self, date: Day) -> Publication {
       and result == loaded
   }
 
+  @check_present(date)
   loaded = Publication.from_files(date, @read_files(days.text(date), publication.is_part))
   @check_previous(loaded.stamp)
+  if not @listed.has(date) and not @predates_ledger(loaded.stamp) {
+    fail Damaged { date, reason: "the store's ledger doesn't list it, or is missing" }
+  }
+
   loaded
+}
+
+fn Store.check_present(self, date: Day) {
+  if not @present.has(date) { fail Damaged { date, reason: "its folder is missing" } }
+}
+
+fn Store.predates_ledger(self, stamp: Stamp) -> Bool {
+  not stamp.in_ledger and @listed.all(date => date > stamp.date)
 }
 
 fn Store.read_files(self, name: Str, is_wanted: fn(Str) -> Bool) -> Files {
@@ -139,8 +188,8 @@ pub fn Store.latest(self) -> Publication? {
 pub fn Store.as_known_on(self, known: Day) -> Publication? {
   claim if succeeds { was_loaded(result, known_on(@dates, known)) }
 
-  // If someone has removed the right publication, only the next one can tell.
-  if @dates.first_where(date => date > known) is some(next) {
+  // If the right publication is gone, and is older than the ledger, only the next one can tell.
+  if @present.first_where(date => date > known) is some(next) {
     manifest = @read_files(days.text(next), publication.is_for_manifest)
     @check_previous(Stamp.from_files(next, manifest))
   }
@@ -151,11 +200,9 @@ pub fn Store.as_known_on(self, known: Day) -> Publication? {
 fn Store.check_previous(self, stamp: Stamp) {
   claim succeeds == @is_in_place(stamp)
 
-  found = @dates.last_where(date => date < stamp.date)
+  found = @present.last_where(date => date < stamp.date)
   if found == stamp.previous { return }
-  if stamp.previous is some(date) and not @dates.has(date) {
-    fail Damaged { date, reason: "its folder is missing" }
-  }
+  if stamp.previous is some(date) { @check_present(date) }
 
   // Either of the two may be the one that doesn't belong, so both are named.
   neighbor = found.map(date => "the publication of {days.text(date)}") else "nothing"
@@ -242,11 +289,15 @@ pub fn Store.publish(take self, date: Day, take timeline: Timeline) -> Publicati
 
   prepared = @prepare(date, timeline)
   _ = @discard_unfinished()
-  @folder.make_folders(unfinished, durable: false)
+
+  // This name has to be on the disk before `next_ledger` is.
+  @folder.make_folders(unfinished, durable: true)
   for name, contents in prepared.files() {
     @folder.create_new("{unfinished}/{name}", replacing: none, mode: read_only).add(contents)
   }
 
+  @folder.create_new(draft_ledger, replacing: none, mode: read_only)
+    .add(ledger.format(@listed + [date]))
   @folder.sync_tree(unfinished)
 
   // What's checked last is the files themselves, by the code that readers will use.
@@ -254,13 +305,18 @@ pub fn Store.publish(take self, date: Day, take timeline: Timeline) -> Publicati
     fail Damaged { date, reason: "it didn't read back as it was written" }
   }
 
+  @folder.rename(draft_ledger, next_ledger)
   @folder.rename_new(unfinished, days.text(date))
+  @folder.rename(next_ledger, ledger_name)
   prepared
 }
 
 // Returns whether there was anything to discard. Under the lock, it can only be a dead writer's.
 pub fn Store.discard_unfinished(self) -> Bool {
   if not @folder.exists(unfinished) { return false }
+
+  // This goes first, since it would count if a crash left it alone.
+  @folder.remove(next_ledger)
   @folder.remove_tree(unfinished)
   true
 }

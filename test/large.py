@@ -60,10 +60,10 @@ writer.wait()
 if unfinished.exists():
     assert run("periods", "store") == known_then
     assert run("recover", "store") == "discarded an unfinished publication\n"
-    assert os.listdir("store") == ["2020-01-01"]
+    assert sorted(os.listdir("store")) == [".ledger", "2020-01-01"]
     run("amend", "store", *amendments)
 
-_, today = sorted(os.listdir("store"))
+_, _, today = sorted(os.listdir("store"))
 assert run("periods", "store") == listing(today, rows)
 assert run("periods", "store", "--known", "2020-12-31") == known_then
 assert run("verify", "store").count(f"intact: {DAYS:,} periods") == 2
