@@ -681,6 +681,38 @@ test "whatever fails during recovery, the discarded publication doesn't count as
   })
 }
 
+// Exchanges a folder of S with the one of the same date in the store `trial`.
+fn swap_with_trial(date: Str) {
+  move("S/{date}", "between")
+  move("trial/{date}", "S/{date}")
+  move("between", "trial/{date}")
+}
+
+fn stranger(date: Str) -> CommandResult {
+  failure(3, "the publication of {date} is damaged: it isn't the one that this store published")
+}
+
+test "a latest publication whose files are a trial copy's gives no answer" with scenarios {
+  with_tool(() => {
+    publish_example("S", "17.5%")
+    write_files("S", example.old_relief("15%"))
+    expect run_command(each("show S 2024-05-01", "verify S")) == stranger("2024-09-01")
+  })
+}
+
+test "two folders from a trial copy aren't ours, though they fit each other" with scenarios {
+  with_example(() => {
+    publish_example("trial", "15%")
+    publish_budget("trial")
+    swap_with_trial("2024-09-01")
+    swap_with_trial("2025-03-01")
+    expect run_command("show S 2024-05-01 --known 2024-10-01") == stranger("2024-09-01")
+    expect run_command("verify S") == stranger("2024-09-01")
+    expect run_command("show S 2024-05-01") == stranger("2025-03-01")
+    expect run_command("amend S budget") == stranger("2025-03-01")
+  })
+}
+
 // Puts the folder `backup` in the store's place, and keeps the store as `aside`.
 fn swap_in_backup() {
   io.rename("store", "aside")
