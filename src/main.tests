@@ -713,6 +713,56 @@ test "two folders from a trial copy aren't ours, though they fit each other" wit
   })
 }
 
+test "whichever folders are swapped, just the commands that would use one are refused"
+    with scenarios {
+  with_example(() => {
+    // Up to some date, the trial's publications are exact copies of ours.
+    copies = each(0..=3)
+    write_file("c.rules", example.period("0000-01-01", "2024-04-05", "19%"))
+    _ = output("init trial {if copies > 0 { "a" } else { "c" }}.rules b.rules --date 2024-03-01")
+    _ = output("amend trial {if copies > 1 { "flood" } else { "relief" }} --date 2024-09-01")
+    write_file("other", "from 2025-04-06\nrate higher 43%\n")
+    _ = output("amend trial {if copies > 2 { "budget" } else { "other" }} --date 2025-03-01")
+
+    answers = ask_on_every_date()
+    swapped = example_dates.filter(_ => each(false, true))
+    strangers = example_dates[copies..].filter(date => swapped.has(date))
+    for date in swapped { swap_with_trial(date) }
+    _ = output("recover S")
+    names = names_in("S")
+
+    for at, outcome in ask_on_every_date() {
+      source = example_dates.last_where(date => date <= known_dates[at])
+      if source is some(date) and strangers.has(date) {
+        expect is_refused_for(outcome, [date])
+      } else {
+        expect outcome == answers[at]
+      }
+    }
+
+    if not strangers.is_empty() { expect is_refused_for(run_command("verify S"), strangers) }
+    if strangers.has("2025-03-01") {
+      for command in commands_on_latest { expect is_refused_for(run_command(command), strangers) }
+    }
+
+    expect names_in("S") == names
+    for date in strangers { swap_with_trial(date) }
+    expect ask_on_every_date() == answers and output("verify S") == example_intact
+  })
+}
+
+test "a trial copy's next publication isn't ours, whichever version made it" with scenarios {
+  with_tool(() => {
+    publish_example("trial", "15%")
+    _ = output("init S a.rules b.rules --date 2024-03-01")
+    if each(false, true) { write_files("trial", example.old_relief("15%")) }
+    move("trial/2024-09-01", "S/2024-09-01")
+    for command in commands_on_latest + ["periods S"] {
+      expect run_command(command) == unlisted("2024-09-01")
+    }
+  })
+}
+
 // Puts the folder `backup` in the store's place, and keeps the store as `aside`.
 fn swap_in_backup() {
   io.rename("store", "aside")
