@@ -1,7 +1,6 @@
 # Notes
 
 ## Open questions
-- **Should a store notice a lost latest publication, or a stranger whose dates fit?** It doesn't. If the latest folder is removed, the one before it answers. If a folder is swapped for another store's with the same date and the same previous date, that one answers. `verify` passes in both cases. Noticing them needs a record of the latest publication outside its folder, and a chain of checksums.
 - **Should a writer go ahead of new readers?** It doesn't, so questions that keep overlapping hold off a publication for as long as they last. The alternative is a second lock, which other programs would have to take too.
 
 ## Rules that must always hold
@@ -13,6 +12,8 @@
 6. Recovery discards only unfinished publications, and never makes the store accept a loss.
 7. A crash alone never leaves a store that counts as damaged.
 8. A lost or damaged ledger may stop an answer, but never changes one.
+9. Once a publication in the ledger was reported as published, or as already saying this, losing or swapping dated folders never changes an answer from it: the question gets that answer, or exit 3.
+10. Nothing is ever published on top of a lost or swapped latest publication that's in the ledger.
 
 ## Other rules
 - A publication may be dated in the past only on the store's first day, and never in the future.

@@ -1,7 +1,13 @@
-test "a ledger reads back the same" (ledger: Ledger) { expect parse(format(ledger)) == ledger }
+test "a ledger reads back the same" (manifests: List<(Day, Text)>) {
+  ledger = Map.of(manifests, ((date, manifest)) => (date, checksum(manifest)))
+  expect parse(format(ledger)) == ledger
+}
 
 test "a ledger that's cut short anywhere, or has any bit changed, is damaged" {
-  intact = format([19_783, 19_967]).into_bytes()
+  var ledger = Ledger()
+  ledger[19_783] = checksum("first")
+  ledger[19_967] = checksum("second")
+  intact = format(ledger).into_bytes()
   bit: u8 = each(1, 2, 4, 8, 16, 32, 64, 128)
   for at, byte in intact {
     var changed = copy intact

@@ -44,7 +44,7 @@ pub fn Publication.of(stamp: Stamp, take timeline: Timeline) -> Publication {
 // A publication's files by name: one for each period, a manifest, and the manifest's checksum.
 pub type Files = Map<Text, List<u8>>
 
-const manifest_name = "manifest.json"
+pub const manifest_name = "manifest.json"
 const seal_name = "manifest.sha256"
 const period_suffix = ".rules"
 
@@ -69,6 +69,9 @@ pub fn is_part(name: Str) -> Bool { is_for_manifest(name) or name.ends_with(peri
 pub fn is_for_manifest(name: Str) -> Bool { name == manifest_name or name == seal_name }
 
 pub fn checksum(contents: [u8]) -> Text { codec.hex(sha256.sha256(contents)) }
+
+// Identifies a whole publication, since its manifest has the checksums of its period files.
+pub fn fingerprint(files: Files) -> Text { checksum(files[manifest_name]) }
 
 // The manifest's checksum, as sha256sum prints it.
 fn seal(manifest: [u8]) -> List<u8> { "{checksum(manifest)}  {manifest_name}\n".into_bytes() }

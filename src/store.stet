@@ -4,7 +4,7 @@ import time
 import ./days { Day }
 import ./history { History, known_on }
 import ./ledger { Ledger }
-import ./publication { Damaged, Files, Publication, Stamp }
+import ./publication { Damaged, Files, Publication, Stamp, fingerprint }
 import ./timeline { Timeline }
 
 // A publication is written under this name, and renaming it to its date is what commits it.
@@ -102,7 +102,7 @@ pub fn Store.open(path: Path, access: Access) -> Store {
   }
 
   present = names.filter_map(name => days.read(name)).sorted()
-  dates = (listed + present.filter(date => not listed.has(date))).sorted()
+  dates = (listed.keys() + present.filter(date => not listed.has(date))).sorted()
   Store { folder, _lock: lock, listed, present, dates, today }
 }
 
@@ -131,6 +131,15 @@ spec fn Store.is_in_place(self, stamp: Stamp) -> Bool {
   }
 }
 
+// Whether these files are the ones that the ledger lists, or else are from before there was one.
+spec fn Store.is_ours(self, stamp: Stamp, files: Files) -> Bool {
+  if @listed.get(stamp.date) is some(published) {
+    files.get("manifest.json") is some(manifest) and publication.checksum(manifest) == published
+  } else {
+    not stamp.in_ledger and every date, _ in @listed { stamp.date < date }
+  }
+}
+
 // Returns one of the publications, after checking both its files and its place in the history.
 pub fn Store.load(self, date: Day) -> Publication {
   claim if succeeds { @is_in_place(result.stamp) }
@@ -139,10 +148,16 @@ pub fn Store.load(self, date: Day) -> Publication {
       and last Store.read_files(name: days.text(date)) returned files
       and last Publication.from_files(date: date, files: files) returned loaded
       and result == loaded
+      and @is_ours(result.stamp, files)
   }
 
   @check_present(date)
-  loaded = Publication.from_files(date, @read_files(days.text(date), publication.is_part))
+  found = @read_files(days.text(date), publication.is_part)
+  loaded = Publication.from_files(date, found)
+  if @listed.get(date) is some(published) and published != fingerprint(found) {
+    fail Damaged { date, reason: "it isn't the one that this store published" }
+  }
+
   @check_previous(loaded.stamp)
   if not @listed.has(date) and not @predates_ledger(loaded.stamp) {
     fail Damaged { date, reason: "the store's ledger doesn't list it, or is missing" }
@@ -156,7 +171,7 @@ fn Store.check_present(self, date: Day) {
 }
 
 fn Store.predates_ledger(self, stamp: Stamp) -> Bool {
-  not stamp.in_ledger and @listed.all(date => date > stamp.date)
+  not stamp.in_ledger and @listed.all((date, _) => date > stamp.date)
 }
 
 fn Store.read_files(self, name: Str, is_wanted: fn(Str) -> Bool) -> Files {
@@ -292,16 +307,19 @@ pub fn Store.publish(take self, date: Day, take timeline: Timeline) -> Publicati
 
   // This name has to be on the disk before `next_ledger` is.
   @folder.make_folders(unfinished, durable: true)
-  for name, contents in prepared.files() {
+  files = prepared.files()
+  for name, contents in files {
     @folder.create_new("{unfinished}/{name}", replacing: none, mode: read_only).add(contents)
   }
 
-  @folder.create_new(draft_ledger, replacing: none, mode: read_only)
-    .add(ledger.format(@listed + [date]))
+  var listed = copy @listed
+  listed[date] = fingerprint(files)
+  @folder.create_new(draft_ledger, replacing: none, mode: read_only).add(ledger.format(listed))
   @folder.sync_tree(unfinished)
 
   // What's checked last is the files themselves, by the code that readers will use.
-  if Publication.from_files(date, @read_files(unfinished, publication.is_part)) != prepared {
+  if Publication.from_files(date, @read_files(unfinished, publication.is_part)) != prepared
+      or ledger.parse(@folder.read(draft_ledger)) != listed {
     fail Damaged { date, reason: "it didn't read back as it was written" }
   }
 
