@@ -75,6 +75,17 @@ pub fn Store.open(path: Path, access: Access) -> Store {
     }
   }
 
+  // The ledger is the one that counts, and no other ever takes its place.
+  claim if succeeds {
+    last io.Folder.list_names(path: "") returned names
+      and last read_ledger(names: names) returned saved
+      and result.listed == saved
+  }
+
+  claim before io.Folder.rename(_, _, _, _, _) {
+    last io.Folder.list_names(path: "") returned names and not names.has(unfinished)
+  }
+
   folder = match access {
     :reading => io.Folder.open_to_read(path)
     :writing => io.Folder.open_to_edit(path)
@@ -142,7 +153,7 @@ spec fn Store.is_ours(self, stamp: Stamp, files: Files) -> Bool {
 
 // Returns one of the publications, after checking both its files and its place in the history.
 pub fn Store.load(self, date: Day) -> Publication {
-  claim if succeeds { @is_in_place(result.stamp) }
+  claim if succeeds { @present.has(date) and @is_in_place(result.stamp) }
   claim if succeeds {
     result.stamp.date == date
       and last Store.read_files(name: days.text(date)) returned files
@@ -203,6 +214,14 @@ pub fn Store.latest(self) -> Publication? {
 pub fn Store.as_known_on(self, known: Day) -> Publication? {
   claim if succeeds { was_loaded(result, known_on(@dates, known)) }
 
+  // The harm: whichever folders are gone, an earlier publication never answers for one in the
+  // ledger.
+  claim if succeeds {
+    every published, _ in @listed {
+      published > known or (result is some(found) and found.stamp.date >= published)
+    }
+  }
+
   // If the right publication is gone, and is older than the ledger, only the next one can tell.
   if @present.first_where(date => date > known) is some(next) {
     manifest = @read_files(days.text(next), publication.is_for_manifest)
@@ -244,6 +263,16 @@ pub fn Store.prepare(self, date: Day, take timeline: Timeline) -> Publication {
   }
 
   claim if succeeds { result.stamp.previous == @dates.max() }
+
+  // The harm: it's never built on a publication that's older than one in the ledger, or that
+  // didn't load.
+  claim if succeeds {
+    every published, _ in @listed {
+      result.stamp.previous is some(base)
+        and base >= published
+        and Store.load(date: base) returned _
+    }
+  }
 
   // The first publication records the day on which it's made, and each later one copies that.
   claim if succeeds { was_created_on(self, result.stamp.store_created) }
@@ -295,6 +324,24 @@ pub fn Store.publish(take self, date: Day, take timeline: Timeline) -> Publicati
     io.Folder.sync_tree(path: unfinished) returned _
   }
 
+  // So is a ledger that lists it, and still lists all that the old one did.
+  claim before io.Folder.rename_new(_, _, _, _, _) {
+    io.Folder.rename(from: draft_ledger, to: next_ledger, durable: true) returned _
+      and last io.Folder.read(path: draft_ledger) returned draft
+      and last ledger.parse(contents: draft) returned staged
+      and staged.has(date)
+      and every earlier, sum in (old self).listed { staged.get(earlier) == sum }
+  }
+
+  // That ledger never counts before the commit.
+  claim before io.Folder.rename(_, _, to, _, _) {
+    if to == next_ledger {
+      io.Folder.make_folders(path: unfinished, durable: true) returned _
+    } else {
+      io.Folder.rename_new returned _
+    }
+  }
+
   claim before io.Folder.create_new(_, _, _, _, _) { io.Folder.sync_tree never called }
   claim before io.File.add(_, _) { io.Folder.sync_tree never called }
   claim if succeeds { io.Folder.rename_new returned _ }
@@ -304,9 +351,7 @@ pub fn Store.publish(take self, date: Day, take timeline: Timeline) -> Publicati
 
   prepared = @prepare(date, timeline)
   _ = @discard_unfinished()
-
-  // This name has to be on the disk before `next_ledger` is.
-  @folder.make_folders(unfinished, durable: true)
+  @folder.make_folders(unfinished)
   files = prepared.files()
   for name, contents in files {
     @folder.create_new("{unfinished}/{name}", replacing: none, mode: read_only).add(contents)
@@ -331,9 +376,15 @@ pub fn Store.publish(take self, date: Day, take timeline: Timeline) -> Publicati
 
 // Returns whether there was anything to discard. Under the lock, it can only be a dead writer's.
 pub fn Store.discard_unfinished(self) -> Bool {
-  if not @folder.exists(unfinished) { return false }
+  // Its ledger goes first, since that would count if a crash left it alone.
+  claim before io.Folder.remove_tree(_, _, _) {
+    io.Folder.remove(path: next_ledger, durable: true) returned _
+  }
 
-  // This goes first, since it would count if a crash left it alone.
+  // A ledger that counts is never removed.
+  claim before io.Folder.remove(_, _, _) { last io.Folder.exists(path: unfinished) returned true }
+
+  if not @folder.exists(unfinished) { return false }
   @folder.remove(next_ledger)
   @folder.remove_tree(unfinished)
   true
