@@ -47,9 +47,23 @@ Periods and amendments are written as `show` prints them, and `#` starts a comme
 
 A publication is the folder STORE/DATE, which has its period files, a manifest.json of their checksums, and that file's own checksum in manifest.sha256. It's written under a hidden name, synced, read back and renamed into place, under an flock on STORE. So other programs can read the dated folders directly.
 
+STORE/.ledger lists each publication with its manifest's checksum, so back it up with the folders. A publication's new ledger waits as .next-ledger, which counts in its place from the moment that .unfinished-publication is renamed. Leave those two to `recover`.
+
+## If the store is damaged
+
+**If a publication's folder is lost, or swapped for another store's,** `verify` and each command that would answer from it or build on it exit with 3, and name its date. Put the right folder back, or an exact copy of it. `recover` won't make the store accept the loss.
+
+**If the ledger is lost or damaged,** or a crash's hidden files were removed by hand, commands may exit with 3, but no answer changes. Put back a .ledger that was saved after the latest publication, and remove any .next-ledger. If you have none, first check against your own records that every folder is there and is yours, above all the latest. Then make a new ledger, which takes the folders as they are:
+
+    cd STORE && flock . sh -c 'rm -f .ledger .next-ledger
+      sha256sum ????-??-??/manifest.json > .ledger
+      sha256sum < .ledger >> .ledger'
+
+A store from a version that had no ledger is read and amended as before, after which that version can't use it. Only its new publications are listed, and so protected, unless you make a ledger in this way.
+
 ## What's proved
 
-The proofs start from what the parser made of a file, from the names that the store's folder listed, and from what the clock said. They end at the text of an answer, or at the calls that write a publication.
+The proofs start from what the parser made of a file, from the names that the store's folder listed, from the ledger that was read, and from what the clock said. They end at the text of an answer, or at the calls that write a publication.
 
 **Periods and amendments**
 - Each day of the calendar is in exactly one of a publication's periods. They all list the same names in the same order, and no two neighbors say the same.
@@ -68,28 +82,34 @@ The proofs start from what the parser made of a file, from the names that the st
 - `init` publishes only the periods that its files gave, and only in an empty store. `amend` publishes only the latest rules with just its amendments, and never in a dry run. Both use the date that was asked for, or else today. If either succeeds without publishing, other than in a dry run, the latest publication already has those rules.
 - `show` and `periods` answer from the folder of the latest publication on or before the known date, and never for a known date in the future. They say that nothing had been published by then only if that's so. `show` prints the period that has the date.
 
+**Lost and swapped publications**
+- A publication that's in the ledger is only loaded if its manifest has the checksum that's listed. Any other is only loaded if it's older than all that are listed, and its manifest doesn't say that it was listed.
+- Whichever folders are gone, no question is answered from a publication that a listed one had followed by then, and nothing is published on top of one that a listed one has followed.
+- Before a publication is renamed into place, a ledger that has its date and all the earlier entries was read back and renamed to .next-ledger. Discarding an unfinished publication removes that first.
+
 **Files**
 - A publication is only loaded if its manifest names the date of the one before it in the store.
 - A publication is renamed into place only after its date was checked, its files were synced and they passed the read-back check below. Nothing is written to them after the sync.
-- Files are only created in the unfinished publication, and nothing else is ever removed. Creating, renaming and removing them all come after the command has got the lock that keeps everyone else out.
+- Files are only created in the unfinished publication, and nothing but that and .next-ledger is ever removed. Only the ledgers are ever replaced. Creating, renaming and removing them all come after the command has got the lock that keeps everyone else out.
 
 ## What's checked at run time
 
-- Before each commit, the new files are read back, and have to give the same dates and rules. That they always will isn't proved.
+- Before each commit, the new files are read back, and have to give the same dates, rules and ledger. That they always will isn't proved.
 - Each time that a publication is read, its period files and its manifest are checked against their checksums, and its periods and thresholds as if they were new.
 
 ## What's only tested
 
-- Reading and writing rule files and manifests, gathering them from a publication's folder, and the wording of answers. The claims on `show` and `periods` use the same formatting code as the commands do.
+- Reading and writing rule files, manifests and ledgers, gathering a publication's files from its folder, and the wording of answers. The claims on `show` and `periods` use the same formatting code as the commands do.
 - Reading the command line, the exit codes, what a dry run prints, `verify`, and that `recover` does discard the unfinished publication.
 - That a valid command is carried out from end to end. Drawn histories of commands are compared with a model, by asking `show` about each day as known on each day.
 - That the lock is held until the command has finished with the store: two commands at once act as if one ran first, a writer that midnight overtakes changes no answer, and none publishes in a folder that was replaced while it waited.
 - That a publication is all or nothing, and isn't lost once it's reported, under a simulated kill, power cut or disk failure at each file operation.
-- That an edited, added or missing period file, a damaged manifest or a missing publication other than the latest is reported in place of an answer.
+- That after such a crash the right ledger counts: the store isn't damaged, and a publication that could be seen is missed if it's lost.
+- That an edited, added or missing period file, a damaged manifest or ledger, or any set of lost or swapped folders is reported in place of an answer, and that putting the folders back mends the store.
 
 ## What's trusted
 
 - The clock. If it's set back, a day that had ended can get a publication after all, provided that's later than the latest one. If it's ahead, a publication gets that date, and no other can be made until the date has passed. After the store's first day, giving `--date` catches a wrong clock: the publication is refused unless the two agree.
 - That a rule file is whole. It has no end mark, so if it's cut short, `threshold allowance 12570` may become 125, and the lines after it are lost. `--dry-run` shows that.
-- That only taxrules changes a store. The checksums catch accidents and not forgery, and nothing notices if the latest publication's whole folder is removed, or if a folder is swapped for another store's whose dates fit. A manifest that has no manifest.sha256, as from earlier versions, is taken at its word about the store's first day.
+- That only taxrules changes a store. The checksums catch accidents. Forgery, and putting back an older copy of the whole store, can't be noticed. Nor, among publications from before the ledger, can the loss of the latest, or a swap for another store's whose dates fit. A manifest that has no manifest.sha256, as from earlier versions, is taken at its word about the store's first day.
 - That other programs take a shared flock on STORE, if they need an answer to be final. Otherwise they may look just after midnight, while a writer is still finishing the previous day's publication.

@@ -13,6 +13,16 @@ test "$(stat -c %A store/2000-01-01/manifest.json | tr -cd w)" = ""
 # Other programs can check a manifest.
 (cd store/2000-01-01 && sha256sum --check --quiet manifest.sha256)
 
+# A lost ledger stops the store, and README.md's commands make the same one again.
+mv store/.ledger lost
+code=0
+"$PROGRAM" verify store || code=$?
+test "$code" = 3
+(cd store && flock . sh -c 'rm -f .ledger .next-ledger
+  sha256sum ????-??-??/manifest.json > .ledger
+  sha256sum < .ledger >> .ledger')
+cmp lost store/.ledger
+
 # An amendment can come from a pipe.
 echo 'rate basic 21%' | "$PROGRAM" amend store /dev/stdin --dry-run | grep -qx 'rate basic 21%'
 
