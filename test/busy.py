@@ -1,0 +1,51 @@
+#!/usr/bin/env python3
+"""Publishes on a store of 400 periods and 120 rates, while eight loops keep asking questions."""
+import concurrent.futures
+import datetime
+import os
+import pathlib
+import subprocess
+import threading
+import time
+
+PERIODS, RATES, LOOPS = 400, 120, 8
+START = datetime.date(2000, 1, 1)
+PROGRAM = os.environ["PROGRAM"]
+QUESTION = ["show", "store", "2000-06-01"]
+
+
+def run(*arguments):
+    command = [PROGRAM, *arguments]
+    return subprocess.run(command, check=True, stdout=subprocess.PIPE, text=True, timeout=15).stdout
+
+
+for day in range(PERIODS):
+    date = START + datetime.timedelta(day)
+    dates = (f"from {date}\n" if day > 0 else "") + (f"until {date}\n" if day < PERIODS - 1 else "")
+    pathlib.Path(f"p{day}").write_text(dates + "".join(f"rate r{name} {day}%\n" for name in range(RATES)))
+
+pathlib.Path("budget").write_text("rate r1 42%\n")
+run("init", "store", *(f"p{day}" for day in range(PERIODS)), "--date", "2020-01-01")
+before = run(*QUESTION)
+stop = threading.Event()
+
+
+def keep_asking():
+    answers = set()
+    while not stop.is_set():
+        answers.add(run(*QUESTION))
+    return answers
+
+
+with concurrent.futures.ThreadPoolExecutor(LOOPS) as pool:
+    loops = [pool.submit(keep_asking) for _ in range(LOOPS)]
+    try:
+        time.sleep(1)
+        assert run("amend", "store", "budget").startswith("published")
+        time.sleep(0.5)
+    finally:
+        stop.set()
+
+after = run(*QUESTION)
+assert "rate r1 42%" in after
+assert all(loop.result() <= {before, after} for loop in loops)
