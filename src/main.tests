@@ -3,8 +3,8 @@ import io
 import sim
 import tasks
 import server/scenarios {
-  CommandResult, check_all_or_nothing, check_concurrent, main_host, move_clock, power_loss,
-  read_file, run_command, start_command, write_file,
+  CommandResult, HostProcess, check_all_or_nothing, check_concurrent, main_host, move_clock,
+  power_loss, read_file, run_command, start_command, write_file,
 }
 import ./example
 import ./model { Change, Model, Outcome, Row, june, slot_dates }
@@ -471,10 +471,14 @@ test "a latest publication that's from a copy of the store isn't answered from o
 
 const example_dates: List<Text> = ["2024-03-01", "2024-09-01", "2025-03-01"]
 
-// Makes the store in README.md's example, where the relief is 17.5%.
-fn publish_example(store: Str, relief_rate: Str) {
+fn write_example_periods() {
   write_file("a.rules", example.period("0000-01-01", "2024-04-05", "20%"))
   write_file("b.rules", example.period("2024-04-06", "9999-12-31", "20%"))
+}
+
+// Makes the store in README.md's example, where the relief is 17.5%.
+fn publish_example(store: Str, relief_rate: Str) {
+  write_example_periods()
   write_file("flood", "from 2024-01-01\nuntil 2024-06-30\nrate basic {relief_rate}\n")
   expect output("init {store} a.rules b.rules --date 2024-03-01")
     == "published 2024-03-01\n  0000-01-01_2024-04-05.rules\n  2024-04-06_9999-12-31.rules\n"
@@ -811,6 +815,82 @@ test "whenever a store is replaced under its lock, a later publication is in the
     if was_published == false {
       expect read_file("aside/{manifest}") is none
       expect (outcome.exit_code == 0) == (read_file("store/{manifest}") is not none)
+    }
+  })
+}
+
+const writers: List<Text> = ["init old a.rules b.rules", "amend old relief", "recover old"]
+const readers: List<Text> = ["show old 2024-05-01", "verify old", "amend old relief --dry-run"]
+
+// No writer of this version has been in the store `old`, so it has had nothing prepared for them.
+fn with_old_store(scene: fn()) {
+  with_tool(() => {
+    write_example_periods()
+    write_files("old", example.old_first())
+    scene()
+  })
+}
+
+test "whichever questions keep arriving, each writer gets its turn" with scenarios {
+  with_old_store(() => {
+    (writer, reader, gap) = (each(writers), each(readers), each(3ms, 7ms))
+    var questions = List<HostProcess>(), waiting = List<HostProcess>()
+    for at in 0..100 {
+      questions.push(start_command(reader))
+      if at is 10 | 12 { waiting.push(start_command(writer)) }
+      _ = tasks.sleep(gap)
+    }
+
+    expect waiting.all(process => process.exit_code() == 0)
+    expect questions.all(process => process.wait_for_exit(1s) == 0)
+  })
+}
+
+test "wherever a question stalls, a later one follows the waiting writer, unless that's killed"
+    with scenarios {
+  with_old_store(() => {
+    question = "show old 2024-05-01"
+    stalled = start_command(question)
+    delay = each(0..=40)
+    _ = tasks.sleep(1ms * delay)
+    if delay == 40 { expect stalled.exit_code() == 0 }  // So no moment was left out.
+    stalled.signal(:stop)
+    expect output(question).contains("basic 20%")
+
+    writer = start_command("amend old relief")
+    _ = tasks.sleep(200ms)
+    later = start_command(question)
+    _ = tasks.sleep(200ms)
+    if writer.exit_code() is none and each(false, true) {
+      writer.signal(:kill)
+      expect later.wait_for_exit(100ms) == 0 and later.stdout().contains("basic 20%")
+      stalled.signal(:cont)
+      expect output("amend old relief").starts_with("published")
+    } else {
+      stalled.signal(:cont)
+      expect writer.wait_for_exit(1s) == 0
+      expect later.wait_for_exit(1s) == 0 and later.stdout().contains("basic 15%")
+    }
+
+    expect stalled.wait_for_exit(1s) == 0
+  })
+}
+
+test "a script's shared flock keeps writers out, and its questions are answered meanwhile"
+    with scenarios {
+  with_old_store(() => {
+    var lock: io.Lock? = main_host().run_function(() => io.lock("old/", shared: true))
+    waiting = ["amend old relief", "recover old"].map(writer => start_command(writer))
+    for reader in readers {
+      _ = tasks.sleep(4s)
+      expect start_command(reader).wait_for_exit(200ms) == 0
+    }
+
+    expect waiting.all(writer => writer.exit_code() is none)
+    main_host().run_function(() => _ = lock.take())
+    for writer in waiting {
+      expect writer.wait_for_exit(1s) == 0
+      expect writer.stderr().count("waiting for the lock on old") == 1
     }
   })
 }
