@@ -1,7 +1,7 @@
 # Notes
 
 ## Open questions
-- **Should a writer go ahead of new readers?** It doesn't, so questions that keep overlapping hold off a publication for as long as they last. The alternative is a second lock, which other programs would have to take too.
+None.
 
 ## Rules that must always hold
 1. In every publication, each day of the calendar is in exactly one period.
@@ -14,6 +14,7 @@
 8. A lost or damaged ledger may stop an answer, but never changes one.
 9. Once a publication in the ledger was reported as published, or as already saying this, losing or swapping dated folders never changes an answer from it: the question gets that answer, or exit 3.
 10. Nothing is ever published on top of a lost or swapped latest publication that's in the ledger.
+11. A stream of short questions never holds off a publication.
 
 ## Other rules
 - A publication may be dated in the past only on the store's first day, and never in the future.
@@ -38,4 +39,5 @@
 - A dated folder that the ledger doesn't list is damage, unless it's from before the ledger.
 - A damaged ledger stops every command, even `recover`. With a lost or swapped folder, `recover` works as usual, and a known date in the future is still refused with 1.
 - A command waits for as long as another holds the store's lock. Readers don't wait for each other. If the store's folder was moved or replaced meanwhile, the command does nothing and exits with 3.
+- `verify` and a dry run take their turns as questions do. While a writer waits for a slow or suspended question, new questions wait too, and so they may if that writer is suspended.
 - Other programs have to take the flock, or they may see a day's publication appear just after that day has ended.

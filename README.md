@@ -41,6 +41,8 @@ Build it with `stet build`, which writes tmp/main. Then:
 
 It exits with 1 if it refuses or has no answer, 2 for a wrong command line, and 3 if a file can't be read or written or the store is damaged. After a crash, just run the command again.
 
+Questions run side by side, and need no write access. A waiting `init`, `amend` or `recover` gets its turn once the questions under way have finished, and new ones wait for it. Another program's shared flock on STORE keeps writers out for as long as it's held, and questions are still answered meanwhile.
+
 ## Files
 
 Periods and amendments are written as `show` prints them, and `#` starts a comment. Both dates are included, and one that's left out means that end of the calendar. Numbers are exact, to 4 decimal places. Every period lists the same names in the same order, with its thresholds from lowest to highest. An amendment lists only what it changes.
@@ -103,6 +105,7 @@ The proofs start from what the parser made of a file, from the names that the st
 - Reading the command line, the exit codes, what a dry run prints, `verify`, and that `recover` does discard the unfinished publication.
 - That a valid command is carried out from end to end. Drawn histories of commands are compared with a model, by asking `show` about each day as known on each day.
 - That the lock is held until the command has finished with the store: two commands at once act as if one ran first, a writer that midnight overtakes changes no answer, and none publishes in a folder that was replaced while it waited.
+- That a stream of questions doesn't hold off a writer, that a writer that's killed while it waits holds nobody up, and that a script that holds the flock gets its answers while a writer waits.
 - That a publication is all or nothing, and isn't lost once it's reported, under a simulated kill, power cut or disk failure at each file operation.
 - That after such a crash the right ledger counts: the store isn't damaged, and a publication that could be seen is missed if it's lost.
 - That an edited, added or missing period file, a damaged manifest or ledger, or any set of lost or swapped folders is reported in place of an answer, and that putting the folders back mends the store.

@@ -40,6 +40,7 @@ claim never uses files except [
   io.make_folders,
   io.Folder.open_to_edit,
   io.Folder.lock,
+  system.Disk.lock,
   io.Folder.sync,
   io.Folder.sync_tree,
   io.Folder.make_folders,

@@ -6,6 +6,7 @@ import ./history { History, known_on }
 import ./ledger { Ledger }
 import ./publication { Damaged, Files, Publication, Stamp, fingerprint }
 import ./timeline { Timeline }
+import ./turns
 
 // A publication is written under this name, and renaming it to its date is what commits it.
 pub const unfinished = ".unfinished-publication"
@@ -23,8 +24,9 @@ const read_only = 0o444
 
 // An open store is locked, so its publications are still the ones in `dates`.
 pub type Store {
-  folder: io.Folder,
+  // This comes first so that it's dropped first, as `turns.lock_to_read` asks.
   _lock: io.Lock,
+  folder: io.Folder,
   listed: Ledger,
   // The dates that have a folder.
   present: List<Day>,
@@ -54,7 +56,7 @@ pub fn Store.open(path: Path, access: Access) -> Store {
   }
 
   // There's only that lock, the store keeps it, and it's the lock of the folder at `path`.
-  claim io.Folder.lock.calls.size <= 1
+  claim before io.Folder.lock(_, _, _) { io.Folder.lock never returned _ }
   claim before io.Folder.open_to_read(opened) { opened == path }
   claim before io.Folder.open_to_edit(opened) { opened == path }
   claim if succeeds {
@@ -91,7 +93,10 @@ pub fn Store.open(path: Path, access: Access) -> Store {
     :writing => io.Folder.open_to_edit(path)
   }
 
-  lock = folder.lock(shared: access == :reading)
+  lock = match access {
+    :reading => turns.lock_to_read(folder)
+    :writing => turns.lock_to_write(folder)
+  }
 
   // Whoever had the lock may have moved this folder away, as a restore from a backup does.
   if not is_at(folder, path) { fail io.error(path, :changed) }

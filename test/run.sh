@@ -37,3 +37,14 @@ flock --shared store timeout 20 "$PROGRAM" show store 2025-01-01 > /dev/null
 code=0
 flock --exclusive store timeout 1 "$PROGRAM" show store 2025-01-01 || code=$?
 test "$code" = 124
+
+# A script that holds the lock gets its answer while a writer waits, and then the writer goes on.
+exec 9< store
+flock --shared 9
+timeout 60 "$PROGRAM" amend store waits 9<&- &
+writer=$!
+sleep 1
+timeout 20 "$PROGRAM" show store 2025-01-01 | grep -qx 'rate basic 20%'
+exec 9<&-
+wait "$writer"
+"$PROGRAM" show store 2025-01-01 | grep -qx 'rate basic 22%'
