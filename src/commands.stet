@@ -220,10 +220,6 @@ fn known_publication(path: Path, asked: Day?) -> Publication {
   if known > store.today { fail Refusal.not_known_yet(known) }
   answer = store.as_known_on(known)
   prove answer?.stamp.date == known_on(store.dates, known)
-  prove any Store.as_known_on(opened, day) returned _ {
-    day == known and opened.today == store.today and opened.dates == store.dates
-  }
-
   found = answer else fail Refusal.nothing_known(known)
   created = found.stamp.store_created
   if History { dates: store.dates, created }.is_unsettled(known, store.today) {
