@@ -35,7 +35,7 @@ None.
 - A rate needs its % sign. Amounts may be negative, and rates may be over 100%. A number that doesn't fit, with over 4 decimal places or beyond about 922 trillion, is refused and never rounded.
 - Published files are read-only. Names in a store that aren't dates, .ledger, .next-ledger or .unfinished-publication are left alone, and so are files in a publication that aren't manifest.json or manifest.sha256 and don't end in .rules.
 - A publication is only answered from or amended if the one before it in the store is the one that its manifest names. So it can't be used while that one's folder is missing.
-- A question also reads the manifest of the next publication, to notice a missing one, and gets no answer if that manifest is damaged.
+- A question also reads the manifest of the next publication, to notice a missing one, and gets no answer if that manifest is damaged. One that was only swapped doesn't stop an answer from a publication in the ledger.
 - A dated folder that the ledger doesn't list is damage, unless it's from before the ledger.
 - A damaged ledger stops every command, even `recover`. With a lost or swapped folder, `recover` works as usual, and a known date in the future is still refused with 1.
 - A command waits for as long as another holds the store's lock. Readers don't wait for each other. If the store's folder was moved or replaced meanwhile, the command does nothing and exits with 3.

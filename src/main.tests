@@ -755,6 +755,23 @@ test "whichever folders are swapped, just the commands that would use one are re
   })
 }
 
+test "a stranger's account of its own history stops no earlier answer" with scenarios {
+  with_example(() => {
+    answers = ask_on_every_date()
+    publish_example("trial", "15%")
+    _ = output("amend trial a.rules --date 2025-01-01")
+    publish_budget("trial")
+    swap_with_trial("2025-03-01")
+    for at, outcome in ask_on_every_date() {
+      expect outcome
+        == if known_dates[at] < "2025-03-01" { answers[at] } else { stranger("2025-03-01") }
+    }
+
+    swap_with_trial("2024-09-01")
+    expect run_command("periods S --known 2024-10-01") == stranger("2024-09-01")
+  })
+}
+
 test "a trial copy's next publication isn't ours, whichever version made it" with scenarios {
   with_tool(() => {
     publish_example("trial", "15%")

@@ -170,7 +170,7 @@ pub fn Store.load(self, date: Day) -> Publication {
   @check_present(date)
   found = @read_files(days.text(date), publication.is_part)
   loaded = Publication.from_files(date, found)
-  if @listed.get(date) is some(published) and published != fingerprint(found) {
+  if @is_swapped(date, found) {
     fail Damaged { date, reason: "it isn't the one that this store published" }
   }
 
@@ -184,6 +184,10 @@ pub fn Store.load(self, date: Day) -> Publication {
 
 fn Store.check_present(self, date: Day) {
   if not @present.has(date) { fail Damaged { date, reason: "its folder is missing" } }
+}
+
+fn Store.is_swapped(self, date: Day, files: Files) -> Bool {
+  @listed.get(date) is some(published) and published != fingerprint(files)
 }
 
 fn Store.predates_ledger(self, stamp: Stamp) -> Bool {
@@ -230,7 +234,11 @@ pub fn Store.as_known_on(self, known: Day) -> Publication? {
   // If the right publication is gone, and is older than the ledger, only the next one can tell.
   if @present.first_where(date => date > known) is some(next) {
     manifest = @read_files(days.text(next), publication.is_for_manifest)
-    @check_previous(Stamp.from_files(next, manifest))
+    stamp = Stamp.from_files(next, manifest)
+
+    // Where the ledger covers the day, another store's manifest mustn't contradict it.
+    is_overruled = @is_swapped(next, manifest) and @listed.any((date, _) => date <= known)
+    if not is_overruled { @check_previous(stamp) }
   }
 
   @load(try known_on(@dates, known))
