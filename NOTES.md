@@ -1,7 +1,7 @@
 # Notes
 
 ## Open questions
-None.
+- **Does rule 11 cover questions from scripts that hold the flock?** It doesn't. Their flocks have to keep writers out and their questions have to finish, so scripts that keep overlapping still hold off a publication. The alternative is to have each script wait for a waiting writer before it takes the flock.
 
 ## Rules that must always hold
 1. In every publication, each day of the calendar is in exactly one period.
