@@ -1,26 +1,29 @@
 # Notes
 
 ## Open questions
-- **Does rule 11 cover questions from scripts that hold the flock?** It doesn't. Their flocks have to keep writers out and their questions have to finish, so scripts that keep overlapping still hold off a publication. The alternative is to have each script wait for a waiting writer before it takes the flock.
+None.
 
 ## Rules that must always hold
 1. In every publication, each day of the calendar is in exactly one period.
-2. In every published period, each threshold is above the ones before it.
-3. An amendment changes the values that it names, on the days that it names, and nothing else.
-4. A publication never changes what was known on a day before its own date, and its date is after that of every earlier publication. It never changes an answer that was given as known on a day that has ended.
+2. In every published period, each threshold in force is above the ones listed before it. No two values change places from one period of a publication to another.
+3. An amendment changes the values that it names, on the days that it names, and nothing else. It brings a value into force, or takes it out, exactly on the days for which it introduces or abolishes it. Values that it has no line for keep their days, their amounts and their order.
+4. A publication never changes what was known on a day before its own date, even if it introduces or abolishes a value in the past, and its date is after that of every earlier publication. It never changes an answer that was given as known on a day that has ended.
 5. A publication appears whole or not at all, whatever crashes, and one that was reported as published is never lost.
 6. Recovery discards only unfinished publications, and never makes the store accept a loss.
 7. A crash alone never leaves a store that counts as damaged.
 8. A lost or damaged ledger may stop an answer, but never changes one.
 9. Once a publication in the ledger was reported as published, or as already saying this, losing or swapping dated folders never changes an answer from it: the question gets that answer, or exit 3.
 10. Nothing is ever published on top of a lost or swapped latest publication that's in the ledger.
-11. A stream of short questions never holds off a publication.
+11. A stream of short questions never holds off a publication. The limit is that scripts whose own flocks keep overlapping may.
 
 ## Other rules
 - A publication may be dated in the past only on the store's first day, and never in the future.
 - A date has one publication, so a mistake is corrected by a retroactive amendment on a later day.
-- The first publication fixes the names. An amendment can't add or drop a rate or a threshold.
-- A store has one ladder: all its thresholds rise together, strictly, in the order that they're listed. Another tax gets another store.
+- Order is compared pair by pair. Three periods may list a before b, b before c, and c before a.
+- Of several lines that would be refused, the first is reported, with the first day on which that line is at fault.
+- `abolish` looks for its name in what the files before it left, and not in earlier publications.
+- Without `--varying-names`, a period with `none` differs from one that has values. Every period may have `none`, with or without it.
+- A store has one ladder: all the thresholds in force rise together, strictly, in the order that they're listed. Another tax gets another store.
 - Days are in UTC, by a clock that's trusted. East of UTC, the local date is refused as the future until UTC reaches it, and west of it, an evening's publication gets the next day's date.
 - The store's first day, on which it counts as created, is the day by the clock on which its first publication was made, whatever that one's `--date`.
 - A command's "today" is the day on which it gets the store's lock, even if it finishes after midnight.
@@ -28,7 +31,7 @@
 - The calendar runs from 0000-01-01 to 9999-12-31.
 - Neighboring periods with the same values are published as one.
 - If the result of `init` or `amend` is what the latest publication already says, nothing is published, whatever `--date` is, and the exit code is 0.
-- With several amendments, the later one wins, and only their combined result has to have rising thresholds.
+- With several amendments, a later plain line wins, but a later `introduce` with another amount is refused. Only their combined result has to have rising thresholds and keep its values in order.
 - Lines end with LF or CR LF. A comment with any other line break in it, such as a lone CR, is refused.
 - A rule file has no end mark, so one that's cut short may still be valid.
 - A name has only ASCII letters, digits, _ and -. A rate and a threshold may share one.
