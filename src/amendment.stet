@@ -1,50 +1,100 @@
 // What an amendment is, and what it does to one period.
 import ./days { Span }
-import ./values { Amount, Label, Value, has_no_repeats }
+import ./values { Amount, Label, Value, amount_in, find_label, has_no_repeats }
 
-pub data Amendment { span: Span, amounts: Map<Label, Amount> }
+pub type Action = set(Amount)
 
-pub fn Amendment.of(span: Span, values: [Value]) -> Amendment {
-  claim result.span == span
-  claim every label: Label {
-    result.amounts.has(label) == values.any(value => value.label == label)
-  }
+pub data Line { label: Label, action: Action }
 
-  claim if has_no_repeats(values) {
-    every value in values { result.amounts.get(value.label) == value.amount }
-  }
-
-  Amendment { span, amounts: Map.of(values, value => (value.label, value.amount)) }
-}
-
-// Whether `now` is what this amendment has to make of the values `was`, which applied on `day`.
-pub spec fn Amendment.turns(self, was: [Value], now: [Value], day: Int) -> Bool {
-  now.size == was.size and every at in 0..was.size {
-    now[at].label == was[at].label
-      and if @span.first <= day <= @span.last and @amounts.get(was[at].label) is some(amount) {
-        now[at].amount == amount
-      } else {
-        now[at].amount == was[at].amount
-      }
+// Whether this line may be applied on a day that has these values.
+spec fn Line.fits(self, values: [Value]) -> Bool {
+  match @action {
+    :set(_) => amount_in(values, @label) is not none
   }
 }
 
-pub fn Amendment.applied_to(self, values: [Value]) -> List<Value> {
-  claim every day in @span.first..=@span.last { @turns(values, result, day) }
-
-  values.map(value => Value { ..value, amount: @amounts.get(value.label) else value.amount })
-}
-
-pub spec fn Amendment.only_names(self, values: [Value]) -> Bool {
-  every label, _ in @amounts {
-    any value in values { value.label == label }
+// What this line makes of a day's values, if it fits them.
+spec fn Line.applied_to(self, values: [Value]) -> [Value] {
+  match @action {
+    :set(amount) =>
+      values.map(value => if value.label == @label { Value { ..value, amount } } else { value })
   }
 }
 
-// Returns a label that this amendment names and that none of the values has.
-pub fn Amendment.unknown_label(self, values: [Value]) -> Label? {
-  claim (result is none) == @only_names(values)
+// Why a line doesn't fit a period.
+pub type Obstacle = not_in_force
 
-  known = Set.of(values.map(value => value.label))
-  @amounts.keys().first_where(label => not known.has(label))
+fn Line.apply(self, edit values: List<Value>, likely_at: Size?) -> Obstacle? {
+  proved require has_no_repeats(values)
+  claim has_no_repeats(values)
+  claim (result is none) == @fits(old values)
+  claim if result is none { values == @applied_to(old values) }
+
+  found = find_label(values, @label, likely_at)
+  match @action {
+    :set(amount) => {
+      at = found else return :not_in_force
+      values[at].amount = amount
+    }
+  }
+
+  none
+}
+
+// What these lines make of a day's values, each applied to what those before it left.
+pub spec fn after_lines(lines: [Line], values: [Value]) -> [Value] {
+  last = lines.last() else return values
+  last.applied_to(after_lines(lines[..lines.size - 1], values))
+}
+
+pub spec fn all_fit(lines: [Line], values: [Value]) -> Bool {
+  every at, line in lines { line.fits(after_lines(lines[..at], values)) }
+}
+
+pub type Amendment {
+  pub readonly span: Span,
+  pub readonly lines: List<Line>,
+  // Where each value's line is among them.
+  line_for: Map<Label, Size>,
+}
+
+pub fn Amendment.of(span: Span, lines: [Line]) -> Amendment {
+  claim result.span == span and result.lines == lines
+
+  var line_for = Map<Label, Size>()
+  for at, line in lines { line_for[line.label] = at }
+  Amendment { span, lines, line_for }
+}
+
+// What this amendment makes of the values that applied on `day`.
+pub spec fn Amendment.applied_on(self, day: Int, values: [Value]) -> [Value] {
+  if @span.first <= day <= @span.last { after_lines(@lines, values) } else { values }
+}
+
+// The line at this position in an amendment doesn't fit.
+pub data Misfit { position: Size, obstacle: Obstacle }
+
+// Applies the lines to one period's values, and stops at the first that doesn't fit.
+pub fn Amendment.apply(self, edit values: List<Value>) -> Misfit? {
+  proved require has_no_repeats(values)
+  claim has_no_repeats(values)
+  claim (result is none) == all_fit(@lines, old values)
+  claim if result is none { values == after_lines(@lines, old values) }
+
+  // One pass finds every line's value, so that a long amendment needn't search for each.
+  var likely_at = List<Size?>.filled(@lines.size, none)
+  for at, value in values {
+    if @line_for.get(value.label) is some(position) { likely_at[position] = at }
+  }
+
+  for position, line in @lines {
+    invariant has_no_repeats(values) and values == after_lines(@lines[..position], old values)
+    invariant all_fit(@lines[..position], old values)
+
+    if line.apply(edit values, likely_at[position]) is some(obstacle) {
+      return Misfit { position, obstacle }
+    }
+  }
+
+  none
 }

@@ -1,6 +1,7 @@
 // What each command does. Each returns its output, so that the store is unlocked before a slow
 // reader gets any of it.
 import io
+import ./amendment { Amendment, Obstacle }
 import ./days { Day }
 import ./history { History, known_on }
 import ./publication { Publication }
@@ -11,7 +12,7 @@ import ./values { Label, has_no_repeats }
 
 pub type Refusal =
   | invalid_file(file: Text, rule_file.Invalid)
-  | unknown_label(file: Text, Label)
+  | misfit(file: Text, Label, Obstacle, Day)
   | already_started
   | no_publications(store: Text)
   | nothing_known(Day)
@@ -22,7 +23,8 @@ Refusal is Shown {
   fn text(self) -> Text {
     match self {
       :invalid_file(file, invalid) => "{file}: {invalid}"
-      :unknown_label(file, label) => "{file}: the rules have no {label}"
+      :misfit(file, label, :not_in_force, day) =>
+        "{file}: the rules have no {label} on {days.text(day)}"
       :already_started => "the store already has publications, so it can only be amended"
       :no_publications(store) => "there are no publications in {store}"
       :nothing_known(day) => "nothing had been published by {days.text(day)}"
@@ -31,6 +33,9 @@ Refusal is Shown {
     }
   }
 }
+
+// A reader takes a pipe too. Bytes that aren't UTF-8 can only pass inside a comment.
+fn read_text(path: Path) -> Text { io.reader(path).read_all().utf8_lossy() }
 
 fn read_rule_file(path: Path) -> Period {
   claim if succeeds { has_no_repeats(result.values) }
@@ -41,8 +46,7 @@ fn read_rule_file(path: Path) -> Period {
       and result == parsed
   }
 
-  // A reader takes a pipe too. Bytes that aren't UTF-8 can only pass inside a comment.
-  text = io.reader(path).read_all().utf8_lossy()
+  text = read_text(path)
   rule_file.parse(text) catch invalid { fail Refusal.invalid_file("{path}", invalid) }
 }
 
@@ -58,6 +62,28 @@ fn read_rule_files(files: [Path]) -> List<Period> {
   }
 
   files.map(file => read_rule_file(file))
+}
+
+fn read_amendment(path: Path) -> Amendment {
+  claim if succeeds {
+    io.reader(path) returned _
+      and last io.Reader.read_all returned contents
+      and last rule_file.parse_amendment(text: contents.utf8_lossy()) returned parsed
+      and identical(result, parsed)
+  }
+
+  text = read_text(path)
+  rule_file.parse_amendment(text) catch invalid { fail Refusal.invalid_file("{path}", invalid) }
+}
+
+fn read_amendments(files: [Path]) -> List<Amendment> {
+  claim if succeeds {
+    result.size == files.size and every at, amendment in result {
+      any read_amendment(path) returned found { path == files[at] and identical(found, amendment) }
+    }
+  }
+
+  files.map(file => read_amendment(file))
 }
 
 // An init that's cut short may leave an empty folder or none, so both get the same answer.
@@ -100,7 +126,7 @@ pub fn init(path: Path, files: [Path], date: Day?) -> Text {
 }
 
 spec fn is_latest_amended(files: [Path], rules: Timeline) -> Bool {
-  last read_rule_files(files) returned changes
+  last read_amendments(files) returned changes
     and last Store.latest returned some(latest)
     and latest.timeline.becomes(changes, rules)
 }
@@ -122,12 +148,13 @@ pub fn amend(path: Path, files: [Path], date: Day?, is_dry_run: Bool) -> Text {
   claim before Store.open(_, access) { (access == :reading) == is_dry_run }
 
   // The files are read before the store is locked, since one may be a pipe that keeps us waiting.
-  changes = read_rule_files(files)
+  changes = read_amendments(files)
   store = open_started(path, if is_dry_run { :reading } else { :writing })
   latest = store.latest() else panic("a started store has a publication")
 
-  timeline = latest.timeline.amended_by(changes) catch Inapplicable { position, label } {
-    fail Refusal.unknown_label("{files[position]}", label)
+  timeline = latest.timeline.amended_by(changes) catch Inapplicable { position, refused } {
+    label = changes[position].lines[refused.position].label
+    fail Refusal.misfit("{files[position]}", label, refused.obstacle, refused.day)
   }
 
   if timeline == latest.timeline { return nothing_to_publish(latest) }

@@ -160,7 +160,7 @@ test "an amendment needs rules that have its names" with scenarios {
     write_file("typo", "rate basik 1%\n")
     write_file("empty/notes", "")
     expect run_command("amend store relief typo")
-      == failure(1, "typo: the rules have no rate basik")
+      == failure(1, "typo: the rules have no rate basik on 0000-01-01")
     expect run_command("amend empty relief") == failure(1, "there are no publications in empty")
     expect output("periods store").starts_with("# published 2024-03-01\n")
   })

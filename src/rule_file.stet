@@ -5,6 +5,7 @@
 //     until 2026-04-05
 //     rate basic 20%
 //     threshold allowance 12570
+import ./amendment { Action, Amendment, Line }
 import ./days { Day, Span, first_day, last_day }
 import ./timeline { Period }
 import ./values { Amount, Kind, Label, Value, has_no_repeats }
@@ -30,26 +31,62 @@ Invalid is Shown {
   }
 }
 
-// What the lines so far have said.
-type Draft { first: Day? = none, last: Day? = none, amounts: Map<Label, Amount> = Map() }
-
 pub fn parse(text: Str) -> Period {
   claim if succeeds { result.values.size > 0 and has_no_repeats(result.values) }
 
-  var draft = Draft {}
+  var amounts = Map<Label, Amount>()
+  dates = read_lines(text, words => {
+    value = read_value(words)
+    add_once(edit amounts, value.label, value.amount)
+  })
+
+  if amounts.is_empty() { fail Invalid { mistake: :no_values } }
+  Period { span: dates.span(), values: amounts.map((label, amount) => Value { label, amount }) }
+}
+
+pub fn parse_amendment(text: Str) -> Amendment {
+  claim if succeeds {
+    result.lines.size > 0 and result.lines.all_distinct(line => line.label)
+  }
+
+  var actions = Map<Label, Action>()
+  dates = read_lines(text, words => {
+    value = read_value(words)
+    add_once(edit actions, value.label, :set(value.amount))
+  })
+
+  if actions.is_empty() { fail Invalid { mistake: :no_values } }
+  Amendment.of(dates.span(), actions.map((label, action) => Line { label, action }))
+}
+
+// What a file's `from` and `until` lines say.
+type Dates { first: Day? = none, last: Day? = none }
+
+fn Dates.span(self) -> Span {
+  Span.of(@first else first_day, @last else last_day) else fail Invalid { mistake: :ends_too_soon }
+}
+
+// Reads the comments and the dates, and passes the words of each other line to `add`.
+fn read_lines(text: Str, add: fn([Str]) fails Mistake) -> Dates {
+  var dates = Dates {}
   for at, line in text.trim_prefix("\u{feff}").lines() {
     (content, comment) = line.cut('#')
     if comment is some(remark) and hides_a_line(remark) {
       fail Invalid { mistake: :hidden_line, line: at + 1 }
     }
 
-    draft.add(content.words().list()) catch mistake { fail Invalid { mistake, line: at + 1 } }
+    words = content.words().list()
+    match words {
+      [] => {}
+      ["from", date] => set_once(edit dates.first, date)
+      ["until", date] => set_once(edit dates.last, date)
+      else => add(words)
+    } catch mistake {
+      fail Invalid { mistake, line: at + 1 }
+    }
   }
 
-  if draft.amounts.is_empty() { fail Invalid { mistake: :no_values } }
-  span = Span.of(draft.first else first_day, draft.last else last_day)
-    else fail Invalid { mistake: :ends_too_soon }
-  Period { span, values: draft.amounts.map((label, amount) => Value { label, amount }) }
+  dates
 }
 
 // An editor may start a new line at any of these, so that what follows doesn't look like a comment.
@@ -59,34 +96,37 @@ fn hides_a_line(comment: Str) -> Bool {
   )
 }
 
-fn Draft.add(edit self, words: [Str]) {
-  match words {
-    [] => {}
-    ["from", date] => set_once(edit @first, date)
-    ["until", date] => set_once(edit @last, date)
-    ["rate", name, percentage] => {
-      number = percentage.strip_suffix("%") else fail Mistake.bad_rate
-      @add_value(:rate, name, Amount.read(number) else fail Mistake.bad_rate)
-    }
-    ["threshold", name, number] =>
-      @add_value(:threshold, name, Amount.read(number) else fail Mistake.bad_threshold)
-    else => fail Mistake.unknown_line
-  }
-}
-
 fn set_once(edit day: Day?, date: Str) {
   if day is not none { fail Mistake.repeated }
   day = days.read(date) else fail Mistake.bad_date
 }
 
-fn Draft.add_value(edit self, kind: Kind, name: Str, amount: Amount) {
+fn add_once<T>(edit lines: Map<Label, T>, take label: Label, take said: T) {
+  if lines.has(label) { fail Mistake.repeated }
+  lines[label] = said
+}
+
+fn read_value(words: [Str]) -> Value {
+  match words {
+    ["rate", name, percentage] => {
+      number = percentage.strip_suffix("%") else fail Mistake.bad_rate
+      amount = Amount.read(number) else fail Mistake.bad_rate
+      Value { label: read_label(:rate, name), amount }
+    }
+    ["threshold", name, number] => {
+      amount = Amount.read(number) else fail Mistake.bad_threshold
+      Value { label: read_label(:threshold, name), amount }
+    }
+    else => fail Mistake.unknown_line
+  }
+}
+
+fn read_label(kind: Kind, name: Str) -> Label {
   if not name.bytes.all(c => c.is_letter() or c.is_digit() or c is '_' | '-') {
     fail Mistake.bad_name
   }
 
-  label = Label { kind, name }
-  if @amounts.has(label) { fail Mistake.repeated }
-  @amounts[label] = amount
+  Label { kind, name }
 }
 
 pub fn format(period: Period) -> Text {

@@ -28,7 +28,9 @@ test "each mistake is reported with its line" {
     ("rate a 1%", Mistake.repeated),
     ("from 2025-01-01", Mistake.repeated),
   )
-  expect parse("from 2025-01-01\nrate a 1%\n{line}\n") fails Invalid { mistake, line: 3 }
+  text = "from 2025-01-01\nrate a 1%\n{line}\n"
+  expect parse(text) fails Invalid { mistake, line: 3 }
+  expect parse_amendment(text) fails Invalid { mistake, line: 3 }
 }
 
 test "a file needs a value, and dates that are in order" {

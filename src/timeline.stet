@@ -1,7 +1,7 @@
 // Periods that cover the whole calendar, and the values that apply in each.
-import ./amendment { Amendment }
+import ./amendment { Amendment, Obstacle, all_fit }
 import ./days { Day, Span, first_day, last_day }
-import ./values { Amount, Label, Value, has_no_repeats, have_same_labels, same_labels }
+import ./values { Value, has_no_repeats, have_same_labels, same_labels }
 
 pub data Period { span: Span, values: List<Value> }
 
@@ -9,6 +9,7 @@ pub type Timeline { pub readonly periods: List<Period> }
   claim ends_before(@periods, last_day + 1)
   claim all_labeled_as(@periods, @periods[0].values)
   claim is_merged(@periods)
+  claim lists_each_once(@periods)
 
 // Whether the periods run from the calendar's first day to the day before `end`, each starting on
 // the day after the one before it.
@@ -22,6 +23,11 @@ spec fn ends_before(periods: [Period], end: Int) -> Bool {
 // Whether each period lists the same names as `values`, in the same order.
 spec fn all_labeled_as(periods: [Period], values: [Value]) -> Bool {
   every period in periods { same_labels(period.values, values) }
+}
+
+// Whether no period lists a name twice.
+pub spec fn lists_each_once(periods: [Period]) -> Bool {
+  every period in periods { has_no_repeats(period.values) }
 }
 
 // Whether no two neighbors say the same.
@@ -62,6 +68,7 @@ Flaw is Shown {
 
 // Makes a timeline of periods that are in any order. Neighbors that say the same become one period.
 pub fn Timeline.of(periods: [Period]) -> Timeline {
+  proved require lists_each_once(periods)
   claim succeeds == is_timeline(periods)
 
   // Each day has the values that its own period gave it.
@@ -77,7 +84,7 @@ pub fn Timeline.of(periods: [Period]) -> Timeline {
   in_order = periods.sorted_by(period => period.span.first)
   prove every day: Day { count_on(in_order, day) == count_on(periods, day) }
   for at, period in in_order {
-    invariant ends_before(joined, next_day) and is_merged(joined)
+    invariant ends_before(joined, next_day) and is_merged(joined) and lists_each_once(joined)
     invariant ends_before(in_order[..at], next_day)
     invariant (at == 0) == (joined.size == 0)
     invariant at == 0 or all_labeled_as(joined, in_order[0].values)
@@ -132,116 +139,117 @@ fn append(edit periods: List<Period>, next: Period) {
   }
 }
 
-pub data UnknownLabel { label: Label }
+// Why the line at this position in an amendment is refused, and the first day that's at fault.
+pub data Refused { position: Size, obstacle: Obstacle, day: Day }
+
+// Whether each of the amendment's lines fits on each of its days.
+spec fn Timeline.takes(self, amendment: Amendment) -> Bool {
+  every day: Day {
+    if amendment.span.has(day) { all_fit(amendment.lines, values_on(@periods, day)) }
+  }
+}
 
 // Cuts each period into its parts before, within and after the amendment's dates, and changes the
 // part within.
 pub fn Timeline.amended(self, amendment: Amendment) -> Timeline {
-  claim every period in @periods { succeeds == amendment.only_names(period.values) }
+  claim succeeds == @takes(amendment)
   claim if succeeds {
     every day: Day {
-      amendment.turns(values_on(@periods, day), values_on(result.periods, day), day)
+      values_on(result.periods, day) == amendment.applied_on(day, values_on(@periods, day))
     }
   }
 
-  if amendment.unknown_label(@periods[0].values) is some(label) { fail UnknownLabel { label } }
-
-  var periods = List<Period>()
+  var periods = List<Period>(), refusals = List<Refused>()
   for at, period in @periods {
     invariant ends_before(periods, if at == 0 { first_day } else { @periods[at - 1].span.last + 1 })
-    invariant all_labeled_as(periods, @periods[0].values) and is_merged(periods)
-    invariant every day: Day {
-      if at > 0 and day <= @periods[at - 1].span.last {
-        amendment.turns(values_on(@periods[..at], day), values_on(periods, day), day)
-      }
-    }
+    invariant lists_each_once(periods) and is_merged(periods)
 
-    append_amended(edit periods, period, amendment)
+    if append_amended(edit periods, period, amendment) is some(refused) { refusals.push(refused) }
   }
 
+  // Lines apply in order, so an earlier one is refused first, even if it's for a later day.
+  if refusals.min_by(refused => refused.position) is some(first) { fail first }
   Timeline { periods }
 }
 
-// The amount that `value` has on `day` after these amendment files: that of the last one that names
-// both it and the day, or else its own.
-spec fn amount_after(changes: [Period], day: Int, value: Value) -> Amount {
-  change = changes.last() else return value.amount
-  if change.span.first <= day <= change.span.last
-      and change.values.first_where(named => named.label == value.label) is some(named) {
-    named.amount
-  } else {
-    amount_after(changes[..changes.size - 1], day, value)
-  }
+// What these amendments make of the values on `day`, each applied to what those before it left.
+spec fn Timeline.values_after(self, amendments: [Amendment], day: Int) -> [Value] {
+  last = amendments.last() else return values_on(@periods, day)
+  last.applied_on(day, @values_after(amendments[..amendments.size - 1], day))
 }
 
-// Whether `now` is this timeline with these amendment files, and with no other difference.
-pub spec fn Timeline.becomes(self, changes: [Period], now: Timeline) -> Bool {
+// Whether `now` is this timeline with these amendments, and with no other difference.
+pub spec fn Timeline.becomes(self, amendments: [Amendment], now: Timeline) -> Bool {
   opaque
   every day: Day {
-    (had, has) = (values_on(@periods, day), values_on(now.periods, day))
-    has.size == had.size and every at in 0..had.size {
-      has[at].label == had[at].label and has[at].amount == amount_after(changes, day, had[at])
-    }
+    values_on(now.periods, day) == @values_after(amendments, day)
   }
 }
 
-// Whether the timeline has each name in this amendment file.
-spec fn Timeline.knows(self, change: Period) -> Bool {
+// Whether `next` may follow the amendments that are `done`.
+spec fn Timeline.takes_after(self, done: [Amendment], next: Amendment) -> Bool {
   opaque
-  every named in change.values {
-    any value in @periods[0].values { value.label == named.label }
+  every day: Day {
+    if next.span.has(day) { all_fit(next.lines, @values_after(done, day)) }
   }
 }
 
-// The amendment at this position names something that the rules don't have.
-pub data Inapplicable { position: Size, label: Label }
+// The amendment at this position is refused.
+pub data Inapplicable { position: Size, refused: Refused }
 
-// Applies what some amendment files say, in order.
-pub fn Timeline.amended_by(self, changes: [Period]) -> Timeline {
-  proved require every change in changes { has_no_repeats(change.values) }
-  claim succeeds == every change in changes { @knows(change) }
-  claim if succeeds { @becomes(changes, result) }
+// Applies some amendments, in order.
+pub fn Timeline.amended_by(self, amendments: [Amendment]) -> Timeline {
+  claim succeeds == every at, next in amendments { @takes_after(amendments[..at], next) }
+  claim if succeeds { @becomes(amendments, result) }
 
   var timeline = self
-  for position, change in changes {
-    invariant @becomes(changes[..position], timeline)
-    invariant same_labels(timeline.periods[0].values, @periods[0].values)
-    invariant every done in changes[..position] { @knows(done) }
+  for position, amendment in amendments {
+    invariant @becomes(amendments[..position], timeline)
+    invariant every at in 0..position { @takes_after(amendments[..at], amendments[at]) }
 
-    amendment = Amendment.of(change.span, change.values)
-    timeline = timeline.amended(amendment) catch UnknownLabel { label } {
-      fail Inapplicable { position, label }
-    }
+    timeline = timeline.amended(amendment) catch refused { fail Inapplicable { position, refused } }
   }
 
   timeline
 }
 
-fn append_amended(edit periods: List<Period>, period: Period, amendment: Amendment) {
-  proved require ends_before(periods, period.span.first)
+// If this returns a refusal, the periods that it added are only partly amended.
+fn append_amended(edit periods: List<Period>, period: Period, amendment: Amendment) -> Refused? {
+  proved require ends_before(periods, period.span.first) and has_no_repeats(period.values)
   claim ends_before(periods, period.span.last + 1)
   claim if is_merged(old periods) { is_merged(periods) }
-  claim if all_labeled_as(old periods, period.values) { all_labeled_as(periods, period.values) }
+  claim if lists_each_once(old periods) { lists_each_once(periods) }
   claim every day: Day {
     if day < period.span.first { values_on(periods, day) == values_on(old periods, day) }
   }
 
   claim every day: Day {
-    if period.span.has(day) { amendment.turns(period.values, values_on(periods, day), day) }
+    if result is none and period.span.has(day) {
+      values_on(periods, day) == amendment.applied_on(day, period.values)
+        and if amendment.span.has(day) { all_fit(amendment.lines, period.values) }
+    }
   }
 
+  var refused: Refused? = none
   Span { first, last } = period.span
   if Span.of(first, min(last, amendment.span.first - 1)) is some(before) {
     append(edit periods, Period { span: before, values: period.values })
   }
 
   if Span.of(max(first, amendment.span.first), min(last, amendment.span.last)) is some(within) {
-    append(edit periods, Period { span: within, values: amendment.applied_to(period.values) })
+    var values = period.values
+    if amendment.apply(edit values) is some(misfit) {
+      refused = Refused { position: misfit.position, obstacle: misfit.obstacle, day: within.first }
+    }
+
+    append(edit periods, Period { span: within, values })
   }
 
   if Span.of(max(first, amendment.span.last + 1), last) is some(after) {
     append(edit periods, Period { span: after, values: period.values })
   }
+
+  refused
 }
 
 pub fn Timeline.period_on(self, day: Day) -> Period {
@@ -272,9 +280,9 @@ proof fn covered_once(periods: [Period], end: Int, day: Day) {
 
 // The harm that an amendment must never do, in terms of the answers that users get.
 pub proof fn nothing_else_changes(timeline: Timeline, amendment: Amendment, day: Day) {
-  require amendment.only_names(timeline.periods[0].values)
+  require timeline.takes(amendment)
   claim every value in timeline.period_on(day).values {
-    if not amendment.span.has(day) or not amendment.amounts.has(value.label) {
+    if not amendment.span.has(day) or amendment.lines.all(line => line.label != value.label) {
       timeline.amended(amendment).period_on(day).values.has(value)
     }
   }

@@ -1,4 +1,4 @@
-import ./samples { day, rate, span, threshold }
+import ./samples { day, rate, set, span, threshold }
 import ./values { Amount }
 
 fn period(first: Str, last: Str, basic: Amount) -> Period {
@@ -49,13 +49,15 @@ test "every period lists the same names" {
     == "the periods 0000-01-01 to 2024-02-29 and 2024-03-01 to 9999-12-31 don't list the same names in the same order"
 }
 
+fn plain(dates: Span, values: [Value]) -> Amendment { Amendment.of(dates, values.map(set)) }
+
 test "an amendment that cuts across periods splits the outer two, and merges what's now the same" {
   timeline = Timeline.of([
     period("0000-01-01", "2023-12-31", 20),
     period("2024-01-01", "2024-12-31", 21),
     period("2025-01-01", "9999-12-31", 22),
   ])
-  amendment = Amendment.of(span("2023-07-01", "2025-06-30"), [rate("basic", 15)])
+  amendment = plain(span("2023-07-01", "2025-06-30"), [rate("basic", 15)])
   expect timeline.amended(amendment).periods == [
     period("0000-01-01", "2023-06-30", 20),
     period("2023-07-01", "2025-06-30", 15),
@@ -65,34 +67,33 @@ test "an amendment that cuts across periods splits the outer two, and merges wha
 
 test "an amendment can change just the calendar's first or last day" {
   timeline = Timeline.of([period("0000-01-01", "9999-12-31", 20)])
-  expect timeline.amended(Amendment.of(span("0000-01-01", "0000-01-01"), [
-    rate("basic", 1),
-  ])).periods == [period("0000-01-01", "0000-01-01", 1), period("0000-01-02", "9999-12-31", 20)]
-  expect timeline.amended(Amendment.of(span("9999-12-31", "9999-12-31"), [
-    rate("basic", 1),
-  ])).periods == [period("0000-01-01", "9999-12-30", 20), period("9999-12-31", "9999-12-31", 1)]
+  expect timeline.amended(plain(span("0000-01-01", "0000-01-01"), [rate("basic", 1)])).periods
+    == [period("0000-01-01", "0000-01-01", 1), period("0000-01-02", "9999-12-31", 20)]
+  expect timeline.amended(plain(span("9999-12-31", "9999-12-31"), [rate("basic", 1)])).periods
+    == [period("0000-01-01", "9999-12-30", 20), period("9999-12-31", "9999-12-31", 1)]
 }
 
 test "a misspelled name is refused, and so is a rate that's called a threshold" {
   timeline = Timeline.of([period("0000-01-01", "9999-12-31", 20)])
   unknown = each(rate("basik", 1), threshold("basic", 1))
-  expect timeline.amended(Amendment.of(span("2024-01-01", "2024-01-01"), [
+  expect timeline.amended(plain(span("2024-01-01", "2024-01-01"), [
     rate("basic", 1),
     unknown,
-  ])) fails UnknownLabel { label: unknown.label }
+  ])) fails Refused { position: 1, obstacle: :not_in_force, day: day("2024-01-01") }
 }
 
 test "of several amendments the last one wins, and the first with an unknown name is reported" {
   timeline = Timeline.of([period("0000-01-01", "9999-12-31", 20)])
   (wide, narrow) = (period("0000-01-01", "2024-12-31", 1), period("2024-01-01", "2024-12-31", 2))
   rest = period("2025-01-01", "9999-12-31", 20)
+  (to_wide, to_narrow) = (plain(wide.span, wide.values), plain(narrow.span, narrow.values))
   expect timeline.amended_by([]) == timeline
-  expect timeline.amended_by([narrow, wide]).periods == [wide, rest]
-  expect timeline.amended_by([wide, narrow]).periods
+  expect timeline.amended_by([to_narrow, to_wide]).periods == [wide, rest]
+  expect timeline.amended_by([to_wide, to_narrow]).periods
     == [period("0000-01-01", "2023-12-31", 1), narrow, rest]
 
-  typo = Period { ..wide, values: [rate("basik", 1)] }
-  expect timeline.amended_by([wide, typo, typo]) fails Inapplicable { position: 1, .. }
+  typo = plain(wide.span, [rate("basik", 1)])
+  expect timeline.amended_by([to_wide, typo, typo]) fails Inapplicable { position: 1, .. }
 }
 
 // The model has a row for each of ten days. The first and the last stand for the rest of the
@@ -116,7 +117,7 @@ test "amendments agree with a table of days, and leave as few periods as they ca
   var rows = List.filled(10, (0, 0))
   for step in steps {
     (first, last) = (min(step.one_end, step.other_end), max(step.one_end, step.other_end))
-    timeline = timeline.amended(Amendment.of(Span { first, last }, rates(step.a, step.b)))
+    timeline = timeline.amended(plain(Span { first, last }, rates(step.a, step.b)))
     for at in first..=last { rows[at] = (step.a else rows[at].0, step.b else rows[at].1) }
 
     for at, (a, b) in rows { expect timeline.period_on(at).values == rates(a, b) }

@@ -56,6 +56,21 @@ pub fn find_disorder(values: [Value]) -> Disorder? {
 
 pub spec fn has_no_repeats(values: [Value]) -> Bool { values.all_distinct(value => value.label) }
 
+// A value's amount, or none if it isn't in force.
+pub spec fn amount_in(values: [Value], label: Label) -> Amount? {
+  at = values.find_where(value => value.label == label) else return none
+  values[at].amount
+}
+
+// Returns where the value is listed. A wrong guess only costs a search.
+pub fn find_label(values: [Value], label: Label, guess: Size? = none) -> Size? {
+  proved require has_no_repeats(values)
+  claim result == values.find_where(value => value.label == label)
+
+  if guess is some(at) and at < values.size and values[at].label == label { return at }
+  try values.find_where(value => value.label == label)
+}
+
 pub spec fn same_labels(one: [Value], other: [Value]) -> Bool {
   one.map(value => value.label) == other.map(value => value.label)
 }
