@@ -2,8 +2,9 @@
 // reader gets any of it.
 import io
 import ./amendment { Amendment, Obstacle }
-import ./days { Day }
+import ./days { Day, Span }
 import ./history { History, known_on }
+import ./order
 import ./publication { Publication }
 import ./rule_file
 import ./store { Access, Store }
@@ -13,6 +14,7 @@ import ./values { Label, has_no_repeats }
 pub type Refusal =
   | invalid_file(file: Text, rule_file.Invalid)
   | misfit(file: Text, Label, Obstacle, Day)
+  | different_names(Span, Span)
   | already_started
   | no_publications(store: Text)
   | nothing_known(Day)
@@ -25,6 +27,7 @@ Refusal is Shown {
       :invalid_file(file, invalid) => "{file}: {invalid}"
       :misfit(file, label, :not_in_force, day) =>
         "{file}: the rules have no {label} on {days.text(day)}"
+      :different_names(one, other) => "the periods {one} and {other} don't list the same names in the same order (if the names are meant to differ, give --varying-names)"
       :already_started => "the store already has publications, so it can only be amended"
       :no_publications(store) => "there are no publications in {store}"
       :nothing_known(day) => "nothing had been published by {days.text(day)}"
@@ -96,13 +99,14 @@ fn open_started(path: Path, access: Access) -> Store {
   store
 }
 
-pub fn init(path: Path, files: [Path], date: Day?) -> Text {
+pub fn init(path: Path, files: [Path], date: Day?, names_may_vary: Bool) -> Text {
   // It publishes just what the files say, under the date that was asked for, in an empty store.
   claim before Store.publish(into, dated, rules) {
     into.dates.is_empty()
       and dated == (date else into.today)
       and last read_rule_files(files) returned given
       and rules == Timeline.of(given)
+      and (names_may_vary or rules.has_fixed_names())
   }
 
   // If it succeeds without publishing, the latest publication already says that.
@@ -115,6 +119,13 @@ pub fn init(path: Path, files: [Path], date: Day?) -> Text {
   claim if succeeds { Store.publish never failed }
 
   timeline = Timeline.of(read_rule_files(files))
+
+  // This is checked before the names, since its refusal says which two values are at fault.
+  order.check(timeline.periods)
+  if not names_may_vary and timeline.find_change_of_names() is some((one, other)) {
+    fail Refusal.different_names(one, other)
+  }
+
   store = Store.open_or_create(path)
   if store.latest() is some(latest) {
     // The same command again, as after a crash that hid whether it had finished.

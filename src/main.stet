@@ -67,7 +67,8 @@ Command is cli.Cli
 type Files = List<cli.File> where it.size > 0
 
 data Init {
-  date: time.Date?,  // the publication date, if it isn't today
+  date: time.Date?,     // the publication date, if it isn't today
+  varying_names: Bool,  // allow periods that list different names
 }
 
 data Amend {
@@ -88,8 +89,12 @@ const broken = 3
 
 fn run(command: Command) -> Text {
   match command {
-    :init(store, files, options) =>
-      commands.init(store.path(), files.map(file => file.path()), options.date?.day_number())
+    :init(store, files, options) => commands.init(
+      store.path(),
+      files.map(file => file.path()),
+      options.date?.day_number(),
+      options.varying_names,
+    )
     :amend(store, files, options) => commands.amend(
       store.path(),
       files.map(file => file.path()),

@@ -252,6 +252,39 @@ test "a dry run prints what would be published, and publishes nothing" with scen
   })
 }
 
+test "init only takes names that differ if it's told that they may" with scenarios {
+  with_tool(() => {
+    write_file("more", "{after}rate higher 40%\n")
+    expect run_command("init store before more") == failure(
+      1,
+      "the periods 0000-01-01 to 2024-04-05 and 2024-04-06 to 9999-12-31 don't list the same names in the same order (if the names are meant to differ, give --varying-names)",
+    )
+    _ = output("init --varying-names store before more")
+    expect not output("show store 2024-04-05").contains("rate higher")
+    expect output("show store 2024-04-06").ends_with("rate higher 40%\n")
+  })
+}
+
+test "init checks the order of values and thresholds, whether or not names may vary"
+    with scenarios {
+  with_tool(() => {
+    option = each("", "--varying-names")
+    write_file(
+      "swapped",
+      "from 2024-04-06\nthreshold allowance 1\nrate basic 20%\nthreshold higher 2\n",
+    )
+    write_file("falling", after.replace("50000", "1"))
+    expect run_command("init store before swapped {option}") == failure(
+      1,
+      "rate basic is listed before threshold allowance from 0000-01-01 to 2024-04-05, but after it from 2024-04-06 to 9999-12-31",
+    )
+    expect run_command("init store before falling {option}") == failure(
+      1,
+      "from 2024-04-06 to 9999-12-31, threshold higher 1 isn't above threshold allowance 12500",
+    )
+  })
+}
+
 const leftover = "store/.unfinished-publication/0000-01-01_9999-12-31.rules"
 
 test "recovery discards an unfinished publication, and nothing else" with scenarios {

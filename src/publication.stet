@@ -4,6 +4,7 @@ import json { Json }
 import sha256
 import time
 import ./days { Day, Span }
+import ./order { keep_their_order }
 import ./rule_file
 import ./timeline { Period, Timeline }
 import ./values { Disorder, find_disorder, is_rising }
@@ -19,6 +20,7 @@ pub data Stamp {
 
 pub type Publication { pub readonly stamp: Stamp, pub readonly timeline: Timeline }
   claim every period in @timeline.periods { is_rising(period.values) }
+  claim keep_their_order(@timeline.periods)
 
 pub data NotRising { span: Span, disorder: Disorder }
 
@@ -29,9 +31,12 @@ NotRising is Shown {
 }
 
 pub fn Publication.of(stamp: Stamp, take timeline: Timeline) -> Publication {
-  claim succeeds == every period in (old timeline).periods { is_rising(period.values) }
+  claim succeeds
+    == (keep_their_order((old timeline).periods)
+      and every period in (old timeline).periods { is_rising(period.values) })
   claim if succeeds { result.stamp == stamp and result.timeline == old timeline }
 
+  order.check(timeline.periods)
   for period in timeline.periods {
     if find_disorder(period.values) is some(disorder) {
       fail NotRising { span: period.span, disorder }

@@ -68,11 +68,20 @@ test "a publication that was moved to another date is noticed" {
 
 test "files that match their manifest are still checked" {
   var files = sample(60).files()
-  forged = "until 2025-04-04\nthreshold low 10\nthreshold top 50\n"
+  (forged, reason) = each(
+    (
+      "until 2025-04-04\nthreshold low 10\nthreshold top 50\n",
+      "no period covers 2025-04-05 to 2025-04-05",
+    ),
+    (
+      "until 2025-04-05\nthreshold top 10\nthreshold low 50\n",
+      "threshold top is listed before threshold low from 0000-01-01 to 2025-04-05, but after it from 2025-04-06 to 9999-12-31",
+    ),
+  )
   files[manifest_name] = files[manifest_name].replace(checksum(files[early]), checksum(forged))
   files[seal_name] = seal(files[manifest_name])
   files[early] = copy forged.bytes
-  expect damage(files) == "no period covers 2025-04-05 to 2025-04-05"
+  expect damage(files) == reason
 }
 
 test "whichever bit is damaged, that's noticed" {

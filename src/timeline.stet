@@ -7,7 +7,6 @@ pub data Period { span: Span, values: List<Value> }
 
 pub type Timeline { pub readonly periods: List<Period> }
   claim ends_before(@periods, last_day + 1)
-  claim all_labeled_as(@periods, @periods[0].values)
   claim is_merged(@periods)
   claim lists_each_once(@periods)
 
@@ -18,11 +17,6 @@ spec fn ends_before(periods: [Period], end: Int) -> Bool {
   periods[0].span.first == first_day
     and periods[periods.size - 1].span.last + 1 == end
     and every at in 1..periods.size { periods[at].span.first == periods[at - 1].span.last + 1 }
-}
-
-// Whether each period lists the same names as `values`, in the same order.
-spec fn all_labeled_as(periods: [Period], values: [Value]) -> Bool {
-  every period in periods { same_labels(period.values, values) }
 }
 
 // Whether no period lists a name twice.
@@ -42,8 +36,7 @@ spec fn count_on(periods: [Period], day: Int) -> Int {
 // What a set of period files has to be, in whatever order they're given.
 spec fn is_timeline(periods: [Period]) -> Bool {
   opaque
-  (every day: Day { count_on(periods, day) == 1 })
-    and every period in periods { all_labeled_as(periods, period.values) }
+  every day: Day { count_on(periods, day) == 1 }
 }
 
 // The values of the last period that has started by `day`.
@@ -53,15 +46,13 @@ spec fn values_on(periods: [Period], day: Int) -> [Value] {
 }
 
 // Why a set of periods isn't a timeline.
-pub type Flaw = gap(Span) | overlap(Span) | different_labels(Span, Span)
+pub type Flaw = gap(Span) | overlap(Span)
 
 Flaw is Shown {
   fn text(self) -> Text {
     match self {
       :gap(span) => "no period covers {span}"
       :overlap(span) => "more than one period covers {span}"
-      :different_labels(one, other) =>
-        "the periods {one} and {other} don't list the same names in the same order"
     }
   }
 }
@@ -87,8 +78,6 @@ pub fn Timeline.of(periods: [Period]) -> Timeline {
     invariant ends_before(joined, next_day) and is_merged(joined) and lists_each_once(joined)
     invariant ends_before(in_order[..at], next_day)
     invariant (at == 0) == (joined.size == 0)
-    invariant at == 0 or all_labeled_as(joined, in_order[0].values)
-    invariant every done in 0..at { same_labels(in_order[done].values, in_order[0].values) }
     invariant every done in 0..at { in_order[done].span.last < next_day }
     invariant every day: Day {
       count_on(in_order[..at], day) == if day < next_day { 1 } else { 0 }
@@ -104,10 +93,6 @@ pub fn Timeline.of(periods: [Period]) -> Timeline {
     if first > next_day { fail Flaw.gap(Span { first: next_day, last: first - 1 }) }
     if first < next_day {
       fail Flaw.overlap(Span { first, last: min(last, next_day - 1) })
-    }
-
-    if joined.last() is some(previous) and not have_same_labels(previous.values, period.values) {
-      fail Flaw.different_labels(previous.span, period.span)
     }
 
     append(edit joined, period)
@@ -137,6 +122,24 @@ fn append(edit periods: List<Period>, next: Period) {
   } else {
     periods.push(next)
   }
+}
+
+// Whether every period lists the same names in the same order.
+pub spec fn Timeline.has_fixed_names(self) -> Bool {
+  every period in @periods { same_labels(period.values, @periods[0].values) }
+}
+
+// Returns the dates of the first two neighbors that don't list the same names in the same order.
+pub fn Timeline.find_change_of_names(self) -> (Span, Span)? {
+  claim (result is none) == @has_fixed_names()
+
+  for at in 1..@periods.size {
+    if not have_same_labels(@periods[at].values, @periods[0].values) {
+      return (@periods[at - 1].span, @periods[at].span)
+    }
+  }
+
+  none
 }
 
 // Why the line at this position in an amendment is refused, and the first day that's at fault.

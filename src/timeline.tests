@@ -42,11 +42,12 @@ test "an overlap is refused, even if both periods say the same" {
     == "more than one period covers 2024-03-01 to 2024-03-31"
 }
 
-test "every period lists the same names" {
-  other = Period { span: span("2024-03-01", "9999-12-31"), values: [rate("higher", 40)] }
-  expect Timeline.of([period("0000-01-01", "2024-02-29", 20), other]) fails :different_labels(_, _)
-  expect flaw([other, period("0000-01-01", "2024-02-29", 20)])
-    == "the periods 0000-01-01 to 2024-02-29 and 2024-03-01 to 9999-12-31 don't list the same names in the same order"
+test "periods may list different names, and the first change of names is found" {
+  early = period("0000-01-01", "2023-12-31", 20)
+  middle = period("2024-01-01", "2024-02-29", 21)
+  late = Period { span: span("2024-03-01", "9999-12-31"), values: [rate("higher", 40)] }
+  expect Timeline.of([late, early, middle]).find_change_of_names() == (middle.span, late.span)
+  expect Timeline.of([early, period("2024-01-01", "9999-12-31", 21)]).find_change_of_names() is none
 }
 
 fn plain(dates: Span, values: [Value]) -> Amendment { Amendment.of(dates, values.map(set)) }
