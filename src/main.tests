@@ -285,6 +285,19 @@ test "init checks the order of values and thresholds, whether or not names may v
   })
 }
 
+test "nothing need be in force, and a plain line doesn't change that" with scenarios {
+  with_tool(() => {
+    write_file("untaxed", "until 2024-04-05\nnone\n")
+    expect run_command("init store untaxed after").stderr.contains("don't list the same names")
+    _ = output("init store untaxed after --varying-names --date 2024-03-01")
+    file = "from 0000-01-01\nuntil 2024-04-05\nnone\n"
+    expect read_file("store/2024-03-01/0000-01-01_2024-04-05.rules") == file
+    expect run_command("amend store relief")
+      == failure(1, "relief: the rules have no rate basic on 2024-01-01")
+    expect output("show store 2024-01-01") == "# published 2024-03-01\n{file}"
+  })
+}
+
 const leftover = "store/.unfinished-publication/0000-01-01_9999-12-31.rules"
 
 test "recovery discards an unfinished publication, and nothing else" with scenarios {

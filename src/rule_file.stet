@@ -5,6 +5,8 @@
 //     until 2026-04-05
 //     rate basic 20%
 //     threshold allowance 12570
+//
+// A period with no values has the line `none`.
 import ./amendment { Action, Amendment, Line }
 import ./days { Day, Span, first_day, last_day }
 import ./timeline { Period }
@@ -20,6 +22,8 @@ pub table Mistake | message: Str {
   repeated        | "this was already given"
   ends_too_soon   | "`until` is before `from`"
   no_values       | "the file has no rate or threshold"
+  none_and_values | "the file has both `none` and a rate or threshold"
+  only_in_period  | "`none` is only for a period file"
 }
 
 // A mistake in the file as a whole has no line.
@@ -32,15 +36,21 @@ Invalid is Shown {
 }
 
 pub fn parse(text: Str) -> Period {
-  claim if succeeds { result.values.size > 0 and has_no_repeats(result.values) }
+  claim if succeeds { has_no_repeats(result.values) }
 
-  var amounts = Map<Label, Amount>()
+  var amounts = Map<Label, Amount>(), says_none = false
   dates = read_lines(text, words => {
-    value = read_value(words)
-    add_once(edit amounts, value.label, value.amount)
+    if words is ["none"] {
+      if says_none { fail Mistake.repeated }
+      says_none = true
+    } else {
+      value = read_value(words)
+      add_once(edit amounts, value.label, value.amount)
+    }
   })
 
-  if amounts.is_empty() { fail Invalid { mistake: :no_values } }
+  if amounts.is_empty() and not says_none { fail Invalid { mistake: :no_values } }
+  if says_none and not amounts.is_empty() { fail Invalid { mistake: :none_and_values } }
   Period { span: dates.span(), values: amounts.map((label, amount) => Value { label, amount }) }
 }
 
@@ -51,6 +61,7 @@ pub fn parse_amendment(text: Str) -> Amendment {
 
   var actions = Map<Label, Action>()
   dates = read_lines(text, words => {
+    if words is ["none"] { fail Mistake.only_in_period }
     value = read_value(words)
     add_once(edit actions, value.label, :set(value.amount))
   })
@@ -131,6 +142,7 @@ fn read_label(kind: Kind, name: Str) -> Label {
 
 pub fn format(period: Period) -> Text {
   var text = "from {days.text(period.span.first)}\nuntil {days.text(period.span.last)}\n"
+  if period.values.is_empty() { text.add("none\n") }
   for value in period.values { text.add("{value}\n") }
   text
 }

@@ -41,13 +41,25 @@ test "a file needs a value, and dates that are in order" {
   }
 }
 
-test "what's written reads back the same" (
-  span_of_days: Span,
-  first: Amount,
-  rest: List<(Kind, Amount)>,
-) {
-  var values: List<Value> = [rate("first", first)]
-  for at, (kind, amount) in rest {
+test "a period with no values says so, and an amendment can't" {
+  expect format(parse("until 1999-04-05\nnone # yet"))
+    == "from 0000-01-01\nuntil 1999-04-05\nnone\n"
+  expect parse("rate none 1%").values == [rate("none", 1)]
+  expect parse(each("none\nrate a 1%", "rate a 1%\nnone")) fails Invalid {
+    mistake: :none_and_values,
+    line: none,
+  }
+
+  expect parse("none\nnone") fails Invalid { mistake: :repeated, line: 2 }
+  expect parse_amendment(each("none", "none\nrate a 1%")) fails Invalid {
+    mistake: :only_in_period,
+    line: 1,
+  }
+}
+
+test "what's written reads back the same" (span_of_days: Span, drawn: List<(Kind, Amount)>) {
+  var values = List<Value>()
+  for at, (kind, amount) in drawn {
     values.push(Value { label: Label { kind, name: "N_{at}-b" }, amount })
   }
 
