@@ -2,7 +2,7 @@
 import ./days { Span }
 import ./values { Amount, Label, Value, amount_in, find_label, has_no_repeats }
 
-pub type Action = set(Amount)
+pub type Action = set(Amount) | abolish
 
 pub data Line { label: Label, action: Action }
 
@@ -10,6 +10,7 @@ pub data Line { label: Label, action: Action }
 spec fn Line.fits(self, values: [Value]) -> Bool {
   match @action {
     :set(_) => amount_in(values, @label) is not none
+    :abolish => true
   }
 }
 
@@ -18,11 +19,18 @@ spec fn Line.applied_to(self, values: [Value]) -> [Value] {
   match @action {
     :set(amount) =>
       values.map(value => if value.label == @label { Value { ..value, amount } } else { value })
+    :abolish => values.filter(value => value.label != @label)
   }
 }
 
 // Why a line doesn't fit a period.
 pub type Obstacle = not_in_force
+
+pub fn Obstacle.describe(self, label: Label) -> Text {
+  match self {
+    :not_in_force => "the rules have no {label}"
+  }
+}
 
 fn Line.apply(self, edit values: List<Value>, likely_at: Size?) -> Obstacle? {
   proved require has_no_repeats(values)
@@ -36,6 +44,7 @@ fn Line.apply(self, edit values: List<Value>, likely_at: Size?) -> Obstacle? {
       at = found else return :not_in_force
       values[at].amount = amount
     }
+    :abolish => if found is some(at) { _ = values.remove(at) }
   }
 
   none

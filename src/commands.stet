@@ -13,7 +13,7 @@ import ./values { Label, has_no_repeats }
 
 pub type Refusal =
   | invalid_file(file: Text, rule_file.Invalid)
-  | misfit(file: Text, Label, Obstacle, Day)
+  | misfit(file: Text, Label, Obstacle, Day?)
   | different_names(Span, Span)
   | already_started
   | no_publications(store: Text)
@@ -25,8 +25,9 @@ Refusal is Shown {
   fn text(self) -> Text {
     match self {
       :invalid_file(file, invalid) => "{file}: {invalid}"
-      :misfit(file, label, :not_in_force, day) =>
-        "{file}: the rules have no {label} on {days.text(day)}"
+      :misfit(file, label, obstacle, some(day)) =>
+        "{file}: {obstacle.describe(label)} on {days.text(day)}"
+      :misfit(file, label, obstacle, none) => "{file}: {obstacle.describe(label)} on any day"
       :different_names(one, other) => "the periods {one} and {other} don't list the same names in the same order (if the names are meant to differ, give --varying-names)"
       :already_started => "the store already has publications, so it can only be amended"
       :no_publications(store) => "there are no publications in {store}"

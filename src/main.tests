@@ -298,6 +298,48 @@ test "nothing need be in force, and a plain line doesn't change that" with scena
   })
 }
 
+test "a value is abolished on just the amendment's days, and days without it stay" with scenarios {
+  with_store(() => {
+    write_file("pause", "from 2024-01-01\nuntil 2024-06-30\nabolish threshold allowance\n")
+    expect output("amend store pause --date 2024-09-01") == """
+      published 2024-09-01
+        0000-01-01_2023-12-31.rules
+        2024-01-01_2024-06-30.rules
+        2024-07-01_9999-12-31.rules
+
+      """
+    expect output("show store 2024-05-01")
+      .ends_with("06-30\nrate basic 20%\nthreshold higher 50000\n")
+    expect output("amend store pause").starts_with("nothing to publish")
+    write_file("end", "abolish threshold allowance\nabolish threshold higher\nabolish rate basic\n")
+    _ = output("amend store end")
+    expect output("periods store")
+      == "# published 2026-06-01\nfrom 0000-01-01\nuntil 9999-12-31\nnone\n"
+  })
+}
+
+test "a name that's in force on no day can't be abolished" with scenarios {
+  with_store(() => {
+    write_file("end", "abolish rate basic\n")
+    write_file("again", "from 2025-01-01\nabolish rate basic\n")
+    write_file("typo", "abolish threshold basic\nrate basik 1%\n")
+    expect run_command("amend store end again")
+      == failure(1, "again: the rules have no rate basic on any day")
+    expect run_command("amend store typo")
+      == failure(1, "typo: the rules have no threshold basic on any day")
+    expect output("periods store").starts_with("# published 2024-03-01\n")
+  })
+}
+
+test "the first line at fault is the one that's refused, with its own first day" with scenarios {
+  with_store(() => {
+    write_file("end", "from 2024-02-29\nabolish rate basic\n")
+    write_file("both", "rate basic 1%\nrate basik 1%\nabolish rate other\n")
+    expect run_command("amend store end both")
+      == failure(1, "both: the rules have no rate basic on 2024-02-29")
+  })
+}
+
 const leftover = "store/.unfinished-publication/0000-01-01_9999-12-31.rules"
 
 test "recovery discards an unfinished publication, and nothing else" with scenarios {

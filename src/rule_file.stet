@@ -12,18 +12,20 @@ import ./days { Day, Span, first_day, last_day }
 import ./timeline { Period }
 import ./values { Amount, Kind, Label, Value, has_no_repeats }
 
-pub table Mistake | message: Str {
-  unknown_line    | "expected `from DATE`, `until DATE`, `rate NAME PERCENT%` or `threshold NAME AMOUNT`"
-  hidden_line     | "a comment has a line break in it that isn't LF or CR LF"
-  bad_date        | "expected a date that exists, such as 2025-04-06"
-  bad_name        | "a name has only ASCII letters, digits, _ and -"
-  bad_rate        | "expected a percentage with at most 4 decimal places, such as 12.5%"
-  bad_threshold   | "expected an amount with at most 4 decimal places, such as 12570.50"
-  repeated        | "this was already given"
-  ends_too_soon   | "`until` is before `from`"
-  no_values       | "the file has no rate or threshold"
-  none_and_values | "the file has both `none` and a rate or threshold"
-  only_in_period  | "`none` is only for a period file"
+pub table Mistake   | message: Str {
+  unknown_line      | "expected `from DATE`, `until DATE`, `rate NAME PERCENT%` or `threshold NAME AMOUNT`"
+  hidden_line       | "a comment has a line break in it that isn't LF or CR LF"
+  bad_date          | "expected a date that exists, such as 2025-04-06"
+  bad_name          | "a name has only ASCII letters, digits, _ and -"
+  bad_rate          | "expected a percentage with at most 4 decimal places, such as 12.5%"
+  bad_threshold     | "expected an amount with at most 4 decimal places, such as 12570.50"
+  repeated          | "this was already given"
+  ends_too_soon     | "`until` is before `from`"
+  no_values         | "the file has no rate or threshold"
+  none_and_values   | "the file has both `none` and a rate or threshold"
+  only_in_period    | "`none` is only for a period file"
+  only_in_amendment | "`introduce` and `abolish` are only for an amendment"
+  bad_abolish       | "expected `abolish rate NAME` or `abolish threshold NAME`"
 }
 
 // A mistake in the file as a whole has no line.
@@ -40,6 +42,7 @@ pub fn parse(text: Str) -> Period {
 
   var amounts = Map<Label, Amount>(), says_none = false
   dates = read_lines(text, words => {
+    if words is ["abolish", ..] { fail Mistake.only_in_amendment }
     if words is ["none"] {
       if says_none { fail Mistake.repeated }
       says_none = true
@@ -61,9 +64,8 @@ pub fn parse_amendment(text: Str) -> Amendment {
 
   var actions = Map<Label, Action>()
   dates = read_lines(text, words => {
-    if words is ["none"] { fail Mistake.only_in_period }
-    value = read_value(words)
-    add_once(edit actions, value.label, :set(value.amount))
+    line = read_change(words)
+    add_once(edit actions, line.label, line.action)
   })
 
   if actions.is_empty() { fail Invalid { mistake: :no_values } }
@@ -115,6 +117,21 @@ fn set_once(edit day: Day?, date: Str) {
 fn add_once<T>(edit lines: Map<Label, T>, take label: Label, take said: T) {
   if lines.has(label) { fail Mistake.repeated }
   lines[label] = said
+}
+
+fn read_change(words: [Str]) -> Line {
+  match words {
+    ["none"] => fail Mistake.only_in_period
+    ["abolish", ..] => {
+      [_, kind, name] = words else fail Mistake.bad_abolish
+      label = read_label(Kind.from_name(kind) else fail Mistake.bad_abolish, name)
+      Line { label, action: :abolish }
+    }
+    else => {
+      value = read_value(words)
+      Line { label: value.label, action: :set(value.amount) }
+    }
+  }
 }
 
 fn read_value(words: [Str]) -> Value {

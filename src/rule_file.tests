@@ -33,6 +33,19 @@ test "each mistake is reported with its line" {
   expect parse_amendment(text) fails Invalid { mistake, line: 3 }
 }
 
+test "each mistake in an amendment's own lines is reported, and a period has no such lines" {
+  (line, mistake) = each(
+    ("abolish", Mistake.bad_abolish),
+    ("abolish b", Mistake.bad_abolish),
+    ("abolish rates b", Mistake.bad_abolish),
+    ("abolish rate b 1%", Mistake.bad_abolish),
+    ("abolish rate b/c", Mistake.bad_name),
+    ("abolish rate a", Mistake.repeated),
+  )
+  expect parse_amendment("rate a 1%\n{line}") fails Invalid { mistake, line: 2 }
+  expect parse("rate a 1%\n{line}") fails Invalid { mistake: :only_in_amendment, line: 2 }
+}
+
 test "a file needs a value, and dates that are in order" {
   expect parse(each("", "from 2025-01-01")) fails Invalid { mistake: :no_values, line: none }
   expect parse("from 2025-01-02\nuntil 2025-01-01\nrate a 1%") fails Invalid {

@@ -1,7 +1,7 @@
 // Periods that cover the whole calendar, and the values that apply in each.
 import ./amendment { Amendment, Obstacle, all_fit }
 import ./days { Day, Span, first_day, last_day }
-import ./values { Value, has_no_repeats, have_same_labels, same_labels }
+import ./values { Label, Value, amount_in, has_no_repeats, have_same_labels, same_labels }
 
 pub data Period { span: Span, values: List<Value> }
 
@@ -142,14 +142,26 @@ pub fn Timeline.find_change_of_names(self) -> (Span, Span)? {
   none
 }
 
-// Why the line at this position in an amendment is refused, and the first day that's at fault.
-pub data Refused { position: Size, obstacle: Obstacle, day: Day }
+// Why the line at this position in an amendment is refused. If some days are at fault, `day` is the
+// first.
+pub data Refused { position: Size, obstacle: Obstacle, day: Day? }
 
-// Whether each of the amendment's lines fits on each of its days.
+spec fn Timeline.has_on_some_day(self, label: Label) -> Bool {
+  any day: Day { amount_in(values_on(@periods, day), label) is not none }
+}
+
+fn Timeline.lists(self, label: Label) -> Bool {
+  claim result == @has_on_some_day(label)
+
+  @periods.any(period => period.values.any(value => value.label == label))
+}
+
+// Whether each of the amendment's lines fits on each of its days, and it abolishes no unknown name.
 spec fn Timeline.takes(self, amendment: Amendment) -> Bool {
-  every day: Day {
-    if amendment.span.has(day) { all_fit(amendment.lines, values_on(@periods, day)) }
-  }
+  (every line in amendment.lines { line.action != :abolish or @has_on_some_day(line.label) })
+    and every day: Day {
+      if amendment.span.has(day) { all_fit(amendment.lines, values_on(@periods, day)) }
+    }
 }
 
 // Cuts each period into its parts before, within and after the amendment's dates, and changes the
@@ -168,6 +180,11 @@ pub fn Timeline.amended(self, amendment: Amendment) -> Timeline {
     invariant lists_each_once(periods) and is_merged(periods)
 
     if append_amended(edit periods, period, amendment) is some(refused) { refusals.push(refused) }
+  }
+
+  unknown = amendment.lines.find_where(line => line.action == :abolish and not @lists(line.label))
+  if unknown is some(position) {
+    refusals.push(Refused { position, obstacle: :not_in_force, day: none })
   }
 
   // Lines apply in order, so an earlier one is refused first, even if it's for a later day.
@@ -192,9 +209,13 @@ pub spec fn Timeline.becomes(self, amendments: [Amendment], now: Timeline) -> Bo
 // Whether `next` may follow the amendments that are `done`.
 spec fn Timeline.takes_after(self, done: [Amendment], next: Amendment) -> Bool {
   opaque
-  every day: Day {
-    if next.span.has(day) { all_fit(next.lines, @values_after(done, day)) }
-  }
+  (every line in next.lines {
+    line.action != :abolish
+      or any day: Day { amount_in(@values_after(done, day), line.label) is not none }
+  })
+    and every day: Day {
+      if next.span.has(day) { all_fit(next.lines, @values_after(done, day)) }
+    }
 }
 
 // The amendment at this position is refused.
