@@ -2,7 +2,13 @@
 import ./days { Span }
 import ./values { Amount, Label, Value, amount_in, find_label, has_no_repeats }
 
-pub type Action = set(Amount) | abolish
+pub type Side = before | after
+
+// A new value is listed directly on this side of its neighbor.
+pub data Placement { side: Side, neighbor: Label }
+
+// A value that's introduced with no placement is listed last.
+pub type Action = set(Amount) | introduce(Amount, Placement?) | abolish
 
 pub data Line { label: Label, action: Action }
 
@@ -10,6 +16,10 @@ pub data Line { label: Label, action: Action }
 spec fn Line.fits(self, values: [Value]) -> Bool {
   match @action {
     :set(_) => amount_in(values, @label) is not none
+    :introduce(amount, placement) => match amount_in(values, @label) {
+      some(in_force) => in_force == amount
+      none => if placement is some(place) { amount_in(values, place.neighbor) is not none }
+    }
     :abolish => true
   }
 }
@@ -19,16 +29,28 @@ spec fn Line.applied_to(self, values: [Value]) -> [Value] {
   match @action {
     :set(amount) =>
       values.map(value => if value.label == @label { Value { ..value, amount } } else { value })
+    :introduce(amount, placement) => {
+      if amount_in(values, @label) is not none { return values }
+      added = Value { label: @label, amount }
+      place = placement else return values + [added]
+      at = values.find_where(value => value.label == place.neighbor) else return values
+      match place.side {
+        :before => values[..at] + [added] + values[at..]
+        :after => values[..at + 1] + [added] + values[at + 1..]
+      }
+    }
     :abolish => values.filter(value => value.label != @label)
   }
 }
 
 // Why a line doesn't fit a period.
-pub type Obstacle = not_in_force
+pub type Obstacle = not_in_force | other_amount | no_neighbor(Label)
 
 pub fn Obstacle.describe(self, label: Label) -> Text {
   match self {
     :not_in_force => "the rules have no {label}"
+    :other_amount => "{label} can't be introduced, since it has another amount"
+    :no_neighbor(neighbor) => "{label} can't be listed next to {neighbor}, which isn't in force"
   }
 }
 
@@ -43,6 +65,14 @@ fn Line.apply(self, edit values: List<Value>, likely_at: Size?) -> Obstacle? {
     :set(amount) => {
       at = found else return :not_in_force
       values[at].amount = amount
+    }
+    :introduce(amount, placement) => if found is some(at) {
+      if values[at].amount != amount { return :other_amount }
+    } else if placement is some(place) {
+      at = find_label(values, place.neighbor) else return :no_neighbor(place.neighbor)
+      values.insert(if place.side == :after { at + 1 } else { at }, Value { label: @label, amount })
+    } else {
+      values.push(Value { label: @label, amount })
     }
     :abolish => if found is some(at) { _ = values.remove(at) }
   }

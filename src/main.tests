@@ -340,6 +340,57 @@ test "the first line at fault is the one that's refused, with its own first day"
   })
 }
 
+test "an introduction needs its neighbor only on the days when it adds the value" with scenarios {
+  with_store(() => {
+    write_file(
+      "rename",
+      "from 2025-01-01\nintroduce rate flat 9% after rate basic\nabolish rate basic\n",
+    )
+    write_file(
+      "late",
+      "from 2025-01-01\nabolish rate basic\nintroduce rate flat 9% after rate basic\n",
+    )
+    expect run_command("amend store late") == failure(
+      1,
+      "late: rate flat can't be listed next to rate basic, which isn't in force on 2025-01-01",
+    )
+    _ = output("amend store rename --date 2024-09-01")
+    expect output("amend store rename").starts_with("nothing to publish")
+
+    write_file("sooner", "from 2024-12-31\nintroduce rate flat 9% before rate basic\n")
+    _ = output("amend store sooner")
+    expect output("show store 2024-12-31")
+      .contains("until 2024-12-31\nrate flat 9%\nrate basic 20%")
+    expect output("show store 2025-01-01").contains("9999-12-31\nrate flat 9%\nthreshold")
+  })
+}
+
+test "an introduction neither moves a value that's in force nor changes its amount" with scenarios {
+  with_store(() => {
+    write_file("same", "introduce rate basic 20.0% after threshold higher\n")
+    write_file("other", "introduce threshold allowance 12000\n")
+    expect output("amend store same").starts_with("nothing to publish")
+    expect run_command("amend store other") == failure(
+      1,
+      "other: threshold allowance can't be introduced, since it has another amount on 2024-04-06",
+    )
+  })
+}
+
+test "a value can't come back in another place, but only the combined result counts"
+    with scenarios {
+  with_store(() => {
+    write_file("drop", "from 2025-01-01\nabolish rate basic\n")
+    write_file("back", "from 2026-01-01\nintroduce rate basic 20% after threshold allowance\n")
+    write_file("never", "until 2025-12-31\nabolish rate basic\n")
+    expect run_command("amend store drop back {each("", "--dry-run")}") == failure(
+      1,
+      "rate basic is listed before threshold allowance from 0000-01-01 to 2024-04-05, but after it from 2026-01-01 to 9999-12-31",
+    )
+    expect output("amend store drop back never").starts_with("published")
+  })
+}
+
 const leftover = "store/.unfinished-publication/0000-01-01_9999-12-31.rules"
 
 test "recovery discards an unfinished publication, and nothing else" with scenarios {

@@ -6,8 +6,11 @@
 //     rate basic 20%
 //     threshold allowance 12570
 //
-// A period with no values has the line `none`.
-import ./amendment { Action, Amendment, Line }
+// A period with no values has the line `none`. An amendment may also have lines like these:
+//
+//     introduce rate additional 45% after rate higher
+//     abolish threshold starter_band
+import ./amendment { Action, Amendment, Line, Placement, Side }
 import ./days { Day, Span, first_day, last_day }
 import ./timeline { Period }
 import ./values { Amount, Kind, Label, Value, has_no_repeats }
@@ -25,6 +28,7 @@ pub table Mistake   | message: Str {
   none_and_values   | "the file has both `none` and a rate or threshold"
   only_in_period    | "`none` is only for a period file"
   only_in_amendment | "`introduce` and `abolish` are only for an amendment"
+  bad_introduce     | "expected `introduce KIND NAME AMOUNT`, and then nothing, `after KIND NAME` or `before KIND NAME`, where KIND is rate or threshold"
   bad_abolish       | "expected `abolish rate NAME` or `abolish threshold NAME`"
 }
 
@@ -42,7 +46,7 @@ pub fn parse(text: Str) -> Period {
 
   var amounts = Map<Label, Amount>(), says_none = false
   dates = read_lines(text, words => {
-    if words is ["abolish", ..] { fail Mistake.only_in_amendment }
+    if words is ["introduce" | "abolish", ..] { fail Mistake.only_in_amendment }
     if words is ["none"] {
       if says_none { fail Mistake.repeated }
       says_none = true
@@ -122,6 +126,11 @@ fn add_once<T>(edit lines: Map<Label, T>, take label: Label, take said: T) {
 fn read_change(words: [Str]) -> Line {
   match words {
     ["none"] => fail Mistake.only_in_period
+    ["introduce", "rate" | "threshold", _, _, ..] => {
+      value = read_value(words[1..4])
+      Line { label: value.label, action: :introduce(value.amount, read_placement(words[4..])) }
+    }
+    ["introduce", ..] => fail Mistake.bad_introduce
     ["abolish", ..] => {
       [_, kind, name] = words else fail Mistake.bad_abolish
       label = read_label(Kind.from_name(kind) else fail Mistake.bad_abolish, name)
@@ -131,6 +140,15 @@ fn read_change(words: [Str]) -> Line {
       value = read_value(words)
       Line { label: value.label, action: :set(value.amount) }
     }
+  }
+}
+
+fn read_placement(words: [Str]) -> Placement? {
+  if words.is_empty() { return none }
+  [side, kind, name] = words else fail Mistake.bad_introduce
+  Placement {
+    side: Side.from_name(side) else fail Mistake.bad_introduce,
+    neighbor: read_label(Kind.from_name(kind) else fail Mistake.bad_introduce, name),
   }
 }
 

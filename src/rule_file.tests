@@ -35,6 +35,16 @@ test "each mistake is reported with its line" {
 
 test "each mistake in an amendment's own lines is reported, and a period has no such lines" {
   (line, mistake) = each(
+    ("introduce", Mistake.bad_introduce),
+    ("introduce rate b", Mistake.bad_introduce),
+    ("introduce rates b 1%", Mistake.bad_introduce),
+    ("introduce rate b 1% after a", Mistake.bad_introduce),
+    ("introduce rate b 1% above rate a", Mistake.bad_introduce),
+    ("introduce rate b 1% after rates a", Mistake.bad_introduce),
+    ("introduce rate b 1% after rate a before rate c", Mistake.bad_introduce),
+    ("introduce rate b 1% after rate a/c", Mistake.bad_name),
+    ("introduce rate b 1", Mistake.bad_rate),
+    ("introduce rate a 1%", Mistake.repeated),
     ("abolish", Mistake.bad_abolish),
     ("abolish b", Mistake.bad_abolish),
     ("abolish rates b", Mistake.bad_abolish),
