@@ -391,6 +391,156 @@ test "a value can't come back in another place, but only the combined result cou
   })
 }
 
+// In the store T, a tax begins, gains two bands, and loses them again.
+fn with_bands(scene: fn()) {
+  with_tool(() => {
+    write_file("before.rules", "until 1999-04-05\nnone\n")
+    write_file(
+      "early.rules",
+      "from 1999-04-06\nuntil 2024-04-05\nrate basic 20%\nthreshold allowance 12000\n",
+    )
+    write_file(
+      "late.rules",
+      "from 2024-04-06\nrate basic 20%\nrate higher 40%\nthreshold allowance 12500\nthreshold higher_band 52000\n",
+    )
+    expect output("init T before.rules early.rules late.rules --varying-names --date 2024-03-01")
+      == """
+        published 2024-03-01
+          0000-01-01_1999-04-05.rules
+          1999-04-06_2024-04-05.rules
+          2024-04-06_9999-12-31.rules
+
+        """
+
+    write_file(
+      "starter",
+      "from 2024-01-01\nuntil 2024-06-30\nintroduce rate starter 10% before rate basic\nintroduce threshold starter_band 15000 after threshold allowance\n",
+    )
+    write_file(
+      "budget",
+      "from 2025-04-06\nrate higher 42%\nintroduce rate additional 45% after rate higher\nintroduce threshold additional_band 125140\n",
+    )
+    expect output("amend T starter budget --date 2024-09-01") == """
+      published 2024-09-01
+        0000-01-01_1999-04-05.rules
+        1999-04-06_2023-12-31.rules
+        2024-01-01_2024-04-05.rules
+        2024-04-06_2024-06-30.rules
+        2024-07-01_2025-04-05.rules
+        2025-04-06_9999-12-31.rules
+
+      """
+
+    expect output("amend T budget --date 2024-09-01")
+      == "nothing to publish: the publication of 2024-09-01 already says this\n"
+
+    write_file("withdraw", "abolish rate starter\nabolish threshold starter_band\n")
+    write_file(
+      "sunset",
+      "from 2028-04-06\nabolish rate additional\nabolish threshold additional_band\n",
+    )
+    expect output("amend T withdraw sunset --date 2025-03-01") == """
+      published 2025-03-01
+        0000-01-01_1999-04-05.rules
+        1999-04-06_2024-04-05.rules
+        2024-04-06_2025-04-05.rules
+        2025-04-06_2028-04-05.rules
+        2028-04-06_9999-12-31.rules
+
+      """
+    scene()
+  })
+}
+
+test "bands that were abolished in the past are still in what was known earlier" with scenarios {
+  with_bands(() => {
+    expect output("periods T --known 2025-02-28") == """
+      # published 2024-09-01
+      from 0000-01-01
+      until 1999-04-05
+      none
+
+      from 1999-04-06
+      until 2023-12-31
+      rate basic 20%
+      threshold allowance 12000
+
+      from 2024-01-01
+      until 2024-04-05
+      rate starter 10%
+      rate basic 20%
+      threshold allowance 12000
+      threshold starter_band 15000
+
+      from 2024-04-06
+      until 2024-06-30
+      rate starter 10%
+      rate basic 20%
+      rate higher 40%
+      threshold allowance 12500
+      threshold starter_band 15000
+      threshold higher_band 52000
+
+      from 2024-07-01
+      until 2025-04-05
+      rate basic 20%
+      rate higher 40%
+      threshold allowance 12500
+      threshold higher_band 52000
+
+      from 2025-04-06
+      until 9999-12-31
+      rate basic 20%
+      rate higher 42%
+      rate additional 45%
+      threshold allowance 12500
+      threshold higher_band 52000
+      threshold additional_band 125140
+
+      """
+  })
+}
+
+test "a band that has ended can't be changed, and a new one has to fit the ladder" with scenarios {
+  with_bands(() => {
+    write_file("rise", "from 2026-04-06\nrate additional 47%\n")
+    expect run_command("amend T rise")
+      == failure(1, "rise: the rules have no rate additional on 2028-04-06")
+
+    write_file("drop", "from 2030-04-06\nabolish threshold allowance\n")
+    write_file("back", "from 2031-04-06\nintroduce threshold allowance 60000\n")
+    expect run_command("amend T drop back") == failure(
+      1,
+      "threshold allowance is listed before threshold higher_band from 2024-04-06 to 2025-04-05, but after it from 2031-04-06 to 9999-12-31",
+    )
+
+    write_file(
+      "middle",
+      "from 2024-01-01\nintroduce threshold middle_band 12250 after threshold allowance\n",
+    )
+    expect run_command("amend T middle --dry-run") == failure(
+      1,
+      "from 2024-04-06 to 2025-04-05, threshold middle_band 12250 isn't above threshold allowance 12500",
+    )
+    expect output("periods T").starts_with("# published 2025-03-01\n")
+  })
+}
+
+test "whatever fails, an old store takes the new lines when they're given again" with scenarios {
+  with_tool(() => {
+    write_files("old", example.old_first())
+    write_file(
+      "rename",
+      "from 2024-04-06\nintroduce rate top 45% after rate higher\nabolish rate higher\n",
+    )
+    known_then = output("periods old")
+    simulate(() => _ = run_command("amend old rename"))
+    _ = output("amend old rename")
+    expect output("show old 2025-01-01").contains("basic 20%\nrate top 45%\nthreshold")
+    expect output("periods old --known 2026-05-31") == known_then
+  })
+}
+
 const leftover = "store/.unfinished-publication/0000-01-01_9999-12-31.rules"
 
 test "recovery discards an unfinished publication, and nothing else" with scenarios {

@@ -27,7 +27,7 @@ pub spec fn keep_their_order(periods: [Period]) -> Bool {
   }
 }
 
-// The period `one` lists `earlier` before `later`, and `other` has them the other way around.
+// The period `one` lists `earlier` before `later`, and then `other` has them the other way around.
 pub data Swap { earlier: Label, later: Label, one: Span, other: Span }
 
 Swap is Shown {
@@ -46,11 +46,17 @@ pub fn check(periods: [Period]) {
   is_suspect = out_of_order(rows, guess_ranks(rows, labels.size))
   for name, places in places_of(rows, is_suspect) {
     if find_on_both_sides(rows, places, labels.size) is some(found) {
+      (earlier, later) = if found.leads_in < found.follows_in {
+        (found.name, name)
+      } else {
+        (name, found.name)
+      }
+
       fail Swap {
-        earlier: labels[name],
-        later: labels[found.name],
-        one: periods[found.follows_in].span,
-        other: periods[found.leads_in].span,
+        earlier: labels[earlier],
+        later: labels[later],
+        one: periods[min(found.leads_in, found.follows_in)].span,
+        other: periods[max(found.leads_in, found.follows_in)].span,
       }
     }
   }
