@@ -7,7 +7,7 @@ import server/scenarios {
   power_loss, read_file, run_command, start_command, write_file,
 }
 import ./example
-import ./model { Change, Model, Outcome, Row, june, slot_dates }
+import ./model { Change, Model, Outcome, Reform, Row, june, slot_dates }
 
 const before =
   "until 2024-04-05\nrate basic 20%\nthreshold allowance 12000\nthreshold higher 50000\n"
@@ -1214,7 +1214,14 @@ const start_day = 6
 
 type Wait = Int where 0 <= it <= 2
 type DaysBack = Int where -1 <= it <= 4
-type Action = amend(Change, Change?) | dry_run(Change) | init([Row; 4]) | recover
+
+type Action =
+  | amend(Change, Change?)
+  | reform(Reform, Reform?)
+  | dry_run(Change)
+  | init([Row; 4])
+  | recover
+
 data Step { wait: Wait, action: Action, days_back: DaysBack? }
 
 fn outcome_of(arguments: Str) -> Outcome {
@@ -1222,6 +1229,14 @@ fn outcome_of(arguments: Str) -> Outcome {
   if ran.exit_code == 1 { return :refused }
   expect ran.exit_code == 0
   if ran.stdout.starts_with("nothing to publish") { :unchanged } else { :published }
+}
+
+fn amend_both(edit model: Model, first: Reform, second: Reform?, date: Int, options: Str) {
+  var changes: List<Reform> = [first]
+  if second is some(change) { changes.push(change) }
+  for at, change in changes { write_file("a{at}", change.file()) }
+  files = if second is none { "a0" } else { "a0 a1" }
+  expect outcome_of("amend store {files} {options}") == model.amend(changes, date)
 }
 
 // Takes the step in both the program and the model.
@@ -1235,17 +1250,11 @@ fn take_step(edit model: Model, step: Step) {
       for at, row in rows { write_file("p{at}", row.file(at, at)) }
       expect outcome_of("init store p2 p0 p3 p1 {option}") == model.init(rows, date)
     }
-    :amend(first, second) => {
-      var changes: List<Change> = [first]
-      if second is some(change) { changes.push(change) }
-      for at, change in changes { write_file("a{at}", change.file()) }
-      files = if second is none { "a0" } else { "a0 a1" }
-      expect outcome_of("amend store {files} {option}") == model.amend(changes, date)
-    }
+    :amend(first, second) => amend_both(edit model, first.reform(), second?.reform(), date, option)
+    :reform(first, second) => amend_both(edit model, first, second, date, option)
     :dry_run(change) => {
-      write_file("a0", change.file())
       var discarded = copy model
-      expect outcome_of("amend store a0 --dry-run {option}") == discarded.amend([change], date)
+      amend_both(edit discarded, change.reform(), none, date, "--dry-run {option}")
     }
     :recover => {
       write_file(leftover, "rate bas")
@@ -1326,4 +1335,43 @@ test "on both dates, a history that's loaded on the first day agrees with a mode
 
   steps.push(Step { wait: 1, action: :recover, days_back: none })
   check_history(steps)
+}
+
+// Most drawn reforms are refused, so this history has the first eight that the model publishes.
+test "on both dates, a history of values that come and go agrees with a model" (
+  reforms: [Reform; 80],
+) with scenarios {
+  set_time_limit(120s)
+  rows = [Row { rate: 0, low: 0, top: 4 }; 4]
+  var steps: List<Step> = [Step { wait: 0, action: :init(rows), days_back: none }]
+  var trial = Model.new(0)
+  _ = trial.init(rows, 0)
+  for reform in reforms {
+    trial.today += 1
+    if steps.size <= 8 and trial.amend([reform], trial.today) == :published {
+      steps.push(Step { wait: 1, action: :reform(reform, none), days_back: none })
+    }
+  }
+
+  check_history(steps)
+}
+
+test "each reform is taken or refused as a model says, and one that's taken can be given again" (
+  reforms: [(Reform, Reform?); 60],
+) with scenarios {
+  set_time_limit(120s)
+  with_tool(() => {
+    var model = Model.new(1)
+    first_rules = Action.init([Row { rate: 0, low: 0, top: 4 }; 4])
+    take_step(edit model, Step { wait: 0, action: first_rules, days_back: none })
+    for (first, second) in reforms {
+      known_then = output("periods store")
+      take_step(edit model, Step { wait: 1, action: :reform(first, second), days_back: none })
+      known_now = output("periods store")
+      if second is none and known_now != known_then {
+        ends_a_name = first.lines.any(((name, _)) => not known_now.contains(name.words))
+        expect outcome_of("amend store a0") == if ends_a_name { :refused } else { :unchanged }
+      }
+    }
+  })
 }

@@ -12,7 +12,28 @@ type Top = Int where 2 <= it <= 4
 
 pub data Row { rate: Rate, low: Low, top: Top }
 
+// The values that a history may have.
+pub table Name | words: Str         | unit: Str {
+  basic        | "rate basic"       | "%"
+  top_rate     | "rate top"         | "%"
+  low          | "threshold low"    | ""
+  middle       | "threshold middle" | ""
+  top          | "threshold top"    | ""
+}
+
+// What's in force on a day, in order.
+type Listing = List<(Name, Int)>
+
+fn Row.listing(self) -> Listing { [(:basic, @rate), (:low, @low), (:top, @top)] }
+
+type Figure = Int where 0 <= it <= 4
+
+pub type Verb = plain(Figure) | last(Figure) | before(Figure, Name) | after(Figure, Name) | abolish
+
 // One amendment file.
+pub data Reform { one_end: Slot, other_end: Slot, lines: List<(Name, Verb)> } where lines.size <= 3
+
+// One that has only plain lines.
 pub data Change { one_end: Slot, other_end: Slot, rate: Rate?, low: Low?, top: Top? }
 
 fn dates_text(first: Int, last: Int) -> Text {
@@ -21,23 +42,81 @@ fn dates_text(first: Int, last: Int) -> Text {
   "from {from}\nuntil {until}\n"
 }
 
-pub fn Row.file(self, first: Int, last: Int) -> Text {
-  "{dates_text(first, last)}rate basic {@rate}%\nthreshold low {@low}\nthreshold top {@top}\n"
+fn period_file(listing: Listing, first: Int, last: Int) -> Text {
+  lines = listing.map(((name, amount)) => "{name.words} {amount}{name.unit}\n").join("")
+  "{dates_text(first, last)}{if listing.is_empty() { "none\n" } else { lines }}"
 }
 
+pub fn Row.file(self, first: Int, last: Int) -> Text { period_file(@listing(), first, last) }
+
 // The names are in another order than the rules have them.
-pub fn Change.file(self) -> Text {
+pub fn Change.reform(self) -> Reform {
+  var lines = List<(Name, Verb)>()
+  if @top is some(top) { lines.push((:top, :plain(top))) }
+  if @low is some(low) { lines.push((:low, :plain(low))) }
+  if @rate is some(rate) { lines.push((:basic, :plain(rate))) }
+  Reform { one_end: @one_end, other_end: @other_end, lines }
+}
+
+pub fn Reform.file(self) -> Text {
   var text = dates_text(min(@one_end, @other_end), max(@one_end, @other_end))
-  if @top is some(top) { text.add("threshold top {top}\n") }
-  if @low is some(low) { text.add("threshold low {low}\n") }
-  if @rate is some(rate) { text.add("rate basic {rate}%\n") }
+  for (name, verb) in @lines {
+    text.add(match verb {
+      :plain(amount) => "{name.words} {amount}{name.unit}\n"
+      :last(amount) => "introduce {name.words} {amount}{name.unit}\n"
+      :before(amount, other) => "introduce {name.words} {amount}{name.unit} before {other.words}\n"
+      :after(amount, other) => "introduce {name.words} {amount}{name.unit} after {other.words}\n"
+      :abolish => "abolish {name.words}\n"
+    })
+  }
+
   text
+}
+
+fn place_of(listing: Listing, name: Name) -> Int? { listing.find_where(entry => entry.0 == name) }
+
+// Returns none if the line is refused on this day.
+fn after_line(take listing: Listing, name: Name, verb: Verb) -> Listing? {
+  match (verb, place_of(listing, name)) {
+    (:plain(amount), some(at)) => listing[at] = (name, amount)
+    (:plain(_), none) => return none
+    (:abolish, _) => listing.retain(entry => entry.0 != name)
+    (:last(amount) | :before(amount, _) | :after(amount, _), some(at)) => if listing[at].1
+        != amount {
+      return none
+    }
+    (:last(amount), none) => listing.push((name, amount))
+    (:before(amount, other), none) => listing.insert(try place_of(listing, other), (name, amount))
+    (:after(amount, other), none) =>
+      listing.insert((try place_of(listing, other)) + 1, (name, amount))
+  }
+
+  listing
+}
+
+fn is_publishable(rows: [Listing]) -> Bool {
+  for row in rows {
+    for at, (later, higher) in row {
+      for (earlier, lower) in row[..at] {
+        if earlier.unit == "" and later.unit == "" and lower >= higher { return false }
+        for other in rows {
+          if place_of(other, earlier) is some(first)
+              and place_of(other, later) is some(second)
+              and second < first {
+            return false
+          }
+        }
+      }
+    }
+  }
+
+  true
 }
 
 // Publications are dated by their day in June 2026.
 pub fn june(day: Int) -> Text { "2026-06-{day.zero_pad(2)}" }
 
-data Published { date: Int, rows: [Row; 4] }
+data Published { date: Int, rows: List<Listing> }
 
 pub type Model {
   pub today: Int,
@@ -49,21 +128,25 @@ pub fn Model.new(today: Int) -> Model { Model { today } }
 
 pub type Outcome = published | unchanged | refused
 
-pub fn Model.init(edit self, rows: [Row; 4], date: Int) -> Outcome {
+pub fn Model.init(edit self, given: [Row; 4], date: Int) -> Outcome {
+  rows = given.map(row => row.listing())
   latest = @published.last() else return @publish(rows, date)
   if latest.rows == rows { :unchanged } else { :refused }
 }
 
-pub fn Model.amend(edit self, changes: [Change], date: Int) -> Outcome {
+pub fn Model.amend(edit self, changes: [Reform], date: Int) -> Outcome {
   latest = @published.last() else return :refused
   var rows = copy latest.rows
   for change in changes {
-    if change.rate is none and change.low is none and change.top is none { return :refused }
-    for at in min(change.one_end, change.other_end)..=max(change.one_end, change.other_end) {
-      rows[at] = Row {
-        rate: change.rate else rows[at].rate,
-        low: change.low else rows[at].low,
-        top: change.top else rows[at].top,
+    if change.lines.is_empty()
+        or Set.of(change.lines.map(line => line.0)).size < change.lines.size {
+      return :refused
+    }
+
+    for (name, verb) in change.lines {
+      if verb == :abolish and rows.all(row => place_of(row, name) is none) { return :refused }
+      for at in min(change.one_end, change.other_end)..=max(change.one_end, change.other_end) {
+        rows[at] = after_line(rows[at], name, verb) else return :refused
       }
     }
   }
@@ -71,9 +154,9 @@ pub fn Model.amend(edit self, changes: [Change], date: Int) -> Outcome {
   if rows == latest.rows { :unchanged } else { @publish(rows, date) }
 }
 
-fn Model.publish(edit self, rows: [Row; 4], date: Int) -> Outcome {
+fn Model.publish(edit self, rows: [Listing], date: Int) -> Outcome {
   first_day = @first_day else @today
-  if rows.any(row => row.low >= row.top) { return :refused }
+  if not is_publishable(rows) { return :refused }
   if date > @today or (date < @today and @today != first_day) { return :refused }
   if @published.any(earlier => earlier.date >= date) { return :refused }
 
@@ -91,5 +174,5 @@ pub fn Model.show(self, slot: Slot, known: Int) -> Text? {
   var first: Int = slot, last: Int = slot
   while first > 0 and rows[first - 1] == rows[slot] { first -= 1 }
   while last < 3 and rows[last + 1] == rows[slot] { last += 1 }
-  "# published {june(date)}\n{rows[slot].file(first, last)}"
+  "# published {june(date)}\n{period_file(rows[slot], first, last)}"
 }
