@@ -1,4 +1,6 @@
 // What an amendment is, and what it does to one period.
+part proofs/amendment
+
 import ./days { Span }
 import ./values { Amount, Label, Value, amount_in, find_label, has_no_repeats }
 
@@ -87,6 +89,7 @@ pub spec fn after_lines(lines: [Line], values: [Value]) -> [Value] {
 }
 
 pub spec fn all_fit(lines: [Line], values: [Value]) -> Bool {
+  opaque
   every at, line in lines { line.fits(after_lines(lines[..at], values)) }
 }
 
@@ -96,8 +99,11 @@ pub type Amendment {
   // Where each value's line is among them.
   line_for: Map<Label, Size>,
 }
+  claim @lines.all_distinct(line => line.label)
+  claim every _, position in @line_for { position < @lines.size }
 
 pub fn Amendment.of(span: Span, lines: [Line]) -> Amendment {
+  proved require lines.all_distinct(line => line.label)
   claim result.span == span and result.lines == lines
 
   var line_for = Map<Label, Size>()
@@ -136,4 +142,58 @@ pub fn Amendment.apply(self, edit values: List<Value>) -> Misfit? {
   }
 
   none
+}
+
+pub spec fn has_line(lines: [Line], label: Label) -> Bool {
+  any line in lines { line.label == label }
+}
+
+// The values that have no line, in their order.
+pub spec fn unnamed(lines: [Line], values: [Value]) -> [Value] {
+  values.filter(value => not has_line(lines, value.label))
+}
+
+pub proof fn others_stay(lines: [Line], values: [Value]) {
+  claim unnamed(lines, after_lines(lines, values)) == unnamed(lines, values)
+  claim every value: Value {
+    has_line(lines, value.label) or after_lines(lines, values).has(value) == values.has(value)
+  }
+
+  lines_leave_others(lines, values, label => not has_line(lines, label))
+  prove every value: Value {
+    has_line(lines, value.label) or unnamed(lines, values).has(value) == values.has(value)
+  }
+
+  prove every value: Value {
+    has_line(lines, value.label)
+      or unnamed(lines, after_lines(lines, values)).has(value)
+        == after_lines(lines, values).has(value)
+  }
+}
+
+// Whether this line has to leave `value`, which has its label, in force on a day that had `was`.
+pub spec fn Line.leaves(self, value: Value, was: [Value]) -> Bool {
+  match @action {
+    :set(amount) => value.amount == amount and any had in was { had.label == @label }
+    :introduce(amount, _) => value.amount == amount
+    :abolish => false
+  }
+}
+
+pub proof fn one_line_decides(lines: [Line], values: [Value], line: Line, value: Value) {
+  require lines.all_distinct(each => each.label)
+    and has_no_repeats(values)
+    and all_fit(lines, values)
+  require lines.has(line) and value.label == line.label
+  claim after_lines(lines, values).has(value) == line.leaves(value, values)
+
+  (earlier, last) = (lines[..lines.size - 1], lines[lines.size - 1])
+  prove all_fit(earlier, values) and last.fits(after_lines(earlier, values))
+  nothing_is_repeated(earlier, values)
+  line_decides(last, after_lines(earlier, values), value)
+  if last == line {
+    others_stay(earlier, values)
+  } else {
+    one_line_decides(earlier, values, line, value)
+  }
 }

@@ -3,6 +3,8 @@
 // Every question runs this, so it mustn't try all pairs of names or of periods. It guesses one
 // order for all the names, and only looks closely at those that some period lists out of that
 // order. Such a name needn't be at fault: a before b, b before c and c before a is allowed.
+part proofs/order
+
 import ./days { Span }
 import ./timeline { Period, lists_each_once }
 import ./values { Label, Value, have_same_labels }
@@ -45,7 +47,12 @@ pub fn check(periods: [Period]) {
   (labels, rows) = numbered(periods)
   is_suspect = out_of_order(rows, guess_ranks(rows, labels.size))
   for name, places in places_of(rows, is_suspect) {
-    if find_on_both_sides(rows, places, labels.size) is some(found) {
+    invariant every done in 0..name {
+      if is_suspect[done] { keeps_its_place(rows, done) }
+    }
+
+    if is_suspect[name] and find_on_both_sides(rows, name, places, labels.size) is some(found) {
+      proof swap_shows(periods, labels, rows, found.leads_in, found.follows_in, found.name, name)
       (earlier, later) = if found.leads_in < found.follows_in {
         (found.name, name)
       } else {
@@ -60,16 +67,66 @@ pub fn check(periods: [Period]) {
       }
     }
   }
+
+  prove every name in 0..labels.size { keeps_its_place(rows, name) }
+  proof no_swap_hides(periods, labels, rows)
 }
 
 // A period's names, in order. Each is a position in a list of all the labels.
 type Row = List<Size>
 
+spec fn all_below(rows: [Row], name_count: Int) -> Bool {
+  every row in rows {
+    every name in row { name < name_count }
+  }
+}
+
+spec fn stands_for(row: [Size], values: [Value], labels: [Label]) -> Bool {
+  row.size == values.size and every at in 0..row.size {
+    row[at] < labels.size and labels[row[at]] == values[at].label
+  }
+}
+
+spec fn is_numbering(periods: [Period], labels: [Label], rows: [Row]) -> Bool {
+  labels.all_distinct(label => label)
+    and rows.size == periods.size
+    and every at in 0..rows.size { stands_for(rows[at], periods[at].values, labels) }
+}
+
+spec fn precedes(row: [Size], earlier: Int, later: Int) -> Bool {
+  any at in 0..row.size {
+    row[at] == later and any ahead in 0..at { row[ahead] == earlier }
+  }
+}
+
+// Whether no name is before this one in one row and after it in another.
+spec fn keeps_its_place(rows: [Row], name: Int) -> Bool {
+  every one in rows {
+    every other in rows {
+      every rival: Size {
+        not (precedes(one, rival, name) and precedes(other, name, rival))
+      }
+    }
+  }
+}
+
+spec fn is_index(numbers: Map<Label, Size>, labels: [Label]) -> Bool {
+  (every label in labels { numbers.has(label) })
+    and every label, number in numbers { number < labels.size and labels[number] == label }
+}
+
 fn numbered(periods: [Period]) -> (List<Label>, List<Row>) {
+  claim is_numbering(periods, result.0, result.1)
+
   var labels = List<Label>(), numbers = Map<Label, Size>(), rows = List<Row>()
-  for period in periods {
+  for position, period in periods {
+    invariant is_numbering(periods[..position], labels, rows) and is_index(numbers, labels)
+
     var row = Row()
-    for value in period.values {
+    for at, value in period.values {
+      invariant is_numbering(periods[..position], labels, rows) and is_index(numbers, labels)
+      invariant stands_for(row, period.values[..at], labels)
+
       if numbers.get(value.label) is some(number) {
         row.push(number)
       } else {
@@ -113,13 +170,33 @@ fn guess_ranks(rows: [Row], name_count: Size) -> List<Int> {
   ranks
 }
 
+spec fn is_ranked(row: [Size], ranks: [Int], is_excused: [Bool]) -> Bool {
+  is_excused.size == ranks.size
+    and (every name in row { name < ranks.size })
+    and every at in 0..row.size {
+      every ahead in 0..at { is_excused[row[at]] or ranks[row[ahead]] < ranks[row[at]] }
+    }
+}
+
 // Marks each name that some row lists after one whose rank isn't lower. Of two names that change
 // places, that marks at least one.
 fn out_of_order(rows: [Row], ranks: [Int]) -> List<Bool> {
+  proved require all_below(rows, ranks.size)
+  claim result.size == ranks.size
+  claim every row in rows { is_ranked(row, ranks, result) }
+
   var is_marked = List.filled(ranks.size, false)
-  for row in rows {
+  for position, row in rows {
+    invariant is_marked.size == ranks.size
+    invariant every done in 0..position { is_ranked(rows[done], ranks, is_marked) }
+
     var highest = Int.min_value()
-    for name in row {
+    for at, name in row {
+      invariant is_marked.size == ranks.size
+      invariant every done in 0..position { is_ranked(rows[done], ranks, is_marked) }
+      invariant is_ranked(row[..at], ranks, is_marked)
+      invariant every ahead in 0..at { ranks[row[ahead]] <= highest }
+
       if ranks[name] > highest { highest = ranks[name] } else { is_marked[name] = true }
     }
   }
@@ -129,11 +206,52 @@ fn out_of_order(rows: [Row], ranks: [Int]) -> List<Bool> {
 
 data Place { row: Size, at: Size }
 
+spec fn only_hold(rows: [Row], places: [Place], name: Int) -> Bool {
+  every place in places {
+    place.row < rows.size and place.at < rows[place.row].size and rows[place.row][place.at] == name
+  }
+}
+
+spec fn miss_none(rows: [Row], places: [Place], name: Int) -> Bool {
+  every row in 0..rows.size {
+    every at in 0..rows[row].size {
+      if rows[row][at] == name { has_place(places, row, at) }
+    }
+  }
+}
+
+spec fn has_place(places: [Place], row: Int, at: Int) -> Bool {
+  any place in places { place.row == row and place.at == at }
+}
+
 // For each name that's wanted, every place where it's listed.
 fn places_of(rows: [Row], is_wanted: [Bool]) -> List<List<Place>> {
+  proved require all_below(rows, is_wanted.size)
+  claim result.size == is_wanted.size
+  claim every name, places in result { only_hold(rows, places, name) }
+  claim every name, places in result {
+    if is_wanted[name] { miss_none(rows, places, name) }
+  }
+
   var places = List.filled(is_wanted.size, List<Place>())
   for row, names in rows {
+    invariant places.size == is_wanted.size
+    invariant every each, own in places { only_hold(rows, own, each) }
+    invariant every each, own in places {
+      if is_wanted[each] { miss_none(rows[..row], own, each) }
+    }
+
     for at, name in names {
+      invariant places.size == is_wanted.size
+      invariant every each, own in places { only_hold(rows, own, each) }
+      invariant every each, own in places {
+        if is_wanted[each] { miss_none(rows[..row], own, each) }
+      }
+
+      invariant every done in 0..at {
+        if is_wanted[names[done]] { has_place(places[names[done]], row, done) }
+      }
+
       if is_wanted[name] { places[name].push(Place { row, at }) }
     }
   }
@@ -144,20 +262,66 @@ fn places_of(rows: [Row], is_wanted: [Bool]) -> List<List<Place>> {
 // A name, a row in which it's before another, and a row in which it's after that one.
 data OnBothSides { name: Size, leads_in: Size, follows_in: Size }
 
-// Finds a name that's before one of these places and after another.
-fn find_on_both_sides(rows: [Row], places: [Place], name_count: Size) -> OnBothSides? {
-  if places.is_empty() { return none }
-
-  var leads = List.filled(name_count, false)
-  for place in places {
-    for name in rows[place.row][..place.at] { leads[name] = true }
+// Finds a name that's before `suspect` at one of its places, and after it at another.
+fn find_on_both_sides(
+  rows: [Row],
+  suspect: Size,
+  places: [Place],
+  name_count: Size,
+) -> OnBothSides? {
+  proved require all_below(rows, name_count)
+  proved require only_hold(rows, places, suspect) and miss_none(rows, places, suspect)
+  claim if result is none { keeps_its_place(rows, suspect) }
+  claim if result is some(found) {
+    found.leads_in < rows.size
+      and found.follows_in < rows.size
+      and precedes(rows[found.leads_in], found.name, suspect)
+      and precedes(rows[found.follows_in], suspect, found.name)
   }
 
-  for place in places {
+  var leads = List.filled(name_count, false)
+  for position, place in places {
+    invariant leads.size == name_count
+    invariant every done in 0..position {
+      every ahead in 0..places[done].at { leads[rows[places[done].row][ahead]] }
+    }
+
+    row = rows[place.row]
+    for at in 0..place.at {
+      invariant leads.size == name_count
+      invariant every done in 0..position {
+        every ahead in 0..places[done].at { leads[rows[places[done].row][ahead]] }
+      }
+
+      invariant every ahead in 0..at { leads[row[ahead]] }
+
+      leads[row[at]] = true
+    }
+  }
+
+  prove every row in rows {
+    every name: Size {
+      if precedes(row, name, suspect) { leads[name] }
+    }
+  }
+
+  for position, place in places {
+    invariant every done in 0..position {
+      every behind in places[done].at + 1..rows[places[done].row].size {
+        not leads[rows[places[done].row][behind]]
+      }
+    }
+
     if rows[place.row][place.at + 1..].first_where(each => leads[each]) is some(name) {
       other = places.first_where(each => rows[each.row][..each.at].has(name))
         else panic("a name is only marked for a place that it's before")
       return OnBothSides { name, leads_in: other.row, follows_in: place.row }
+    }
+  }
+
+  prove every row in rows {
+    every name: Size {
+      if precedes(row, suspect, name) { not leads[name] }
     }
   }
 

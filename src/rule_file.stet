@@ -62,9 +62,7 @@ pub fn parse(text: Str) -> Period {
 }
 
 pub fn parse_amendment(text: Str) -> Amendment {
-  claim if succeeds {
-    result.lines.size > 0 and result.lines.all_distinct(line => line.label)
-  }
+  claim if succeeds { result.lines.size > 0 }
 
   var actions = Map<Label, Action>()
   dates = read_lines(text, words => {

@@ -1,5 +1,7 @@
 // Periods that cover the whole calendar, and the values that apply in each.
-import ./amendment { Amendment, Obstacle, all_fit }
+import ./amendment {
+  Amendment, Line, Obstacle, all_fit, has_line, one_line_decides, others_stay, unnamed,
+}
 import ./days { Day, Span, first_day, last_day }
 import ./values { Label, Value, amount_in, has_no_repeats, have_same_labels, same_labels }
 
@@ -92,6 +94,8 @@ pub fn Timeline.of(periods: [Period]) -> Timeline {
     Span { first, last } = period.span
     if first > next_day { fail Flaw.gap(Span { first: next_day, last: first - 1 }) }
     if first < next_day {
+      prove count_on(in_order[..at + 1], first) == 2
+      prove count_on(in_order, first) >= 2
       fail Flaw.overlap(Span { first, last: min(last, next_day - 1) })
     }
 
@@ -153,6 +157,10 @@ spec fn Timeline.has_on_some_day(self, label: Label) -> Bool {
 fn Timeline.lists(self, label: Label) -> Bool {
   claim result == @has_on_some_day(label)
 
+  prove every period in @periods { values_on(@periods, period.span.first) == period.values } by {
+    own_values(@periods, last_day + 1, period, period.span.first)
+  }
+
   @periods.any(period => period.values.any(value => value.label == label))
 }
 
@@ -178,6 +186,19 @@ pub fn Timeline.amended(self, amendment: Amendment) -> Timeline {
   for at, period in @periods {
     invariant ends_before(periods, if at == 0 { first_day } else { @periods[at - 1].span.last + 1 })
     invariant lists_each_once(periods) and is_merged(periods)
+    invariant refusals.is_empty() or not @takes(amendment)
+    invariant every day: Day {
+      if refusals.is_empty() and at > 0 and day <= @periods[at - 1].span.last {
+        values_on(periods, day) == amendment.applied_on(day, values_on(@periods, day))
+          and if amendment.span.has(day) { all_fit(amendment.lines, values_on(@periods, day)) }
+      }
+    }
+
+    prove every day: Day {
+      if period.span.has(day) { values_on(@periods, day) == period.values }
+    } by {
+      own_values(@periods, last_day + 1, period, day)
+    }
 
     if append_amended(edit periods, period, amendment) is some(refused) { refusals.push(refused) }
   }
@@ -254,6 +275,13 @@ fn append_amended(edit periods: List<Period>, period: Period, amendment: Amendme
     }
   }
 
+  claim if result is some(refusal) {
+    refusal.day is some(day)
+      and period.span.has(day)
+      and amendment.span.has(day)
+      and not all_fit(amendment.lines, period.values)
+  }
+
   var refused: Refused? = none
   Span { first, last } = period.span
   if Span.of(first, min(last, amendment.span.first - 1)) is some(before) {
@@ -302,12 +330,49 @@ proof fn covered_once(periods: [Period], end: Int, day: Day) {
   }
 }
 
+proof fn own_values(periods: [Period], end: Int, period: Period, day: Day) {
+  require ends_before(periods, end) and periods.has(period) and period.span.has(day)
+  claim values_on(periods, day) == period.values and day < end
+
+  if periods.last() is some(last) and last != period {
+    own_values(periods[..periods.size - 1], last.span.first, period, day)
+  }
+}
+
 // The harm that an amendment must never do, in terms of the answers that users get.
 pub proof fn nothing_else_changes(timeline: Timeline, amendment: Amendment, day: Day) {
   require timeline.takes(amendment)
   claim every value in timeline.period_on(day).values {
-    if not amendment.span.has(day) or amendment.lines.all(line => line.label != value.label) {
+    if not amendment.span.has(day) or not has_line(amendment.lines, value.label) {
       timeline.amended(amendment).period_on(day).values.has(value)
     }
+  }
+
+  // Of the values that it has no line for, none is added, dropped, changed or moved.
+  claim unnamed(amendment.lines, timeline.amended(amendment).period_on(day).values)
+    == unnamed(amendment.lines, timeline.period_on(day).values)
+
+  others_stay(amendment.lines, values_on(timeline.periods, day))
+}
+
+// A value that has a line is in force afterward exactly as that line says, and only its days
+// change.
+pub proof fn each_line_has_its_effect(
+  timeline: Timeline,
+  amendment: Amendment,
+  day: Day,
+  line: Line,
+  value: Value,
+) {
+  require timeline.takes(amendment) and amendment.lines.has(line) and value.label == line.label
+  claim timeline.amended(amendment).period_on(day).values.has(value)
+    == if amendment.span.has(day) {
+      line.leaves(value, timeline.period_on(day).values)
+    } else {
+      timeline.period_on(day).values.has(value)
+    }
+
+  if amendment.span.has(day) {
+    one_line_decides(amendment.lines, values_on(timeline.periods, day), line, value)
   }
 }
