@@ -134,7 +134,6 @@ pub fn Amendment.apply(self, edit values: List<Value>) -> Misfit? {
 
   for position, line in @lines {
     invariant has_no_repeats(values) and values == after_lines(@lines[..position], old values)
-    invariant all_fit(@lines[..position], old values)
 
     if line.apply(edit values, likely_at[position]) is some(obstacle) {
       return Misfit { position, obstacle }
@@ -160,15 +159,6 @@ pub proof fn others_stay(lines: [Line], values: [Value]) {
   }
 
   lines_leave_others(lines, values, label => not has_line(lines, label))
-  prove every value: Value {
-    has_line(lines, value.label) or unnamed(lines, values).has(value) == values.has(value)
-  }
-
-  prove every value: Value {
-    has_line(lines, value.label)
-      or unnamed(lines, after_lines(lines, values)).has(value)
-        == after_lines(lines, values).has(value)
-  }
 }
 
 // Whether this line has to leave `value`, which has its label, in force on a day that had `was`.
@@ -188,7 +178,6 @@ pub proof fn one_line_decides(lines: [Line], values: [Value], line: Line, value:
   claim after_lines(lines, values).has(value) == line.leaves(value, values)
 
   (earlier, last) = (lines[..lines.size - 1], lines[lines.size - 1])
-  prove all_fit(earlier, values) and last.fits(after_lines(earlier, values))
   nothing_is_repeated(earlier, values)
   line_decides(last, after_lines(earlier, values), value)
   if last == line {

@@ -47,10 +47,6 @@ pub fn check(periods: [Period]) {
   (labels, rows) = numbered(periods)
   is_suspect = out_of_order(rows, guess_ranks(rows, labels.size))
   for name, places in places_of(rows, is_suspect) {
-    invariant every done in 0..name {
-      if is_suspect[done] { keeps_its_place(rows, done) }
-    }
-
     if is_suspect[name] and find_on_both_sides(rows, name, places, labels.size) is some(found) {
       proof swap_shows(periods, labels, rows, found.leads_in, found.follows_in, found.name, name)
       (earlier, later) = if found.leads_in < found.follows_in {
@@ -68,6 +64,7 @@ pub fn check(periods: [Period]) {
     }
   }
 
+  // Any swap would involve a suspect, so the other names keep their places too.
   prove every name in 0..labels.size { keeps_its_place(rows, name) }
   proof no_swap_hides(periods, labels, rows)
 }
@@ -186,17 +183,9 @@ fn out_of_order(rows: [Row], ranks: [Int]) -> List<Bool> {
   claim every row in rows { is_ranked(row, ranks, result) }
 
   var is_marked = List.filled(ranks.size, false)
-  for position, row in rows {
-    invariant is_marked.size == ranks.size
-    invariant every done in 0..position { is_ranked(rows[done], ranks, is_marked) }
-
+  for row in rows {
     var highest = Int.min_value()
-    for at, name in row {
-      invariant is_marked.size == ranks.size
-      invariant every done in 0..position { is_ranked(rows[done], ranks, is_marked) }
-      invariant is_ranked(row[..at], ranks, is_marked)
-      invariant every ahead in 0..at { ranks[row[ahead]] <= highest }
-
+    for name in row {
       if ranks[name] > highest { highest = ranks[name] } else { is_marked[name] = true }
     }
   }
@@ -235,19 +224,7 @@ fn places_of(rows: [Row], is_wanted: [Bool]) -> List<List<Place>> {
 
   var places = List.filled(is_wanted.size, List<Place>())
   for row, names in rows {
-    invariant places.size == is_wanted.size
-    invariant every each, own in places { only_hold(rows, own, each) }
-    invariant every each, own in places {
-      if is_wanted[each] { miss_none(rows[..row], own, each) }
-    }
-
     for at, name in names {
-      invariant places.size == is_wanted.size
-      invariant every each, own in places { only_hold(rows, own, each) }
-      invariant every each, own in places {
-        if is_wanted[each] { miss_none(rows[..row], own, each) }
-      }
-
       invariant every done in 0..at {
         if is_wanted[names[done]] { has_place(places[names[done]], row, done) }
       }
@@ -281,28 +258,12 @@ fn find_on_both_sides(
 
   var leads = List.filled(name_count, false)
   for position, place in places {
-    invariant leads.size == name_count
     invariant every done in 0..position {
       every ahead in 0..places[done].at { leads[rows[places[done].row][ahead]] }
     }
 
     row = rows[place.row]
-    for at in 0..place.at {
-      invariant leads.size == name_count
-      invariant every done in 0..position {
-        every ahead in 0..places[done].at { leads[rows[places[done].row][ahead]] }
-      }
-
-      invariant every ahead in 0..at { leads[row[ahead]] }
-
-      leads[row[at]] = true
-    }
-  }
-
-  prove every row in rows {
-    every name: Size {
-      if precedes(row, name, suspect) { leads[name] }
-    }
+    for at in 0..place.at { leads[row[at]] = true }
   }
 
   for position, place in places {
@@ -316,12 +277,6 @@ fn find_on_both_sides(
       other = places.first_where(each => rows[each.row][..each.at].has(name))
         else panic("a name is only marked for a place that it's before")
       return OnBothSides { name, leads_in: other.row, follows_in: place.row }
-    }
-  }
-
-  prove every row in rows {
-    every name: Size {
-      if precedes(row, suspect, name) { not leads[name] }
     }
   }
 

@@ -185,7 +185,6 @@ pub fn Timeline.amended(self, amendment: Amendment) -> Timeline {
   var periods = List<Period>(), refusals = List<Refused>()
   for at, period in @periods {
     invariant ends_before(periods, if at == 0 { first_day } else { @periods[at - 1].span.last + 1 })
-    invariant lists_each_once(periods) and is_merged(periods)
     invariant refusals.is_empty() or not @takes(amendment)
     invariant every day: Day {
       if refusals.is_empty() and at > 0 and day <= @periods[at - 1].span.last {

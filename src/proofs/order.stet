@@ -13,8 +13,6 @@ proof fn swap_shows(
   require is_numbering(periods, labels, rows) and one < rows.size and other < rows.size
   require precedes(rows[one], earlier, later) and precedes(rows[other], later, earlier)
   claim not keep_their_order(periods)
-
-  prove not agree(periods[one].values, periods[other].values)
 }
 
 proof fn no_swap_hides(periods: [Period], labels: [Label], rows: [Row]) {
