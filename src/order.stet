@@ -46,8 +46,14 @@ pub fn check(periods: [Period]) {
 
   (labels, rows) = numbered(periods)
   is_suspect = out_of_order(rows, guess_ranks(rows, labels.size))
+  var last_led = List.filled(labels.size, -1)
   for name, places in places_of(rows, is_suspect) {
-    if is_suspect[name] and find_on_both_sides(rows, name, places, labels.size) is some(found) {
+    // Each suspect so far has been cleared.
+    invariant every done in 0..name {
+      if is_suspect[done] { keeps_its_place(rows, done) }
+    }
+
+    if is_suspect[name] and find_on_both_sides(rows, name, places, edit last_led) is some(found) {
       proof swap_shows(periods, labels, rows, found.leads_in, found.follows_in, found.name, name)
       (earlier, later) = if found.leads_in < found.follows_in {
         (found.name, name)
@@ -240,13 +246,14 @@ fn places_of(rows: [Row], is_wanted: [Bool]) -> List<List<Place>> {
 data OnBothSides { name: Size, leads_in: Size, follows_in: Size }
 
 // Finds a name that's before `suspect` at one of its places, and after it at another.
+// `last_led` has the latest suspect that each name was seen before, so it never needs clearing.
 fn find_on_both_sides(
   rows: [Row],
   suspect: Size,
   places: [Place],
-  name_count: Size,
+  edit last_led: [Int],
 ) -> OnBothSides? {
-  proved require all_below(rows, name_count)
+  proved require all_below(rows, last_led.size)
   proved require only_hold(rows, places, suspect) and miss_none(rows, places, suspect)
   claim if result is none { keeps_its_place(rows, suspect) }
   claim if result is some(found) {
@@ -256,24 +263,24 @@ fn find_on_both_sides(
       and precedes(rows[found.follows_in], suspect, found.name)
   }
 
-  var leads = List.filled(name_count, false)
   for position, place in places {
     invariant every done in 0..position {
-      every ahead in 0..places[done].at { leads[rows[places[done].row][ahead]] }
+      every ahead in 0..places[done].at { last_led[rows[places[done].row][ahead]] == suspect }
     }
 
     row = rows[place.row]
-    for at in 0..place.at { leads[row[at]] = true }
+    for at in 0..place.at { last_led[row[at]] = suspect }
   }
 
   for position, place in places {
     invariant every done in 0..position {
       every behind in places[done].at + 1..rows[places[done].row].size {
-        not leads[rows[places[done].row][behind]]
+        last_led[rows[places[done].row][behind]] != suspect
       }
     }
 
-    if rows[place.row][place.at + 1..].first_where(each => leads[each]) is some(name) {
+    if rows[place.row][place.at + 1..].first_where(each => last_led[each] == suspect)
+        is some(name) {
       other = places.first_where(each => rows[each.row][..each.at].has(name))
         else panic("a name is only marked for a place that it's before")
       return OnBothSides { name, leads_in: other.row, follows_in: place.row }
