@@ -16,7 +16,7 @@ import ./timeline { Period }
 import ./values { Amount, Kind, Label, Value, has_no_repeats }
 
 pub table Mistake   | message: Str {
-  unknown_line      | "expected `from DATE`, `until DATE`, `rate NAME PERCENT%` or `threshold NAME AMOUNT`"
+  unknown_line      | "expected `from DATE`, `until DATE`, `rate NAME PERCENT%` or `threshold NAME AMOUNT`, or else `none` in a period file, or `introduce` or `abolish` in an amendment"
   hidden_line       | "a comment has a line break in it that isn't LF or CR LF"
   bad_date          | "expected a date that exists, such as 2025-04-06"
   bad_name          | "a name has only ASCII letters, digits, _ and -"

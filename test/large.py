@@ -1,5 +1,8 @@
 #!/usr/bin/env python3
-"""Publishes 5,000 periods of 50 values, and then 200 amendments, whose first try is killed."""
+"""Publishes 5,000 periods of 50 values, and then 200 amendments, whose first try is killed.
+
+Then does as many periods again, with names that come and go.
+"""
 import datetime
 import os
 import pathlib
@@ -67,3 +70,18 @@ _, _, today = sorted(os.listdir("store"))
 assert run("periods", "store") == listing(today, rows)
 assert run("periods", "store", "--known", "2020-12-31") == known_then
 assert run("verify", "store").count(f"intact: {DAYS:,} periods") == 2
+
+# Each day drops one name and adds another. They come around again, so no one order suits them all.
+rows = [{(day + at) % 2000: day for at in range(VALUES)} for day in range(DAYS)]
+periods = [save(f"p{day}", rule_file(day, day, row)) for day, row in enumerate(rows)]
+run("init", "varying", *periods, "--varying-names", "--date", "2020-01-01")
+known_then = listing("2020-01-01", rows)
+
+ended, added = range(0, 2000, 10), dict.fromkeys(range(2000, 2000 + VALUES), 1)
+reform = [f"abolish rate r{name}\n" for name in ended] + [f"introduce rate r{name} 1%\n" for name in added]
+run("amend", "varying", save("reform", "".join(reform)))
+rows = [{name: rate for name, rate in row.items() if name not in ended} | added for row in rows]
+
+_, _, today = sorted(os.listdir("varying"))
+assert run("periods", "varying") == listing(today, rows)
+assert run("periods", "varying", "--known", "2020-12-31") == known_then
