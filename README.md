@@ -30,7 +30,7 @@ Build it with `stet build`, which writes tmp/main. Then:
 
 | Command | What it does |
 |-|-|
-| `init STORE PERIODS... [--date DATE]` | Makes the first publication, from period files that cover the calendar. |
+| `init STORE PERIODS... [--date DATE] [--varying-names]` | Makes the first publication, from period files that cover the calendar. Without `--varying-names`, they all have to list the same names. |
 | `amend STORE AMENDMENTS... [--date DATE] [--dry-run]` | Applies the amendments in order to the latest publication, and publishes the result. |
 | `show STORE DATE [--known DATE]` | Prints the rules that apply on a date. |
 | `periods STORE [--known DATE]` | Prints the rules of every period. |
@@ -39,17 +39,49 @@ Build it with `stet build`, which writes tmp/main. Then:
 
 `--date` and `--known` default to today, in UTC. A date has at most one publication. A past `--date` is for loading earlier publications, in order, and works only on the day that the store is created. Until that day ends, a past `--known` that's after the latest publication gets no answer, since one could still be loaded for it.
 
-It exits with 1 if it refuses or has no answer, 2 for a wrong command line, and 3 if a file can't be read or written or the store is damaged. After a crash, just run the command again.
+It exits with 1 if it refuses or has no answer, 2 for a wrong command line, and 3 if a file can't be read or written or the store is damaged. After a crash, just run the command again. If it had already published, it says that there's nothing to publish. But such a repeat may be refused if it has several amendment files, or had abolished a name from the whole calendar. `periods` then shows whether the first try was published.
 
-Questions run side by side, and need no write access. A waiting `init`, `amend` or `recover` gets its turn once the questions under way have finished, and new ones wait for it. Another program's shared flock on STORE keeps writers out for as long as it's held, and questions are still answered meanwhile.
+Questions run side by side, and need no write access. A waiting `init`, `amend` or `recover` gets its turn once the questions under way have finished, and new ones wait for it. Another program's shared flock on STORE keeps writers out for as long as it's held, and questions are still answered meanwhile. So scripts whose own flocks keep overlapping may hold off a publication.
 
 ## Files
 
-Periods and amendments are written as `show` prints them, and `#` starts a comment. Both dates are included, and one that's left out means that end of the calendar. Numbers are exact, to 4 decimal places. Every period lists the same names in the same order, with its thresholds from lowest to highest. An amendment lists only what it changes.
+Periods and amendments are written as `show` prints them, and `#` starts a comment. Both dates are included, and one that's left out means that end of the calendar. Numbers are exact, to 4 decimal places. A period lists just the values in force in it, with its thresholds from lowest to highest, or else has the line `none`. Any two values that two periods both list are in the same order in both. An amendment lists only what it changes, with one line at most for each value.
 
 A publication is the folder STORE/DATE, which has its period files, a manifest.json of their checksums, and that file's own checksum in manifest.sha256. It's written under a hidden name, synced, read back and renamed into place, under an flock on STORE. So other programs can read the dated folders directly.
 
 STORE/.ledger lists each publication with its manifest's checksum, so back it up with the folders. A publication's new ledger waits as .next-ledger, which counts in its place from the moment that .unfinished-publication is renamed. Leave those two to `recover`.
+
+## Introducing and abolishing values
+
+This adds a band to the store above:
+
+    $ cat example/additional-band.amendment
+    # A new top band: its rate, and the income at which it starts.
+    from 2025-04-06
+    introduce rate additional 45% after rate higher
+    introduce threshold additional_band 125140
+    $ taxrules amend tmp/store example/additional-band.amendment --date 2025-03-01 | tail -2
+      2024-07-01_2025-04-05.rules
+      2025-04-06_9999-12-31.rules
+    $ taxrules show tmp/store 2025-05-01
+    # published 2025-03-01
+    from 2025-04-06
+    until 9999-12-31
+    rate basic 20%
+    rate higher 40%
+    rate additional 45%
+    threshold allowance 12500
+    threshold higher_band 52000
+    threshold additional_band 125140
+
+| Line | On the amendment's days | It's refused if |
+|-|-|-|
+| `rate higher 42%` | Changes the amount. | The value isn't in force on one of those days. |
+| `introduce rate additional 45%` | Brings the value into force, listed last. Where it's already in force with that amount, it stays where it is. | It has another amount on one of those days. |
+| The same, with `after rate higher` or `before rate higher` | Lists it directly after or before that value. | As above, or that value isn't in force on a day when the new one is added. |
+| `abolish threshold starter_band` | Takes the value out of force, where it's in force. | It's in force on no day of the calendar. |
+
+Each line works for both rates and thresholds. Files apply in order, and so do their lines. Only the combined result has to have rising thresholds and keep its values in order, so give a value that comes back its old place. Earlier versions of taxrules can't read a publication whose periods differ in their names or have `none`.
 
 ## If the store is damaged
 
@@ -68,9 +100,11 @@ A store from a version that had no ledger is read and amended as before, after w
 The proofs start from what the parser made of a file, from the names that the store's folder listed, from the ledger that was read, and from what the clock said. They end at the text of an answer, or at the calls that write a publication.
 
 **Periods and amendments**
-- Each day of the calendar is in exactly one of a publication's periods. They all list the same names in the same order, and no two neighbors say the same.
-- A set of periods is joined into one timeline exactly when it covers each day once, with the same names throughout. Each day then keeps the values that its file gave it.
-- After any number of amendments, a value on a day has the amount from the last one that names both, and otherwise is as it was. Applying them fails only for a name that the rules don't have.
+- Each day of the calendar is in exactly one of a publication's periods. None lists a name twice, no two values change places from one period to any other, and no two neighbors say the same.
+- A set of periods is joined into one timeline exactly when it covers each day once. Each day then keeps the values that its file gave it.
+- After any number of amendments, each day lists just what the lines for that day make of it, one after another, as in the table above. Applying them fails exactly when the table refuses one of their lines.
+- An amendment brings a value into force, or takes it out, exactly on the days for which it introduces or abolishes it. Values that it has no line for keep their days, their amounts and their order.
+- The order of values is checked whenever a publication is made or read, and that check passes exactly when no two change places.
 - Thresholds are checked whenever a publication is made or read, and that check passes exactly when they rise in every period.
 
 **What was known earlier**
@@ -81,7 +115,7 @@ The proofs start from what the parser made of a file, from the names that the st
 - A command locks the store once. Only then does it read the clock, and sync and list the publications.
 
 **Commands**
-- `init` publishes only the periods that its files gave, and only in an empty store. `amend` publishes only the latest rules with just its amendments, and never in a dry run. Both use the date that was asked for, or else today. If either succeeds without publishing, other than in a dry run, the latest publication already has those rules.
+- `init` publishes only the periods that its files gave, and only in an empty store. Without `--varying-names`, they all list the same names. `amend` publishes only the latest rules with just its amendments, and never in a dry run. Both use the date that was asked for, or else today. If either succeeds without publishing, other than in a dry run, the latest publication already has those rules.
 - `show` and `periods` answer from the folder of the latest publication on or before the known date, and never for a known date in the future. They say that nothing had been published by then only if that's so. `show` prints the period that has the date.
 
 **Lost and swapped publications**
@@ -97,11 +131,12 @@ The proofs start from what the parser made of a file, from the names that the st
 ## What's checked at run time
 
 - Before each commit, the new files are read back, and have to give the same dates, rules and ledger. That they always will isn't proved.
-- Each time that a publication is read, its period files and its manifest are checked against their checksums, and its periods and thresholds as if they were new.
+- Each time that a publication is read, its period files and its manifest are checked against their checksums, and its periods, their order of values and its thresholds as if they were new.
 
 ## What's only tested
 
 - Reading and writing rule files, manifests and ledgers, gathering a publication's files from its folder, and the wording of answers. The claims on `show` and `periods` use the same formatting code as the commands do.
+- Which file, line, values and day a refusal names, and that giving one amendment again publishes nothing.
 - Reading the command line, the exit codes, what a dry run prints, `verify`, and that `recover` does discard the unfinished publication.
 - That a valid command is carried out from end to end. Drawn histories of commands are compared with a model, by asking `show` about each day as known on each day.
 - That the lock is held until the command has finished with the store: two commands at once act as if one ran first, a writer that midnight overtakes changes no answer, and none publishes in a folder that was replaced while it waited.
