@@ -1,7 +1,7 @@
 # Notes
 
 ## Open questions
-None.
+- Should `show --sources` use publications from before the ledger? The ticket wants it to work on the stores that we have, so it does. But if such a folder is swapped for another store's whose dates fit, nothing can notice, and the comments may then change even on an answer from a publication in the ledger. So rule 9 covers a comment only as far back as the ledger goes. Making a ledger as README.md says closes the gap. The other choice is to refuse those questions until that's done.
 
 ## Rules that must always hold
 1. In every publication, each day of the calendar is in exactly one period.
@@ -15,6 +15,8 @@ None.
 9. Once a publication in the ledger was reported as published, or as already saying this, losing or swapping dated folders never changes an answer from it: the question gets that answer, or exit 3.
 10. Nothing is ever published on top of a lost or swapped latest publication that's in the ledger.
 11. A stream of short questions never holds off a publication. The limit is that scripts whose own flocks keep overlapping may.
+12. The publication that's cited for a value gives it the printed amount on the day asked about, and did change it.
+13. With the values' comments taken off, an answer of `show --sources` is exactly what `show` prints without the option.
 
 ## Other rules
 - A publication may be dated in the past only on the store's first day, and never in the future.
@@ -37,7 +39,9 @@ None.
 - A name has only ASCII letters, digits, _ and -. A rate and a threshold may share one.
 - A rate needs its % sign. Amounts may be negative, and rates may be over 100%. A number that doesn't fit, with over 4 decimal places or beyond about 922 trillion, is refused and never rounded.
 - Published files are read-only. Names in a store that aren't dates, .ledger, .next-ledger or .unfinished-publication are left alone, and so are files in a publication that aren't manifest.json or manifest.sha256 and don't end in .rules.
-- A publication is only answered from or amended if the one before it in the store is the one that its manifest names. So it can't be used while that one's folder is missing.
+- A publication is only answered from or amended if the one before it in the store is the one that its manifest names. So it can't be used while that one's folder is missing, except that `--sources` may still compare the next publication with it, if it's in the ledger.
+- With `--known`, `--sources` cites the latest change that was known by then, and not a later one in the store, which would break rules 4 and 12.
+- `--sources` reads back only as far as the publication before the oldest one that it cites. If one of those is lost, swapped or damaged in any file, or a stray dated folder is among them, it exits with 3 although `show` answers, since a guess would break rules 9 and 12.
 - A question also reads the manifest of the next publication, to notice a missing one, and gets no answer if that manifest is damaged. One that was only swapped doesn't stop an answer from a publication in the ledger.
 - A dated folder that the ledger doesn't list is damage, unless it's from before the ledger.
 - A damaged ledger stops every command, even `recover`. With a lost or swapped folder, `recover` works as usual, and a known date in the future is still refused with 1.
