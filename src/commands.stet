@@ -187,24 +187,37 @@ fn report(published: Publication) -> Text {
   text
 }
 
+// Whether `found` is what was known on `asked` in the store at `path`.
+spec fn was_known(path: Path, asked: Day?, found: Publication) -> Bool {
+  any open_started(opened_path, _) returned opened {
+    opened_path == path and any known_publication(store, day) returned answer {
+      identical(store, opened) and day == asked and answer == found
+    }
+  }
+}
+
 pub fn show(path: Path, day: Day, known: Day?) -> Text {
   // It prints the period that has the day, in the publication that was known then.
   claim if succeeds {
-    last known_publication(path, known) returned found
+    last known_publication returned found
+      and was_known(path, known, found)
       and result
         == "# published {days.text(found.stamp.date)}\n{rule_file.format(found.timeline.period_on(day))}"
   }
 
-  published = known_publication(path, known)
+  published = known_publication(open_started(path, :reading), known)
   "# published {days.text(published.stamp.date)}\n{rule_file.format(published.timeline.period_on(day))}"
 }
 
 pub fn periods(path: Path, known: Day?) -> Text {
   claim if succeeds {
-    last known_publication(path, known) returned found and result == all_periods("published", found)
+    last known_publication returned found
+      and was_known(path, known, found)
+      and result == all_periods("published", found)
   }
 
-  all_periods("published", known_publication(path, known))
+  published = known_publication(open_started(path, :reading), known)
+  all_periods("published", published)
 }
 
 fn all_periods(verb: Str, shown: Publication) -> Text {
@@ -212,49 +225,47 @@ fn all_periods(verb: Str, shown: Publication) -> Text {
   "# {verb} {days.text(shown.stamp.date)}\n{files.join("\n")}"
 }
 
-fn known_publication(path: Path, asked: Day?) -> Publication {
+fn known_publication(store: Store, asked: Day?) -> Publication {
+  claim before Store.as_known_on(opened, _) { identical(opened, store) }
   claim if succeeds {
-    any Store.as_known_on(opened, day) returned found {
+    any Store.as_known_on(_, day) returned found {
       found == result
-        and day == (asked else opened.today)
-        and day <= opened.today
-        and result.stamp.date == known_on(opened.dates, day)
+        and day == (asked else store.today)
+        and day <= store.today
+        and result.stamp.date == known_on(store.dates, day)
     }
   }
 
   // The harm: no publication that's allowed from now on may change an answer about a day that has
   // ended.
   claim if succeeds {
-    any Store.as_known_on(opened, day) returned _ {
-      day == opened.today
-        or History { dates: opened.dates, created: result.stamp.store_created }.is_closed_through(
-          day, opened.today,
+    any Store.as_known_on(_, day) returned _ {
+      day == store.today
+        or History { dates: store.dates, created: result.stamp.store_created }.is_closed_through(
+          day, store.today,
         )
     }
   }
 
   // It only says that nothing was known if that's so.
   claim if fails Refusal.nothing_known(day) {
-    any Store.as_known_on(opened, _) returned _ {
-      day == (asked else opened.today) and known_on(opened.dates, day) is none
+    any Store.as_known_on(_, _) returned _ {
+      day == (asked else store.today) and known_on(store.dates, day) is none
     }
   }
 
   // It only holds back an answer that's about the future, or could still change.
-  claim if fails Refusal.not_known_yet(day) {
-    day == asked and any open_started(_, _) returned opened { day > opened.today }
-  }
+  claim if fails Refusal.not_known_yet(day) { day == asked and day > store.today }
 
   claim if fails Refusal.unsettled(day, created) {
-    any Store.as_known_on(opened, _) returned some(found) {
+    any Store.as_known_on(_, _) returned some(found) {
       day == asked
-        and day < opened.today
+        and day < store.today
         and created == found.stamp.store_created
-        and not History { dates: opened.dates, created }.is_closed_through(day, opened.today)
+        and not History { dates: store.dates, created }.is_closed_through(day, store.today)
     }
   }
 
-  store = open_started(path, :reading)
   known = asked else store.today
   if known > store.today { fail Refusal.not_known_yet(known) }
   answer = store.as_known_on(known)
