@@ -7,6 +7,7 @@ import ./history { History, known_on }
 import ./order
 import ./publication { Publication }
 import ./rule_file
+import ./sources
 import ./store { Access, Store }
 import ./timeline { Inapplicable, Period, Timeline }
 import ./values { Label, has_no_repeats }
@@ -196,17 +197,25 @@ spec fn was_known(path: Path, asked: Day?, found: Publication) -> Bool {
   }
 }
 
-pub fn show(path: Path, day: Day, known: Day?) -> Text {
+pub fn show(path: Path, day: Day, known: Day?, with_sources: Bool) -> Text {
   // It prints the period that has the day, in the publication that was known then.
-  claim if succeeds {
+  claim if succeeds and not with_sources {
     last known_publication returned found
       and was_known(path, known, found)
       and result
         == "# published {days.text(found.stamp.date)}\n{rule_file.format(found.timeline.period_on(day))}"
   }
 
-  published = known_publication(open_started(path, :reading), known)
-  "# published {days.text(published.stamp.date)}\n{rule_file.format(published.timeline.period_on(day))}"
+  store = open_started(path, :reading)
+  published = known_publication(store, known)
+  period = published.timeline.period_on(day)
+  lines = if with_sources {
+    sources.format(period, sources.find(store, published, day))
+  } else {
+    rule_file.format(period)
+  }
+
+  "# published {days.text(published.stamp.date)}\n{lines}"
 }
 
 pub fn periods(path: Path, known: Day?) -> Text {

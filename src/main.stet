@@ -57,7 +57,7 @@ claim never uses files except [
 type Command =
   | init(store: cli.File, periods: Files, Init)  // make the first publication from period files
   | amend(store: cli.File, amendments: Files, Amend)  // publish the latest rules with amendments
-  | show(store: cli.File, date: time.Date, Known)  // print the rules that apply on a date
+  | show(store: cli.File, date: time.Date, Show)  // print the rules that apply on a date
   | periods(store: cli.File, Known)  // print the rules of every period
   | verify(store: cli.File)  // check and list every publication
   | recover(store: cli.File)  // discard an unfinished publication
@@ -76,12 +76,18 @@ data Amend {
   dry_run: Bool,     // check and print the new periods, but don't publish them
 }
 
+data Show {
+  known: time.Date?,  // answer as known on this date, and not today
+  sources: Bool,      // say which publication set each value
+}
+
 data Known {
   known: time.Date?,  // answer as known on this date, and not today
 }
 
 Init is cli.Cli { date as "--date DATE" }
 Amend is cli.Cli { date as "--date DATE" }
+Show is cli.Cli { known as "--known DATE" }
 Known is cli.Cli { known as "--known DATE" }
 
 const refused = 1
@@ -103,7 +109,7 @@ fn run(command: Command) -> Text {
     )
     :periods(store, options) => commands.periods(store.path(), options.known?.day_number())
     :show(store, date, options) =>
-      commands.show(store.path(), date.day_number(), options.known?.day_number())
+      commands.show(store.path(), date.day_number(), options.known?.day_number(), options.sources)
     :verify(store) => commands.verify(store.path())
     :recover(store) => commands.recover(store.path())
   }

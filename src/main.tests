@@ -1209,6 +1209,194 @@ test "a reader that goes away ends the tool quietly" with scenarios {
   })
 }
 
+// In the store U, a relief is granted and then partly repealed, and the allowance rises twice.
+fn with_repeal(scene: fn()) {
+  with_tool(() => {
+    write_file("before.rules", "until 1999-04-05\nnone\n")
+    write_file(
+      "since.rules",
+      "from 1999-04-06\nrate basic 20%\nrate higher 40%\nthreshold allowance 12000\nthreshold higher_band 50000\n",
+    )
+    expect output("init U before.rules since.rules --varying-names --date 2024-03-01") == """
+      published 2024-03-01
+        0000-01-01_1999-04-05.rules
+        1999-04-06_9999-12-31.rules
+
+      """
+
+    write_file(
+      "relief",
+      "from 2024-01-01\nuntil 2024-06-30\nrate basic 17.50%\nabolish rate higher\n",
+    )
+    write_file(
+      "budget",
+      "from 2025-04-06\nthreshold allowance 12570.50\nintroduce rate additional 45% after rate higher\n",
+    )
+    expect output("amend U relief budget --date 2024-09-01") == """
+      published 2024-09-01
+        0000-01-01_1999-04-05.rules
+        1999-04-06_2023-12-31.rules
+        2024-01-01_2024-06-30.rules
+        2024-07-01_2025-04-05.rules
+        2025-04-06_9999-12-31.rules
+
+      """
+
+    write_file(
+      "repeal",
+      "from 2024-04-01\nuntil 2024-06-30\nrate basic 20%\nintroduce rate higher 40% after rate basic\n",
+    )
+    write_file("rise", "from 2026-04-06\nrate basic 20%\nthreshold allowance 13000\n")
+    expect output("amend U repeal rise --date 2025-03-01") == """
+      published 2025-03-01
+        0000-01-01_1999-04-05.rules
+        1999-04-06_2023-12-31.rules
+        2024-01-01_2024-03-31.rules
+        2024-04-01_2025-04-05.rules
+        2025-04-06_2026-04-05.rules
+        2026-04-06_9999-12-31.rules
+
+      """
+
+    scene()
+  })
+}
+
+test "a figure's source is the publication that changed it, and not one that repeats it"
+    with scenarios {
+  with_repeal(() => {
+    expect output("show U 2024-03-31 --sources") == """
+      # published 2025-03-01
+      from 2024-01-01
+      until 2024-03-31
+      rate basic 17.5% # published 2024-09-01, was 20%
+      threshold allowance 12000 # published 2024-03-01
+      threshold higher_band 50000 # published 2024-03-01
+
+      """
+  })
+}
+
+test "changing an amount back is a change, and so is bringing back an abolished value"
+    with scenarios {
+  with_repeal(() => {
+    expect output("show U 2024-06-30 --sources") == """
+      # published 2025-03-01
+      from 2024-04-01
+      until 2025-04-05
+      rate basic 20% # published 2025-03-01, was 17.5%
+      rate higher 40% # published 2025-03-01
+      threshold allowance 12000 # published 2024-03-01
+      threshold higher_band 50000 # published 2024-03-01
+
+      """
+  })
+}
+
+test "another day of the same period may have other sources" with scenarios {
+  with_repeal(() => {
+    expect output("show U 2024-07-01 --sources") == """
+      # published 2025-03-01
+      from 2024-04-01
+      until 2025-04-05
+      rate basic 20% # published 2024-03-01
+      rate higher 40% # published 2024-03-01
+      threshold allowance 12000 # published 2024-03-01
+      threshold higher_band 50000 # published 2024-03-01
+
+      """
+  })
+}
+
+test "restating an amount or cutting its period isn't a change, and introducing a value is"
+    with scenarios {
+  with_repeal(() => {
+    expect output("show U 2026-04-06 --sources") == """
+      # published 2025-03-01
+      from 2026-04-06
+      until 9999-12-31
+      rate basic 20% # published 2024-03-01
+      rate higher 40% # published 2024-03-01
+      rate additional 45% # published 2024-09-01
+      threshold allowance 13000 # published 2025-03-01, was 12570.5
+      threshold higher_band 50000 # published 2024-03-01
+
+      """
+  })
+}
+
+test "a period with no values gets no comment" with scenarios {
+  with_repeal(() => {
+    expect output("show U 1999-04-05 --sources") == """
+      # published 2025-03-01
+      from 0000-01-01
+      until 1999-04-05
+      none
+
+      """
+  })
+}
+
+test "a later publication changes no source that was known earlier" with scenarios {
+  with_repeal(() => {
+    expect output("show U 2024-06-30 --sources --known 2025-02-28") == """
+      # published 2024-09-01
+      from 2024-01-01
+      until 2024-06-30
+      rate basic 17.5% # published 2024-09-01, was 20%
+      threshold allowance 12000 # published 2024-03-01
+      threshold higher_band 50000 # published 2024-03-01
+
+      """
+  })
+}
+
+test "moving a value isn't a change, and a rate isn't the threshold of the same name"
+    with scenarios {
+  with_tool(() => {
+    write_file("first", "rate a 1%\nthreshold a 2\nrate b -0.25%\n")
+    write_file("out", "abolish rate a\n")
+    write_file("back", "introduce rate a 1.00%\nthreshold a 1\nrate b 0%\n")
+    _ = output("init store first --date 2024-03-01")
+    _ = output("amend store out back")
+    expect output("show store 9999-12-31 --sources") == """
+      # published 2026-06-01
+      from 0000-01-01
+      until 9999-12-31
+      threshold a 1 # published 2026-06-01, was 2
+      rate b 0% # published 2026-06-01, was -0.25%
+      rate a 1% # published 2024-03-01
+
+      """
+  })
+}
+
+test "a question that's refused is refused in the same words with --sources" with scenarios {
+  with_repeal(() => {
+    question = each(
+      "show nowhere 2024-05-01",
+      "show U 2024-05-01 --known 2024-02-29",
+      "show U 2024-05-01 --known 2025-03-02",
+      "show U 2024-05-01 --known 2026-06-02",
+    )
+    refused = run_command(question)
+    expect refused.exit_code == 1 and run_command("{question} --sources") == refused
+  })
+}
+
+test "only show takes --sources" with scenarios {
+  with_store(() => {
+    command = each(
+      "init store before after",
+      "amend store relief",
+      "periods store",
+      "verify store",
+      "recover store",
+    )
+    expect run_command("{command} --sources").exit_code == 2
+  })
+}
+
 // A drawn history starts on 2026-06-06. A step waits for some days, and then runs one command.
 const start_day = 6
 

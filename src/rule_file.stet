@@ -174,8 +174,21 @@ fn read_label(kind: Kind, name: Str) -> Label {
 }
 
 pub fn format(period: Period) -> Text {
-  var text = "from {days.text(period.span.first)}\nuntil {days.text(period.span.last)}\n"
-  if period.values.is_empty() { text.add("none\n") }
+  var text = opening_lines(period)
   for value in period.values { text.add("{value}\n") }
   text
+}
+
+// The same, with a comment for each value.
+pub fn format_with_comments(period: Period, comments: [Text]) -> Text {
+  require comments.size == period.values.size
+
+  var text = opening_lines(period)
+  for at, value in period.values { text.add("{value} # {comments[at]}\n") }
+  text
+}
+
+fn opening_lines(period: Period) -> Text {
+  dates = "from {days.text(period.span.first)}\nuntil {days.text(period.span.last)}\n"
+  if period.values.is_empty() { dates + "none\n" } else { dates }
 }

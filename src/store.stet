@@ -182,6 +182,9 @@ pub fn Store.load(self, date: Day) -> Publication {
   loaded
 }
 
+// Returns the publication before the one with this stamp, or none if that's the first.
+pub fn Store.load_previous(self, stamp: Stamp) -> Publication? { @load(try stamp.previous) }
+
 fn Store.check_present(self, date: Day) {
   if not @present.has(date) { fail Damaged { date, reason: "its folder is missing" } }
 }

@@ -15,13 +15,14 @@ pub data Value { label: Label, amount: Amount }
 
 // This is a value's line in a rule file.
 Value is Shown {
-  fn text(self) -> Text {
-    unit = match @label.kind {
-      :rate => "%"
-      :threshold => ""
-    }
+  fn text(self) -> Text { "{@label} {format_amount(@label.kind, @amount)}" }
+}
 
-    "{@label} {@amount.text().without_trailing_zeros()}{unit}"
+pub fn format_amount(kind: Kind, amount: Amount) -> Text {
+  number = amount.text().without_trailing_zeros()
+  match kind {
+    :rate => number + "%"
+    :threshold => number
   }
 }
 
