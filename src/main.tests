@@ -1126,7 +1126,13 @@ test "whenever a store is replaced under its lock, a later publication is in the
 }
 
 const writers: List<Text> = ["init old a.rules b.rules", "amend old relief", "recover old"]
-const readers: List<Text> = ["show old 2024-05-01", "verify old", "amend old relief --dry-run"]
+
+const readers: List<Text> = [
+  "show old 2024-05-01",
+  "show old 2024-05-01 --sources",
+  "verify old",
+  "amend old relief --dry-run",
+]
 
 // No writer of this version has been in the store `old`, so it has had nothing prepared for them.
 fn with_old_store(scene: fn()) {
@@ -1394,6 +1400,100 @@ test "only show takes --sources" with scenarios {
       "recover store",
     )
     expect run_command("{command} --sources").exit_code == 2
+  })
+}
+
+// The store S has four publications, and a trial store has others under the same dates. In 2001
+// the rate was last changed by the first, in 2002 by the second, and so on. 2000 has no rate.
+fn with_four_changes(scene: fn()) {
+  with_tool(() => {
+    write_file("nothing", "until 2000-12-31\nnone\n")
+    for (store, tens) in [("S", 1), ("trial", 2)] {
+      for at, date in four_dates {
+        write_file("rate", "from {2001 + at}-01-01\nrate basic {tens}{at}%\n")
+        command = if at == 0 { "init {store} nothing --varying-names" } else { "amend {store}" }
+        _ = output("{command} rate --date {date}")
+      }
+    }
+
+    scene()
+  })
+}
+
+const four_dates: List<Text> = ["2024-01-01", "2024-02-01", "2024-03-01", "2024-04-01"]
+
+test "whichever publications are lost, swapped or edited, sources stop only if they need one"
+    with scenarios {
+  with_four_changes(() => {
+    questions = List.filled_by(5, year => "show S {2000 + year}-06-01")
+    answers = questions.map(question => run_command("{question} --sources"))
+    expect answers.all(answer => answer.exit_code == 0)
+
+    harm = each("lost", "swapped", "edited")
+    harmed = four_dates.filter(_ => each(false, true))
+    for date in harmed {
+      match harm {
+        "lost" => move("S/{date}", "./{date}")
+        "swapped" => swap_with_trial(date)
+        else => write_file("S/{date}/0000-01-01_2000-12-31.rules", "rate basic 0%\n")
+      }
+    }
+
+    for year, question in questions {
+      needed = if year == 0 { four_dates[4..] } else { four_dates[max(year - 2, 0)..] }
+      plain = run_command(question)
+      outcome = run_command("{question} --sources")
+      if plain.exit_code != 0 {
+        expect outcome == plain
+      } else if needed.any(date => harmed.has(date)) {
+        expect is_refused_for(outcome, harmed)
+      } else {
+        expect outcome == answers[year]
+      }
+    }
+  })
+}
+
+test "a stray folder is never cited, and stops only the sources that would pass it" with scenarios {
+  with_four_changes(() => {
+    answer = output("show S 2003-06-01 --sources")
+    _ = output("init other before after --date 2024-01-15")
+    move("other/2024-01-15", "S/2024-01-15")
+    expect output("show S 2003-06-01 --sources") == answer
+    expect is_refused_for(run_command("show S 2002-06-01 --sources"), ["2024-01-15"])
+  })
+}
+
+test "sources come from before the ledger too, and a loss there is noticed" with scenarios {
+  with_old_store(() => {
+    write_files("old", example.old_relief("17.5%"))
+    lines = """
+      rate basic 17.5% # published 2024-09-01, was 20%
+      rate higher 40% # published 2024-03-01
+      threshold allowance 12500 # published 2024-03-01
+      threshold higher_band 52000 # published 2024-03-01
+
+      """
+    question = "show old 2024-05-01 --sources"
+    expect output(question) == "# published 2024-09-01\nfrom 2024-04-06\nuntil 2024-06-30\n{lines}"
+    write_file("budget", "from 2025-04-06\nrate higher 42%\n")
+    _ = output("amend old budget")
+    expect output(question) == "# published 2026-06-01\nfrom 2024-04-06\nuntil 2024-06-30\n{lines}"
+    move("old/2024-03-01", "elsewhere")
+    expect output("show old 2024-05-01").starts_with("# published 2026-06-01")
+    expect run_command(question) == lost("2024-03-01")
+  })
+}
+
+test "sources aren't taken from a newer store's folder in place of one from before the ledger"
+    with scenarios {
+  with_old_store(() => {
+    write_files("old", example.old_relief("17.5%"))
+    publish_example("trial", "15%")
+    move("old/2024-03-01", "elsewhere")
+    move("trial/2024-03-01", "old/2024-03-01")
+    expect output("show old 2024-05-01").starts_with("# published 2024-09-01")
+    expect run_command("show old 2024-05-01 --sources") == unlisted("2024-03-01")
   })
 }
 

@@ -167,13 +167,7 @@ pub fn Store.load(self, date: Day) -> Publication {
       and @is_ours(result.stamp, files)
   }
 
-  @check_present(date)
-  found = @read_files(days.text(date), publication.is_part)
-  loaded = Publication.from_files(date, found)
-  if @is_swapped(date, found) {
-    fail Damaged { date, reason: "it isn't the one that this store published" }
-  }
-
+  loaded = @read_publication(date)
   @check_previous(loaded.stamp)
   if not @listed.has(date) and not @predates_ledger(loaded.stamp) {
     fail Damaged { date, reason: "the store's ledger doesn't list it, or is missing" }
@@ -183,7 +177,25 @@ pub fn Store.load(self, date: Day) -> Publication {
 }
 
 // Returns the publication before the one with this stamp, or none if that's the first.
-pub fn Store.load_previous(self, stamp: Stamp) -> Publication? { @load(try stamp.previous) }
+pub fn Store.load_previous(self, stamp: Stamp) -> Publication? {
+  @check_previous(stamp)
+  date = try stamp.previous
+
+  // If the ledger vouches for it, it can be compared with even though the one before it is lost.
+  if @listed.has(date) { @read_publication(date) } else { @load(date) }
+}
+
+// Checks a publication's files, but not its place in the history.
+fn Store.read_publication(self, date: Day) -> Publication {
+  @check_present(date)
+  found = @read_files(days.text(date), publication.is_part)
+  loaded = Publication.from_files(date, found)
+  if @is_swapped(date, found) {
+    fail Damaged { date, reason: "it isn't the one that this store published" }
+  }
+
+  loaded
+}
 
 fn Store.check_present(self, date: Day) {
   if not @present.has(date) { fail Damaged { date, reason: "its folder is missing" } }
