@@ -1551,11 +1551,15 @@ fn take_step(edit model: Model, step: Step) {
   }
 }
 
+fn without_comments(answer: Str) -> Text {
+  answer.lines().map(line => "{line.cut_text(" # ").0}\n").join("")
+}
+
 // Asks about every pair of dates after each step.
 fn check_history(steps: [Step]) {
   with_tool(() => {
     move_clock(24h * (start_day - 1))
-    var model = Model.new(start_day), settled = Map<Text, CommandResult>()
+    var model = Model.new(start_day), settled = Map<Text, (CommandResult, CommandResult)>()
     for step in steps {
       take_step(edit model, step)
       for known in 1..=model.today + 1 {
@@ -1568,12 +1572,16 @@ fn check_history(steps: [Step]) {
             expect answer.exit_code == 1 and answer.stdout == ""
           }
 
+          cited = run_command("{question} --sources")
+          expect cited.stdout == (model.show_sources(slot, known) else "")
+          expect CommandResult { ..cited, stdout: without_comments(cited.stdout) } == answer
+
           // Whatever the model says, an answer about a day that has ended is given for good.
-          if settled.get(question) is some(earlier) { expect answer == earlier }
+          if settled.get(question) is some(earlier) { expect (answer, cited) == earlier }
           is_answer = answer.exit_code == 0 or answer.stderr.contains("nothing had been published")
           is_after_first_day = model.first_day is some(first) and model.today > first
           if known < model.today and (is_answer or is_after_first_day) {
-            settled[question] = answer
+            settled[question] = (answer, cited)
           }
         }
       }

@@ -176,3 +176,28 @@ pub fn Model.show(self, slot: Slot, known: Int) -> Text? {
   while last < 3 and rows[last + 1] == rows[slot] { last += 1 }
   "# published {june(date)}\n{period_file(rows[slot], first, last)}"
 }
+
+fn amount_of(listing: Listing, name: Name) -> Int? { listing[try place_of(listing, name)].1 }
+
+// What `show --sources` prints, or none if it has no answer. This goes forward through the whole
+// history, and keeps each value's last change.
+pub fn Model.show_sources(self, slot: Slot, known: Int) -> Text? {
+  var text = try @show(slot, known)
+  for name in Name.all {
+    var amount: Int? = none, comment = ""
+    for Published { date, rows } in @published.filter(each => each.date <= known) {
+      now = amount_of(rows[slot], name)
+      if now == amount { continue }
+      comment = "published {june(date)}"
+      if amount is some(was) { comment.add(", was {was}{name.unit}") }
+      amount = now
+    }
+
+    if amount is some(shown) {
+      line = "{name.words} {shown}{name.unit}"
+      text = text.replace("\n{line}\n", "\n{line} # {comment}\n")
+    }
+  }
+
+  text
+}

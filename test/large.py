@@ -1,7 +1,8 @@
 #!/usr/bin/env python3
 """Publishes 5,000 periods of 50 values, and then 200 amendments, whose first try is killed.
 
-Then does as many periods again, with names that come and go.
+Then does as many periods again, with names that come and go, and asks for sources through a long
+history of many values.
 """
 import datetime
 import os
@@ -69,6 +70,12 @@ if unfinished.exists():
 _, _, today = sorted(os.listdir("store"))
 assert run("periods", "store") == listing(today, rows)
 assert run("periods", "store", "--known", "2020-12-31") == known_then
+middle = DAYS // 2
+cited = run("show", "store", str(START + datetime.timedelta(middle)), "--sources")
+assert cited.splitlines()[3:] == [
+    f"rate r{name} {rate}% # published " + ("2020-01-01" if rate == middle else f"{today}, was {middle}%")
+    for name, rate in rows[middle].items()
+]
 assert run("verify", "store").count(f"intact: {DAYS:,} periods") == 2
 
 # Each day drops one name and adds another. They come around again, so no one order suits them all.
@@ -85,3 +92,18 @@ rows = [{name: rate for name, rate in row.items() if name not in ended} | added 
 _, _, today = sorted(os.listdir("varying"))
 assert run("periods", "varying") == listing(today, rows)
 assert run("periods", "varying", "--known", "2020-12-31") == known_then
+
+# Each publication changes one rate, and adds one at the front, so that none keeps its place.
+NAMES, PUBLICATIONS = 10_000, 100
+everything = "".join(f"rate r{name} 1%\n" for name in range(NAMES))
+run("init", "long", save("everything", everything), "--date", str(START))
+lines = [f"rate r{name} 1% # published {START}" for name in range(NAMES)]
+added = []
+for number in range(1, PUBLICATIONS):
+    date = START + datetime.timedelta(number)
+    change = f"rate r{number} 2%\nintroduce rate new{number} 3% before rate r0\n"
+    run("amend", "long", save("change", change), "--date", str(date))
+    lines[number] = f"rate r{number} 2% # published {date}, was 1%"
+    added.append(f"rate new{number} 3% # published {date}")
+
+assert run("show", "long", "2025-01-01", "--sources").splitlines()[3:] == added + lines
