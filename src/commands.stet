@@ -206,6 +206,15 @@ pub fn show(path: Path, day: Day, known: Day?, with_sources: Bool) -> Text {
         == "# published {days.text(found.stamp.date)}\n{rule_file.format(found.timeline.period_on(day))}"
   }
 
+  // With sources, it's that same period, and the sources are those of that publication and day.
+  claim if succeeds and with_sources {
+    last known_publication returned found
+      and was_known(path, known, found)
+      and last sources.find(shown: found, day: day) returned cited
+      and result
+        == "# published {days.text(found.stamp.date)}\n{sources.format(found.timeline.period_on(day), cited)}"
+  }
+
   store = open_started(path, :reading)
   published = known_publication(store, known)
   period = published.timeline.period_on(day)
@@ -236,6 +245,7 @@ fn all_periods(verb: Str, shown: Publication) -> Text {
 
 fn known_publication(store: Store, asked: Day?) -> Publication {
   claim before Store.as_known_on(opened, _) { identical(opened, store) }
+  claim if succeeds { store.present.has(result.stamp.date) }
   claim if succeeds {
     any Store.as_known_on(_, day) returned found {
       found == result

@@ -29,7 +29,7 @@ pub type Store {
   folder: io.Folder,
   listed: Ledger,
   // The dates that have a folder.
-  present: List<Day>,
+  pub readonly present: List<Day>,
   // Those, and the ones that have lost it.
   pub readonly dates: List<Day>,
   pub readonly today: Day,
@@ -178,6 +178,18 @@ pub fn Store.load(self, date: Day) -> Publication {
 
 // Returns the publication before the one with this stamp, or none if that's the first.
 pub fn Store.load_previous(self, stamp: Stamp) -> Publication? {
+  claim if succeeds {
+    result?.stamp.date == @present.last_where(date => date < stamp.date)
+  }
+
+  claim if succeeds { result?.stamp.date == stamp.previous }
+  claim if succeeds and result is some(found) {
+    last Store.read_files(name: days.text(found.stamp.date)) returned files
+      and last Publication.from_files(date: found.stamp.date, files: files) returned loaded
+      and found == loaded
+      and @is_ours(found.stamp, files)
+  }
+
   @check_previous(stamp)
   date = try stamp.previous
 
