@@ -32,7 +32,7 @@ Build it with `stet build`, which writes tmp/main. Then:
 |-|-|
 | `init STORE PERIODS... [--date DATE] [--varying-names]` | Makes the first publication, from period files that cover the calendar. Without `--varying-names`, they all have to list the same names. |
 | `amend STORE AMENDMENTS... [--date DATE] [--dry-run]` | Applies the amendments in order to the latest publication, and publishes the result. |
-| `show STORE DATE [--known DATE]` | Prints the rules that apply on a date. |
+| `show STORE DATE [--known DATE] [--sources]` | Prints the rules that apply on a date. With `--sources`, it says which publication set each value. |
 | `periods STORE [--known DATE]` | Prints the rules of every period. |
 | `verify STORE` | Checks and lists every publication. |
 | `recover STORE` | Discards what an interrupted publication left. The next publication does that too. |
@@ -83,6 +83,30 @@ This adds a band to the store above:
 
 Each line works for both rates and thresholds. Files apply in order, and so do their lines. Only the combined result has to have rising thresholds and keep its values in order, so give a value that comes back its old place. Earlier versions of taxrules can't read a publication whose periods differ in their names or have `none`.
 
+## Citing the publication that set a figure
+
+`show --sources` ends each value's line with the latest publication that changed it for the day asked about. `was` gives the amount that the publication before that one had on that day, if it had the value in force. This goes on with the store above:
+
+    $ taxrules amend tmp/store example/relief-ended-early.amendment --date 2025-06-01 | head -1
+    published 2025-06-01
+    $ taxrules show tmp/store 2024-05-01 --sources
+    # published 2025-06-01
+    from 2024-04-06
+    until 2025-04-05
+    rate basic 20% # published 2025-06-01, was 17.5%
+    rate higher 40% # published 2024-03-01
+    threshold allowance 12500 # published 2024-03-01
+    threshold higher_band 52000 # published 2024-03-01
+
+**The comments are about the day asked, and other days of the printed period may have other sources.** July is in that same period, but never had the relief:
+
+    $ taxrules show tmp/store 2024-07-01 --sources | grep basic
+    rate basic 20% # published 2024-03-01
+
+The first publication counts as having changed all of its values. Changing an amount back is a change, and so is bringing back an abolished value. Restating an amount, cutting or joining periods, and moving a value in the list are not. With `--known`, only what had been published by then counts.
+
+It reads the earlier publications, back to the one before the oldest that it cites, so it's slower than plain `show`. If one of those is lost or damaged, it exits with 3 and names it, even where plain `show` answers.
+
 ## If the store is damaged
 
 **If a publication's folder is lost, or swapped for another store's,** `verify` and each command that would answer from it or build on it exit with 3, and name its date. Put the right folder back, or an exact copy of it. `recover` won't make the store accept the loss.
@@ -118,13 +142,18 @@ The proofs start from what the parser made of a file, from the names that the st
 - `init` publishes only the periods that its files gave, and only in an empty store. Without `--varying-names`, they all list the same names. `amend` publishes only the latest rules with just its amendments, and never in a dry run. Both use the date that was asked for, or else today. If either succeeds without publishing, other than in a dry run, the latest publication already has those rules.
 - `show` and `periods` answer from the folder of the latest publication on or before the known date, and never for a known date in the future. They say that nothing had been published by then only if that's so. `show` prints the period that has the date.
 
+**Sources**
+- `show --sources` prints the same period of the same publication as `show` does, with a source for each value.
+- The publication that's cited gives the value its amount on the day asked about, and so does each later one up to the one that's shown.
+- It did change the value: the publication before it had the other amount that's given as `was`. If there's no `was`, that one didn't have the value in force on that day, or the cited one is the first.
+
 **Lost and swapped publications**
 - A publication that's in the ledger is only loaded if its manifest has the checksum that's listed. Any other is only loaded if it's older than all that are listed, and its manifest doesn't say that it was listed.
 - Whichever folders are gone, no question is answered from a publication that a listed one had followed by then, and nothing is published on top of one that a listed one has followed.
 - Before a publication is renamed into place, a ledger that has its date and all the earlier entries was read back and renamed to .next-ledger. Discarding an unfinished publication removes that first.
 
 **Files**
-- A publication is only loaded if its manifest names the date of the one before it in the store.
+- A publication is only answered from, amended or cited if its manifest names the date of the one before it in the store.
 - A publication is renamed into place only after its date was checked, its files were synced and they passed the read-back check below. Nothing is written to them after the sync.
 - Files are only created in the unfinished publication, and nothing but that and .next-ledger is ever removed. Only the ledgers are ever replaced. Creating, renaming and removing them all come after the command has got the lock that keeps everyone else out.
 
@@ -136,9 +165,10 @@ The proofs start from what the parser made of a file, from the names that the st
 ## What's only tested
 
 - Reading and writing rule files, manifests and ledgers, gathering a publication's files from its folder, and the wording of answers. The claims on `show` and `periods` use the same formatting code as the commands do.
+- That taking the comments off the text of `show --sources` leaves exactly that of `show`, that it refuses what `show` refuses, and that lost, swapped or edited publications stop it only if it needs them.
 - Which file, line, values and day a refusal names, and that giving one amendment again publishes nothing.
 - Reading the command line, the exit codes, what a dry run prints, `verify`, and that `recover` does discard the unfinished publication.
-- That a valid command is carried out from end to end. Drawn histories of commands are compared with a model, by asking `show` about each day as known on each day.
+- That a valid command is carried out from end to end. Drawn histories of commands are compared with a model, by asking `show`, with and without `--sources`, about each day as known on each day.
 - That the lock is held until the command has finished with the store: two commands at once act as if one ran first, a writer that midnight overtakes changes no answer, and none publishes in a folder that was replaced while it waited.
 - That a stream of questions doesn't hold off a writer, that a writer that's killed while it waits holds nobody up, and that a script that holds the flock gets its answers while a writer waits.
 - That a publication is all or nothing, and isn't lost once it's reported, under a simulated kill, power cut or disk failure at each file operation.
@@ -149,5 +179,5 @@ The proofs start from what the parser made of a file, from the names that the st
 
 - The clock. If it's set back, a day that had ended can get a publication after all, provided that's later than the latest one. If it's ahead, a publication gets that date, and no other can be made until the date has passed. After the store's first day, giving `--date` catches a wrong clock: the publication is refused unless the two agree.
 - That a rule file is whole. It has no end mark, so if it's cut short, `threshold allowance 12570` may become 125, and the lines after it are lost. `--dry-run` shows that.
-- That only taxrules changes a store. The checksums catch accidents. Forgery, and putting back an older copy of the whole store, can't be noticed. Nor, among publications from before the ledger, can the loss of the latest, or a swap for another store's whose dates fit. A manifest that has no manifest.sha256, as from earlier versions, is taken at its word about the store's first day.
+- That only taxrules changes a store. The checksums catch accidents. Forgery, and putting back an older copy of the whole store, can't be noticed. Nor, among publications from before the ledger, can the loss of the latest, or a swap for another store's whose dates fit. Such a swap can also change the sources that are given for a later publication's values. A manifest that has no manifest.sha256, as from earlier versions, is taken at its word about the store's first day.
 - That other programs take a shared flock on STORE, if they need an answer to be final. Otherwise they may look just after midnight, while a writer is still finishing the previous day's publication.
