@@ -121,7 +121,7 @@ A store from a version that had no ledger is read and amended as before, after w
 
 ## What's proved
 
-The proofs start from what the parser made of a file, from the names that the store's folder listed, from the ledger that was read, and from what the clock said. They end at the text of an answer, or at the calls that write a publication.
+The proofs start from what the parser made of a file, from the names that the store's folder listed, from the ledger that was read, and from what the clock said. They end at the dates and values of an answer, or at the calls that write a publication. Turning those into text, and reading a publication's files back into rules, is only tested. All of them rely on what's trusted, below: for one, a swapped folder from before the ledger can make a source wrong.
 
 **Periods and amendments**
 - Each day of the calendar is in exactly one of a publication's periods. None lists a name twice, no two values change places from one period to any other, and no two neighbors say the same.
@@ -135,21 +135,21 @@ The proofs start from what the parser made of a file, from the names that the st
 - The first publication records the day on which it's made as the store's first day, and each later one copies that from the latest.
 - A date is allowed exactly when it's after every publication so far, and is either today or, on the store's first day, in the past.
 - A new publication doesn't change which one was known on any day before its date.
-- Once `show` or `periods` has answered as known on a day that has ended, no publication is allowed on or before that day. They call a day unsettled only if one still is.
+- Once `show` or `periods` has answered as known on a day that has ended, no publication is allowed on or before that day. They refuse a past known date as not yet settled only if such a publication is still allowed.
 - A command locks the store once. Only then does it read the clock, and sync and list the publications.
 
 **Commands**
 - `init` publishes only the periods that its files gave, and only in an empty store. Without `--varying-names`, they all list the same names. `amend` publishes only the latest rules with just its amendments, and never in a dry run. Both use the date that was asked for, or else today. If either succeeds without publishing, other than in a dry run, the latest publication already has those rules.
-- `show` and `periods` answer from the folder of the latest publication on or before the known date, and never for a known date in the future. They say that nothing had been published by then only if that's so. `show` prints the period that has the date.
+- `show` and `periods` answer from the folder of the latest publication on or before the known date, and never for a known date in the future. They say that nothing had been published by then only if that's so. `show` picks the period that has the date.
 
 **Sources**
-- `show --sources` prints the same period of the same publication as `show` does, with a source for each value.
+- `show --sources` picks the same period of the same publication as `show` does. If it answers, it has found a source for each value.
 - The publication that's cited gives the value its amount on the day asked about, and so does each later one up to the one that's shown.
-- It did change the value: the publication before it had the other amount that's given as `was`. If there's no `was`, that one didn't have the value in force on that day, or the cited one is the first.
+- The cited publication did change the value. `was` is a different amount, which the publication before it had on that day. If there's no `was`, the value wasn't in force on that day in the publication before, or the cited one is the first.
 
 **Lost and swapped publications**
 - A publication that's in the ledger is only loaded if its manifest has the checksum that's listed. Any other is only loaded if it's older than all that are listed, and its manifest doesn't say that it was listed.
-- Whichever folders are gone, no question is answered from a publication that a listed one had followed by then, and nothing is published on top of one that a listed one has followed.
+- Whichever folders are gone, an older publication never stands in for one that's in the ledger, either to answer a question or to be amended.
 - Before a publication is renamed into place, a ledger that has its date and all the earlier entries was read back and renamed to .next-ledger. Discarding an unfinished publication removes that first.
 
 **Files**
@@ -164,9 +164,10 @@ The proofs start from what the parser made of a file, from the names that the st
 
 ## What's only tested
 
-- Reading and writing rule files, manifests and ledgers, gathering a publication's files from its folder, and the wording of answers. The claims on `show` and `periods` use the same formatting code as the commands do.
-- That taking the comments off the text of `show --sources` leaves exactly that of `show`, that it refuses what `show` refuses, and that lost, swapped or edited publications stop it only if it needs them.
-- Which file, line, values and day a refusal names, and that giving one amendment again publishes nothing.
+- Reading and writing rule files, manifests and ledgers, and gathering a publication's files from its folder.
+- The text of answers: that each date and amount is printed correctly, and each source on its own value's line. The claims on `show` and `periods` use the same formatting code as the commands do, so they wouldn't catch a slip in it.
+- That taking the comments off the text of `show --sources` leaves exactly that of `show`, that it refuses what `show` refuses, and that lost, swapped or edited publications stop it only if it needs them. The exception is a publication from before the ledger, which it can't compare with if the one before that is lost.
+- Which file, line, values and day a refusal names, and that giving one amendment file again publishes nothing.
 - Reading the command line, the exit codes, what a dry run prints, `verify`, and that `recover` does discard the unfinished publication.
 - That a valid command is carried out from end to end. Drawn histories of commands are compared with a model, by asking `show`, with and without `--sources`, about each day as known on each day.
 - That the lock is held until the command has finished with the store: two commands at once act as if one ran first, a writer that midnight overtakes changes no answer, and none publishes in a folder that was replaced while it waited.
