@@ -17,6 +17,7 @@
 11. A stream of short questions never holds off a publication. The limit is that scripts whose own flocks keep overlapping may.
 12. The publication that's cited for a value gives it the printed amount on the day asked about, and did change it.
 13. With the values' comments taken off, an answer of `show --sources` is exactly what `show` prints without the option.
+14. A command never publishes in a store that was moved or replaced while it waited, or answers from one, however its path is written.
 
 ## Other rules
 - A publication may be dated in the past only on the store's first day, and never in the future.
@@ -45,6 +46,8 @@
 - A question also reads the manifest of the next publication, to notice a missing one, and gets no answer if that manifest is damaged. One that was only swapped doesn't stop an answer from a publication in the ledger.
 - A dated folder that the ledger doesn't list is damage, unless it's from before the ledger.
 - A damaged ledger stops every command, even `recover`. With a lost or swapped folder, `recover` works as usual, and a known date in the future is still refused with 1.
-- A command waits for as long as another holds the store's lock. Readers don't wait for each other. If the store's folder was moved or replaced meanwhile, the command does nothing and exits with 3.
+- A command waits for as long as another holds the store's lock. Readers don't wait for each other.
+- If the store is replaced while `init` or `amend` is still reading its files, as from a pipe, the command uses the new store if its path leads there, and otherwise exits with 3.
+- A store that's named from inside it is that folder, even if the shell got there by a link that has since been pointed elsewhere.
 - `verify` and a dry run take their turns as questions do. While a writer waits for a slow or suspended question, new questions wait too, and so they may if that writer is suspended.
 - Other programs have to take the flock, or they may see a day's publication appear just after that day has ended.

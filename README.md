@@ -43,6 +43,8 @@ It exits with 1 if it refuses or has no answer, 2 for a wrong command line, and 
 
 Questions run side by side, and need no write access. A waiting `init`, `amend` or `recover` gets its turn once the questions under way have finished, and new ones wait for it. Another program's shared flock on STORE keeps writers out for as long as it's held, and questions are still answered meanwhile. So scripts whose own flocks keep overlapping may hold off a publication.
 
+If the store, or a folder above it, is moved or replaced while a command waits for its turn, the command does nothing and exits with 3. One that starts after the move uses whatever its path leads to, so a shell that was inside the store is still in the old copy.
+
 ## Files
 
 Periods and amendments are written as `show` prints them, and `#` starts a comment. Both dates are included, and one that's left out means that end of the calendar. Numbers are exact, to 4 decimal places. A period lists just the values in force in it, with its thresholds from lowest to highest, or else has the line `none`. Any two values that two periods both list are in the same order in both. An amendment lists only what it changes, with one line at most for each value.
@@ -170,7 +172,8 @@ The proofs start from what the parser made of a file, from the names that the st
 - Which file, line, values and day a refusal names, and that giving one amendment file again publishes nothing.
 - Reading the command line, the exit codes, what a dry run prints, `verify`, and that `recover` does discard the unfinished publication.
 - That a valid command is carried out from end to end. Drawn histories of commands are compared with a model, by asking `show`, with and without `--sources`, about each day as known on each day.
-- That the lock is held until the command has finished with the store: two commands at once act as if one ran first, a writer that midnight overtakes changes no answer, and none publishes in a folder that was replaced while it waited.
+- That the lock is held until the command has finished with the store: two commands at once act as if one ran first, and a writer that midnight overtakes changes no answer.
+- That no command uses a store that was moved or replaced while it waited, however its path is written.
 - That a stream of questions doesn't hold off a writer, that a writer that's killed while it waits holds nobody up, and that a script that holds the flock gets its answers while a writer waits.
 - That a publication is all or nothing, and isn't lost once it's reported, under a simulated kill, power cut or disk failure at each file operation.
 - That after such a crash the right ledger counts: the store isn't damaged, and a publication that could be seen is missed if it's lost.
@@ -182,3 +185,4 @@ The proofs start from what the parser made of a file, from the names that the st
 - That a rule file is whole. It has no end mark, so if it's cut short, `threshold allowance 12570` may become 125, and the lines after it are lost. `--dry-run` shows that.
 - That only taxrules changes a store. The checksums catch accidents. Forgery, and putting back an older copy of the whole store, can't be noticed. Nor, among publications from before the ledger, can the loss of the latest, or a swap for another store's whose dates fit. Such a swap can also change the sources that are given for a later publication's values. A manifest that has no manifest.sha256, as from earlier versions, is taken at its word about the store's first day.
 - That other programs take a shared flock on STORE, if they need an answer to be final. Otherwise they may look just after midnight, while a writer is still finishing the previous day's publication.
+- That /proc is mounted. Without it, a command can't tell that its working folder has moved along with the store.

@@ -5,6 +5,7 @@ import ./amendment { Amendment, Obstacle }
 import ./days { Day, Span }
 import ./history { History, known_on }
 import ./order
+import ./place { Place }
 import ./publication { Publication }
 import ./rule_file
 import ./sources
@@ -92,16 +93,16 @@ fn read_amendments(files: [Path]) -> List<Amendment> {
 }
 
 // An init that's cut short may leave an empty folder or none, so both get the same answer.
-fn open_started(path: Path, access: Access) -> Store {
-  store = Store.open(path, access) catch io.Error { reason: :missing, .. } {
-    fail Refusal.no_publications("{path}")
+fn open_started(place: Place, access: Access) -> Store {
+  store = Store.open(place, access) catch io.Error { reason: :missing, .. } {
+    fail Refusal.no_publications("{place.path}")
   }
 
-  if store.dates.is_empty() { fail Refusal.no_publications("{path}") }
+  if store.dates.is_empty() { fail Refusal.no_publications("{place.path}") }
   store
 }
 
-pub fn init(path: Path, files: [Path], date: Day?, names_may_vary: Bool) -> Text {
+pub fn init(place: Place, files: [Path], date: Day?, names_may_vary: Bool) -> Text {
   // It publishes just what the files say, under the date that was asked for, in an empty store.
   claim before Store.publish(into, dated, rules) {
     into.dates.is_empty()
@@ -128,7 +129,7 @@ pub fn init(path: Path, files: [Path], date: Day?, names_may_vary: Bool) -> Text
     fail Refusal.different_names(one, other)
   }
 
-  store = Store.open_or_create(path)
+  store = Store.open_or_create(place)
   if store.latest() is some(latest) {
     // The same command again, as after a crash that hid whether it had finished.
     if latest.timeline == timeline { return nothing_to_publish(latest) }
@@ -145,7 +146,7 @@ spec fn is_latest_amended(files: [Path], rules: Timeline) -> Bool {
 }
 
 // The amendments are applied in order, and only their result has to have rising thresholds.
-pub fn amend(path: Path, files: [Path], date: Day?, is_dry_run: Bool) -> Text {
+pub fn amend(place: Place, files: [Path], date: Day?, is_dry_run: Bool) -> Text {
   // It publishes the latest rules with just these amendments, under the date that was asked for.
   claim before Store.publish(into, dated, rules) {
     not is_dry_run and dated == (date else into.today) and is_latest_amended(files, rules)
@@ -162,7 +163,7 @@ pub fn amend(path: Path, files: [Path], date: Day?, is_dry_run: Bool) -> Text {
 
   // The files are read before the store is locked, since one may be a pipe that keeps us waiting.
   changes = read_amendments(files)
-  store = open_started(path, if is_dry_run { :reading } else { :writing })
+  store = open_started(place, if is_dry_run { :reading } else { :writing })
   latest = store.latest() else panic("a started store has a publication")
 
   timeline = latest.timeline.amended_by(changes) catch Inapplicable { position, refused } {
@@ -188,20 +189,20 @@ fn report(published: Publication) -> Text {
   text
 }
 
-// Whether `found` is what was known on `asked` in the store at `path`.
-spec fn was_known(path: Path, asked: Day?, found: Publication) -> Bool {
-  any open_started(opened_path, _) returned opened {
-    opened_path == path and any known_publication(store, day) returned answer {
+// Whether `found` is what was known on `asked` in the store at `place`.
+spec fn was_known(place: Place, asked: Day?, found: Publication) -> Bool {
+  any open_started(opened_place, _) returned opened {
+    identical(opened_place, place) and any known_publication(store, day) returned answer {
       identical(store, opened) and day == asked and answer == found
     }
   }
 }
 
-pub fn show(path: Path, day: Day, known: Day?, with_sources: Bool) -> Text {
+pub fn show(place: Place, day: Day, known: Day?, with_sources: Bool) -> Text {
   // It prints the period that has the day, in the publication that was known then.
   claim if succeeds and not with_sources {
     last known_publication returned found
-      and was_known(path, known, found)
+      and was_known(place, known, found)
       and result
         == "# published {days.text(found.stamp.date)}\n{rule_file.format(found.timeline.period_on(day))}"
   }
@@ -209,13 +210,13 @@ pub fn show(path: Path, day: Day, known: Day?, with_sources: Bool) -> Text {
   // With sources, it's that same period, and the sources are those of that publication and day.
   claim if succeeds and with_sources {
     last known_publication returned found
-      and was_known(path, known, found)
+      and was_known(place, known, found)
       and last sources.find(shown: found, day: day) returned cited
       and result
         == "# published {days.text(found.stamp.date)}\n{sources.format(found.timeline.period_on(day), cited)}"
   }
 
-  store = open_started(path, :reading)
+  store = open_started(place, :reading)
   published = known_publication(store, known)
   period = published.timeline.period_on(day)
   lines = if with_sources {
@@ -227,14 +228,14 @@ pub fn show(path: Path, day: Day, known: Day?, with_sources: Bool) -> Text {
   "# published {days.text(published.stamp.date)}\n{lines}"
 }
 
-pub fn periods(path: Path, known: Day?) -> Text {
+pub fn periods(place: Place, known: Day?) -> Text {
   claim if succeeds {
     last known_publication returned found
-      and was_known(path, known, found)
+      and was_known(place, known, found)
       and result == all_periods("published", found)
   }
 
-  published = known_publication(open_started(path, :reading), known)
+  published = known_publication(open_started(place, :reading), known)
   all_periods("published", published)
 }
 
@@ -298,16 +299,16 @@ fn known_publication(store: Store, asked: Day?) -> Publication {
   found
 }
 
-pub fn recover(path: Path) -> Text {
-  if Store.open(path, :writing).discard_unfinished() {
+pub fn recover(place: Place) -> Text {
+  if Store.open(place, :writing).discard_unfinished() {
     "discarded an unfinished publication\n"
   } else {
     "nothing to discard\n"
   }
 }
 
-pub fn verify(path: Path) -> Text {
-  store = open_started(path, :reading)
+pub fn verify(place: Place) -> Text {
+  store = open_started(place, :reading)
   var text = ""
   for date in store.dates {
     period_count = store.load(date).timeline.periods.size

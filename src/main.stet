@@ -5,6 +5,7 @@ import system
 import time
 import ./commands
 import ./ledger { DamagedLedger }
+import ./place { Place }
 import ./publication { Damaged }
 import ./store { Store, ledger_name, next_ledger, unfinished }
 
@@ -96,22 +97,27 @@ const broken = 3
 fn run(command: Command) -> Text {
   match command {
     :init(store, files, options) => commands.init(
-      store.path(),
+      Place.of(store.path()),
       files.map(file => file.path()),
       options.date?.day_number(),
       options.varying_names,
     )
     :amend(store, files, options) => commands.amend(
-      store.path(),
+      Place.of(store.path()),
       files.map(file => file.path()),
       options.date?.day_number(),
       options.dry_run,
     )
-    :periods(store, options) => commands.periods(store.path(), options.known?.day_number())
-    :show(store, date, options) =>
-      commands.show(store.path(), date.day_number(), options.known?.day_number(), options.sources)
-    :verify(store) => commands.verify(store.path())
-    :recover(store) => commands.recover(store.path())
+    :periods(store, options) =>
+      commands.periods(Place.of(store.path()), options.known?.day_number())
+    :show(store, date, options) => commands.show(
+      Place.of(store.path()),
+      date.day_number(),
+      options.known?.day_number(),
+      options.sources,
+    )
+    :verify(store) => commands.verify(Place.of(store.path()))
+    :recover(store) => commands.recover(Place.of(store.path()))
   }
 }
 

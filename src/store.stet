@@ -4,6 +4,7 @@ import time
 import ./days { Day }
 import ./history { History, known_on }
 import ./ledger { Ledger }
+import ./place { Place }
 import ./publication { Damaged, Files, Publication, Stamp, fingerprint }
 import ./timeline { Timeline }
 import ./turns
@@ -42,12 +43,12 @@ pub type Store {
 // Readers share the store, and a writer has it alone.
 pub type Access = reading | writing
 
-pub fn Store.open_or_create(path: Path) -> Store {
-  io.make_folders(path)
-  Store.open(path, :writing)
+pub fn Store.open_or_create(place: Place) -> Store {
+  io.make_folders(place.refreshed().path)
+  Store.open(place, :writing)
 }
 
-pub fn Store.open(path: Path, access: Access) -> Store {
+pub fn Store.open(place: Place, access: Access) -> Store {
   // The day and the dates are both found out under the lock.
   claim before Clock.now() { io.Folder.lock(shared: access == :reading) returned _ }
   claim before io.Folder.list_names(_, _) { io.Folder.lock(shared: access == :reading) returned _ }
@@ -55,10 +56,10 @@ pub fn Store.open(path: Path, access: Access) -> Store {
     last Clock.now returned now and result.today == time.date(now).day_number()
   }
 
-  // There's only that lock, the store keeps it, and it's the lock of the folder at `path`.
+  // There's only that lock, the store keeps it, and it's the lock of the folder at `place`.
   claim before io.Folder.lock(_, _, _) { io.Folder.lock never returned _ }
-  claim before io.Folder.open_to_read(opened) { opened == path }
-  claim before io.Folder.open_to_edit(opened) { opened == path }
+  claim before io.Folder.open_to_read(opened) { opened == place.path }
+  claim before io.Folder.open_to_edit(opened) { opened == place.path }
   claim if succeeds {
     any io.Folder.lock(locked, _, _) returned held {
       identical(locked, result.folder) and identical(held, result._lock)
@@ -88,9 +89,11 @@ pub fn Store.open(path: Path, access: Access) -> Store {
     last io.Folder.list_names(path: "") returned names and not names.has(unfinished)
   }
 
+  // The command may already have waited, for a file that's a pipe.
+  found_at = place.refreshed()
   folder = match access {
-    :reading => io.Folder.open_to_read(path)
-    :writing => io.Folder.open_to_edit(path)
+    :reading => io.Folder.open_to_read(place.path)
+    :writing => io.Folder.open_to_edit(place.path)
   }
 
   lock = match access {
@@ -99,7 +102,7 @@ pub fn Store.open(path: Path, access: Access) -> Store {
   }
 
   // Whoever had the lock may have moved this folder away, as a restore from a backup does.
-  if not is_at(folder, path) { fail io.error(path, :changed) }
+  found_at.check_holds(folder)
 
   // The clock is read under the lock, so a writer that waits past midnight can't publish under a
   // day that a reader has already seen end.
@@ -130,10 +133,6 @@ fn current_ledger(names: [Text]) -> Text {
 fn read_ledger(folder: io.Folder, names: [Text]) -> Ledger {
   name = current_ledger(names)
   if names.has(name) { ledger.parse(folder.read(name)) } else { Ledger() }
-}
-
-fn is_at(folder: io.Folder, path: Path) -> Bool {
-  folder.stat() is some(opened) and io.stat(path) is some(named) and named.is_same_file(opened)
 }
 
 // Whether the publication with this stamp was made just after the one that's before it here.
