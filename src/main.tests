@@ -974,6 +974,43 @@ test "whatever fails during recovery, the discarded publication doesn't count as
   })
 }
 
+// The basic rate rose to 21% on 2024-09-01 and to 22% on 2025-03-01. The store `backup` has the
+// first rise's ledger as .next-ledger, beside the second's as .ledger.
+fn with_stale_ledger(scene: fn()) {
+  with_tool(() => {
+    for percent in 20..=23 { write_file("r{percent}", "rate basic {percent}%\n") }
+    _ = output("init backup r20 --date 2024-03-01")
+    _ = output("amend backup r21 --date 2024-09-01")
+    stale = read_file("backup/.ledger") else panic("it was published")
+    _ = output("amend backup r22 --date 2025-03-01")
+    write_file("backup/.next-ledger", stale)
+    scene()
+  })
+}
+
+test "an old .next-ledger beside a newer .ledger isn't damage" with scenarios {
+  with_stale_ledger(() => {
+    expect output("show backup 2025-05-01")
+      == "# published 2025-03-01\nfrom 0000-01-01\nuntil 9999-12-31\nrate basic 22%\n"
+    expect output("verify backup").count("is intact") == 3
+    _ = output("amend backup r23")
+    expect output("verify backup").count("is intact") == 4
+  })
+}
+
+test "an old .next-ledger hides no lost publication, before or after recovery" with scenarios {
+  with_stale_ledger(() => {
+    newer = read_file("backup/.ledger")
+    move("backup/2025-03-01", "elsewhere")
+    if each(false, true) { expect output("recover backup") == "nothing to discard\n" }
+    for command in ["show backup 2025-05-01", "verify backup", "amend backup r23"] {
+      expect run_command(command) == lost("2025-03-01")
+    }
+
+    expect read_file("backup/.ledger") == newer
+  })
+}
+
 // Exchanges a folder of S with the one of the same date in the store `trial`.
 fn swap_with_trial(date: Str) {
   move("S/{date}", "between")
