@@ -4,7 +4,7 @@ import sim
 import tasks
 import server/scenarios {
   CommandResult, HostProcess, check_all_or_nothing, check_concurrent, main_host, move_clock,
-  power_loss, read_file, run_command, start_command, write_file,
+  power_loss, read_file, remove_file, run_command, start_command, write_file,
 }
 import ./example
 import ./model { Change, Model, Outcome, Reform, Row, june, slot_dates }
@@ -1008,6 +1008,80 @@ test "an old .next-ledger hides no lost publication, before or after recovery" w
     }
 
     expect read_file("backup/.ledger") == newer
+  })
+}
+
+// Copies as `cp -a FROM/. TO/` does, which removes nothing.
+fn copy_over(from: Str, to: Str) {
+  entries = main_host().run_function(() => io.walk("./{from}", _ => true))
+  for entry in entries.filter(each => each.stat.kind == :file) {
+    contents = read_file("{from}/{entry.name}") else panic("it was listed")
+    write_file("{to}/{entry.name}", contents)
+  }
+}
+
+// How far a writer gets before it's killed.
+type Progress = period_files | manifest | next_ledger | commit | end
+
+// Runs a writer on S, and then takes back the steps that it wouldn't have reached.
+fn publish_until(progress: Progress, command: Str, date: Str) {
+  _ = run_command("recover S")
+  earlier = read_file("S/.ledger")
+  _ = output("{command} --date {date}")
+  if progress == :end { return }
+
+  move("S/.ledger", "S/.next-ledger")
+  if earlier is some(contents) { write_file("S/.ledger", contents) }
+  if progress == :commit { return }
+
+  move("S/{date}", "S/.unfinished-publication")
+  if progress == :next_ledger { return }
+
+  remove_file("S/.next-ledger")
+  if progress == :manifest { return }
+
+  for name in ["json", "sha256"] { remove_file("S/.unfinished-publication/manifest.{name}") }
+}
+
+test "whichever crashes a backup has leftovers of, it answers as the store does and hides no loss"
+    with scenarios {
+  with_tool(() => {
+    var latest: Text? = none, staged: Text? = none, in_doubt: Text? = none
+    for at, date in example_dates {
+      progress = each(Progress.all)
+      write_file("rate", "rate basic {at}%\n")
+      publish_until(progress, "{if latest is none { "init" } else { "amend" }} S rate", date)
+      copy_over("S", "backup")
+      match progress {
+        :period_files => {}
+        // This overwrites what showed that the last .next-ledger was never committed.
+        :manifest => in_doubt = staged
+        :next_ledger => (staged, in_doubt) = (date, none)
+        :commit | :end => (latest, staged, in_doubt) = (date, none, none)
+      }
+    }
+
+    gone = if each(false, true) { latest } else { none }
+    if gone is some(date) { move("backup/{date}", "elsewhere") }
+    missed = [gone, in_doubt].filter_map(date => date)
+    for _ in 0..2 {
+      for command in ["verify", "periods"] {
+        outcome = run_command("{command} backup")
+        if missed.is_empty() {
+          original = run_command("{command} S")
+          expect (outcome.exit_code, outcome.stdout) == (original.exit_code, original.stdout)
+        } else {
+          expect is_refused_for(outcome, missed)
+        }
+      }
+
+      _ = output("recover backup")
+    }
+
+    expect names_in("backup").all(name => name == ".ledger" or example_dates.has(name))
+    if not missed.is_empty() {
+      expect is_refused_for(run_command("amend backup rate"), missed)
+    }
   })
 }
 
