@@ -9,7 +9,7 @@
 3. An amendment changes the values that it names, on the days that it names, and nothing else. It brings a value into force, or takes it out, exactly on the days for which it introduces or abolishes it. Values that it has no line for keep their days, their amounts and their order.
 4. A publication never changes what was known on a day before its own date, even if it introduces or abolishes a value in the past, and its date is after that of every earlier publication. It never changes an answer that was given as known on a day that has ended.
 5. A publication appears whole or not at all, whatever crashes, and one that was reported as published is never lost.
-6. Recovery discards only unfinished publications, and never makes the store accept a loss.
+6. Recovery discards only unfinished publications and a .next-ledger that doesn't count, and never makes the store accept a loss.
 7. A crash alone never leaves a store that counts as damaged.
 8. A lost or damaged ledger may stop an answer, but never changes one.
 9. Once a publication in the ledger was reported as published, or as already saying this, losing or swapping dated folders never changes an answer from it: the question gets that answer, or exit 3.
@@ -18,6 +18,7 @@
 12. The publication that's cited for a value gives it the printed amount on the day asked about, and did change it.
 13. With the values' comments taken off, an answer of `show --sources` is exactly what `show` prints without the option.
 14. A command never publishes in a store that was moved or replaced while it waited, or answers from one, however its path is written.
+15. An older ledger never overrules or replaces a newer one. The limit is a mix of files that can't be told from a crash, as README.md describes.
 
 ## Other rules
 - A publication may be dated in the past only on the store's first day, and never in the future.
@@ -45,7 +46,9 @@
 - `--sources` reads back only as far as the publication before the oldest one that it cites. If one of those is lost, swapped or damaged in any file, or a stray dated folder is among them, it exits with 3 although `show` answers, since a guess would break rules 9 and 12.
 - A question also reads the manifest of the next publication, to notice a missing one, and gets no answer if that manifest is damaged. One that was only swapped doesn't stop an answer from a publication in the ledger.
 - A dated folder that the ledger doesn't list is damage, unless it's from before the ledger.
-- A damaged ledger stops every command, even `recover`. With a lost or swapped folder, `recover` works as usual, and a known date in the future is still refused with 1.
+- Of two ledgers, the newer is the one whose latest publication is later. A .next-ledger that doesn't count is removed by `recover`, which still says "nothing to discard" if that was all, and by the next publication.
+- A damaged ledger stops every command, even `recover`, unless it's a .next-ledger beside an unfinished publication. So does a newer .next-ledger that lacks an entry of .ledger, or that's uncommitted and more than one publication ahead of it.
+- With a lost or swapped folder, `recover` works as usual, and a known date in the future is still refused with 1.
 - A command waits for as long as another holds the store's lock. Readers don't wait for each other.
 - If the store is replaced while `init` or `amend` is still reading its files, as from a pipe, the command uses the new store if its path leads there, and otherwise exits with 3.
 - A store that's named from inside it is that folder, even if the shell got there by a link that has since been pointed elsewhere.

@@ -51,7 +51,7 @@ Periods and amendments are written as `show` prints them, and `#` starts a comme
 
 A publication is the folder STORE/DATE, which has its period files, a manifest.json of their checksums, and that file's own checksum in manifest.sha256. It's written under a hidden name, synced, read back and renamed into place, under an flock on STORE. So other programs can read the dated folders directly.
 
-STORE/.ledger lists each publication with its manifest's checksum, so back it up with the folders. A publication's new ledger waits as .next-ledger, which counts in its place from the moment that .unfinished-publication is renamed. Leave those two to `recover`.
+STORE/.ledger lists each publication with its manifest's checksum. A publication's new ledger waits as .next-ledger, which counts in its place from the moment that .unfinished-publication is renamed, and until .ledger is as new. Leave those two to `recover`.
 
 ## Introducing and abolishing values
 
@@ -153,6 +153,7 @@ The proofs start from what the parser made of a file, from the names that the st
 - A publication that's in the ledger is only loaded if its manifest has the checksum that's listed. Any other is only loaded if it's older than all that are listed, and its manifest doesn't say that it was listed.
 - Whichever folders are gone, an older publication never stands in for one that's in the ledger, either to answer a question or to be amended.
 - Before a publication is renamed into place, a ledger that has its date and all the earlier entries was read back and renamed to .next-ledger. Discarding an unfinished publication removes that first.
+- The ledger that counts has every entry of .ledger, and no other is renamed over it. It's .ledger itself only if an intact .next-ledger has no later publication, apart from one that was found to be uncommitted. Finding that out is only tested.
 
 **Files**
 - A publication is only answered from, amended or cited if its manifest names the date of the one before it in the store.
@@ -176,7 +177,7 @@ The proofs start from what the parser made of a file, from the names that the st
 - That no command uses a store that was moved or replaced while it waited, however its path is written.
 - That a stream of questions doesn't hold off a writer, that a writer that's killed while it waits holds nobody up, and that a script that holds the flock gets its answers while a writer waits.
 - That a publication is all or nothing, and isn't lost once it's reported, under a simulated kill, power cut or disk failure at each file operation.
-- That after such a crash the right ledger counts: the store isn't damaged, and a publication that could be seen is missed if it's lost.
+- That after such a crash the right ledger counts: the store isn't damaged, and a publication that could be seen is missed if it's lost. The same goes for a backup that has collected the leftovers of three crashes.
 - That an edited, added or missing period file, a damaged manifest or ledger, or any set of lost or swapped folders is reported in place of an answer, and that putting the folders back mends the store.
 
 ## What's trusted

@@ -4,7 +4,7 @@ import io
 import system
 import time
 import ./commands
-import ./ledger { DamagedLedger }
+import ./ledger { ConflictingLedgers, DamagedLedger }
 import ./place { Place }
 import ./publication { Damaged }
 import ./store { Store, ledger_name, next_ledger, unfinished }
@@ -132,6 +132,7 @@ fn main() -> u8 {
       io.Error(error) => report(broken, error.unquoted())
       Damaged(damage) => report(broken, "{damage}")
       DamagedLedger(damage) => report(broken, "{damage}")
+      ConflictingLedgers(conflict) => report(broken, "{conflict}")
       else => report(refused, "{e}")
     }
   }

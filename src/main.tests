@@ -1011,6 +1011,15 @@ test "an old .next-ledger hides no lost publication, before or after recovery" w
   })
 }
 
+test "a damaged .ledger isn't taken to be older than .next-ledger" with scenarios {
+  with_stale_ledger(() => {
+    write_file("backup/.ledger", "")
+    move("backup/2025-03-01", "elsewhere")
+    expect run_command(each("periods backup", "recover backup"))
+      == failure(3, "the store's ledger is damaged")
+  })
+}
+
 // Copies as `cp -a FROM/. TO/` does, which removes nothing.
 fn copy_over(from: Str, to: Str) {
   entries = main_host().run_function(() => io.walk("./{from}", _ => true))
@@ -1041,6 +1050,40 @@ fn publish_until(progress: Progress, command: Str, date: Str) {
   if progress == :manifest { return }
 
   for name in ["json", "sha256"] { remove_file("S/.unfinished-publication/manifest.{name}") }
+}
+
+test "a later .next-ledger that doesn't follow from .ledger stops the store, and both are kept"
+    with scenarios {
+  with_tool(() => {
+    publish_example("trial", "17.5%")
+    _ = output("init S a.rules b.rules --date 2024-03-01")
+    first = read_file("S/.ledger") else panic("it was published")
+    publish_until(:end, "amend S relief", "2024-09-01")
+    progress = each(Progress.next_ledger, Progress.commit)
+    publish_until(progress, "amend S flood", "2025-03-01")
+
+    // One is out of date, and the other is another store's.
+    if progress == :commit {
+      move("trial/.ledger", "S/.ledger")
+    } else {
+      write_file("S/.ledger", first)
+    }
+
+    ledgers = (read_file("S/.ledger"), read_file("S/.next-ledger"))
+    expect run_command(each("periods S", "amend S relief", "recover S"))
+      == failure(3, "the store's .ledger and .next-ledger don't belong together")
+    expect (read_file("S/.ledger"), read_file("S/.next-ledger")) == ledgers
+  })
+}
+
+test "a damaged .next-ledger is discarded with its unfinished publication" with scenarios {
+  with_example(() => {
+    publish_until(:next_ledger, "amend S relief", "2025-06-01")
+    write_file("S/.next-ledger", "")
+    expect output("verify S") == example_intact
+    expect output("recover S") == "discarded an unfinished publication\n"
+    expect output("verify S") == example_intact
+  })
 }
 
 test "whichever crashes a backup has leftovers of, it answers as the store does and hides no loss"

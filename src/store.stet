@@ -3,7 +3,7 @@ import io
 import time
 import ./days { Day }
 import ./history { History, known_on }
-import ./ledger { Ledger }
+import ./ledger { DamagedLedger, Ledger, is_newer, keeps }
 import ./place { Place }
 import ./publication { Damaged, Files, Publication, Stamp, fingerprint }
 import ./timeline { Timeline }
@@ -14,12 +14,15 @@ pub const unfinished = ".unfinished-publication"
 
 pub const ledger_name = ".ledger"
 
-// The ledger that lists the unfinished publication too. It counts as soon as nothing has the name
-// `unfinished`, so one rename commits them both, and no crash can leave one without the other.
+// The ledger that lists the unfinished publication too. It counts as soon as that publication has
+// left the name `unfinished`, so one rename commits them both, and no crash can leave one without
+// the other.
 pub const next_ledger = ".next-ledger"
 
 // It's written here first, so that `next_ledger` is always whole.
 const draft_ledger = ".unfinished-publication/ledger"
+
+const unfinished_manifest = ".unfinished-publication/manifest.json"
 
 const read_only = 0o444
 
@@ -78,15 +81,19 @@ pub fn Store.open(place: Place, access: Access) -> Store {
     }
   }
 
-  // The ledger is the one that counts, and no other ever takes its place.
+  // The ledger is the one that counts, and no other ever takes its place. A writer leaves it under
+  // the name that's never removed.
   claim if succeeds {
     last io.Folder.list_names(path: "") returned names
-      and last read_ledger(names: names) returned saved
-      and result.listed == saved
+      and last current_ledger(names: names) returned current
+      and result.listed == current.listed
+      and if access == :writing and current.is_next {
+        io.Folder.rename(from: next_ledger, to: ledger_name, durable: true) returned _
+      }
   }
 
   claim before io.Folder.rename(_, _, _, _, _) {
-    last io.Folder.list_names(path: "") returned names and not names.has(unfinished)
+    last current_ledger returned current and current.is_next
   }
 
   // The command may already have waited, for a file that's a pipe.
@@ -113,26 +120,57 @@ pub fn Store.open(place: Place, access: Access) -> Store {
   folder.sync()
 
   names = folder.list_names()
-  listed = read_ledger(folder, names)
+  CurrentLedger { listed, is_next } = current_ledger(folder, names)
 
   // Such a writer also left its last step undone.
-  if access == :writing and current_ledger(names) == next_ledger {
-    folder.rename(next_ledger, ledger_name)
-  }
+  if access == :writing and is_next { folder.rename(next_ledger, ledger_name) }
 
   present = names.filter_map(name => days.read(name)).sorted()
   dates = (listed.keys() + present.filter(date => not listed.has(date))).sorted()
   Store { folder, _lock: lock, listed, present, dates, today }
 }
 
-// Returns the name of the ledger that counts, in a store whose folder has these names.
-fn current_ledger(names: [Text]) -> Text {
-  if names.has(next_ledger) and not names.has(unfinished) { next_ledger } else { ledger_name }
+data CurrentLedger { listed: Ledger, is_next: Bool }
+
+// Returns the ledger that counts, in a store whose folder has these names.
+fn current_ledger(folder: io.Folder, names: [Text]) -> CurrentLedger {
+  // The harm: nothing that's in .ledger is ever forgotten.
+  claim if succeeds {
+    last read_ledger(name: ledger_name) returned saved and keeps(result.listed, saved)
+  }
+
+  // Nor is .next-ledger passed over if it has a later publication that may have been committed.
+  claim if succeeds {
+    last read_next_ledger returned next
+      and last read_ledger(name: ledger_name) returned saved
+      and last find_uncommitted(next: next) returned uncommitted
+      and result.is_next == is_newer(next, saved, uncommitted)
+      and result.listed == if result.is_next { next } else { saved }
+  }
+
+  next = read_next_ledger(folder, names)
+  saved = read_ledger(folder, names, ledger_name)
+  is_next = ledger.supersedes(next, saved, find_uncommitted(folder, names, next))
+  CurrentLedger { listed: if is_next { next } else { saved }, is_next }
 }
 
-fn read_ledger(folder: io.Folder, names: [Text]) -> Ledger {
-  name = current_ledger(names)
+fn read_ledger(folder: io.Folder, names: [Text], name: Str) -> Ledger {
   if names.has(name) { ledger.parse(folder.read(name)) } else { Ledger() }
+}
+
+fn read_next_ledger(folder: io.Folder, names: [Text]) -> Ledger {
+  read_ledger(folder, names, next_ledger) catch DamagedLedger(damage) {
+    // It's about to be discarded with the unfinished publication.
+    if names.has(unfinished) { Ledger() } else { fail damage }
+  }
+}
+
+// Returns the latest date in `next`, if that publication is still the unfinished one. Another may
+// have that name, in a backup that has kept it from an earlier crash.
+fn find_uncommitted(folder: io.Folder, names: [Text], next: Ledger) -> Day? {
+  date = try next.keys().max()
+  if names.has(days.text(date)) or not folder.exists(unfinished_manifest) { return none }
+  if publication.checksum(folder.read(unfinished_manifest)) == next[date] { date } else { none }
 }
 
 // Whether the publication with this stamp was made just after the one that's before it here.
@@ -420,11 +458,9 @@ pub fn Store.discard_unfinished(self) -> Bool {
     io.Folder.remove(path: next_ledger, durable: true) returned _
   }
 
-  // A ledger that counts is never removed.
-  claim before io.Folder.remove(_, _, _) { last io.Folder.exists(path: unfinished) returned true }
-
-  if not @folder.exists(unfinished) { return false }
+  // If this one had counted, opening the store would have renamed it.
   @folder.remove(next_ledger)
+  if not @folder.exists(unfinished) { return false }
   @folder.remove_tree(unfinished)
   true
 }
