@@ -109,11 +109,33 @@ The first publication counts as having changed all of its values. Changing an am
 
 It reads the earlier publications, back to the one before the oldest that it cites, so it's slower than plain `show`. If one of those is lost or damaged, it exits with 3 and names it, even where plain `show` answers.
 
+## Backups
+
+These steps also work just after a crash. Take each backup into a new folder, with the hidden files, and under the flock:
+
+    mkdir BACKUP && flock --shared STORE/ cp -a STORE/. BACKUP &&
+      taxrules recover BACKUP && taxrules verify BACKUP && sync
+
+To put one back, replace the whole store, and don't copy over it. Anything that was published since the backup is then only in STORE.old, so see first that `verify BACKUP` lists your latest publication, and that no STORE.old or STORE.new is left from before.
+
+    mkdir -p STORE && mkdir STORE.new && cp -a BACKUP/. STORE.new && taxrules verify STORE.new &&
+      flock STORE/ sh -c 'sync && mv -T STORE STORE.old && mv -T STORE.new STORE && sync'
+
+A backup that's copied over an earlier one keeps the hidden files of old crashes. It's still read correctly, since the newer of two ledgers counts. But some mixes can't be told apart, and the steps above avoid them:
+- If .next-ledger lists the very publication that's in .unfinished-publication, and that date has no folder, it's taken for a crash before the commit. So if a second try was killed just after committing the same publication, the loss of its folder isn't noticed.
+- If .next-ledger is the only ledger, it counts. If it's an old one, the loss of all the later folders along with .ledger isn't noticed.
+- If two writers in a row were killed before they committed, the first one's .next-ledger may be beside the second one's .unfinished-publication. Its date is then reported as lost. Take a new backup, or make a new ledger as below.
+
 ## If the store is damaged
 
 **If a publication's folder is lost, or swapped for another store's,** `verify` and each command that would answer from it or build on it exit with 3, and name its date. Put the right folder back, or an exact copy of it. `recover` won't make the store accept the loss.
 
-**If the ledger is lost or damaged,** or a crash's hidden files were removed by hand, commands may exit with 3, but no answer changes. Put back a .ledger that was saved after the latest publication, and remove any .next-ledger. If you have none, first check against your own records that every folder is there and is yours, above all the latest. Then make a new ledger, which takes the folders as they are:
+**If the ledger is lost or damaged,** or doesn't belong with .next-ledger, or a crash's hidden files were removed by hand, commands may exit with 3, but no answer changes. Put back the ledger of a backup that has the latest publication. If that was taken just after a crash, `recover` first leaves the right one as its .ledger:
+
+    taxrules recover BACKUP &&
+      flock STORE/ sh -c 'cp -f BACKUP/.ledger STORE/.ledger && rm -f STORE/.next-ledger'
+
+If you have no such backup, first check against your own records that every folder is there and is yours, above all the latest. Then make a new ledger, which takes the folders as they are:
 
     cd STORE && flock . sh -c 'rm -f .ledger .next-ledger
       sha256sum ????-??-??/manifest.json > .ledger
@@ -178,6 +200,7 @@ The proofs start from what the parser made of a file, from the names that the st
 - That a stream of questions doesn't hold off a writer, that a writer that's killed while it waits holds nobody up, and that a script that holds the flock gets its answers while a writer waits.
 - That a publication is all or nothing, and isn't lost once it's reported, under a simulated kill, power cut or disk failure at each file operation.
 - That after such a crash the right ledger counts: the store isn't damaged, and a publication that could be seen is missed if it's lost. The same goes for a backup that has collected the leftovers of three crashes.
+- That the steps above take a backup, and put it or its ledger back, wherever a writer was killed.
 - That an edited, added or missing period file, a damaged manifest or ledger, or any set of lost or swapped folders is reported in place of an answer, and that putting the folders back mends the store.
 
 ## What's trusted
