@@ -1,9 +1,15 @@
 #!/usr/bin/env python3
-"""Publishes on a store of 400 periods and 120 rates, while eight loops keep asking questions."""
+"""Publishes on a store of 400 periods and 120 rates, while eight loops keep asking questions.
+
+Then publishes while one script keeps taking the shared flock, and releases it only briefly.
+"""
 import concurrent.futures
 import datetime
+import fcntl
+import itertools
 import os
 import pathlib
+import shutil
 import subprocess
 import threading
 import time
@@ -27,6 +33,7 @@ for day in range(PERIODS):
 pathlib.Path("budget").write_text("rate r1 42%\n")
 run("init", "store", *(f"p{day}" for day in range(PERIODS)), "--date", "2020-01-01")
 before = run(*QUESTION)
+shutil.copytree("store", "unamended")
 stop = threading.Event()
 
 
@@ -49,3 +56,33 @@ with concurrent.futures.ThreadPoolExecutor(LOOPS) as pool:
 after = run(*QUESTION)
 assert "rate r1 42%" in after
 assert all(loop.result() <= {before, after} for loop in loops)
+
+
+def publish_past_script(questions):
+    """The script only prints a line between its flocks."""
+    shutil.rmtree("store")
+    shutil.copytree("unamended", "store")
+    store = os.open("store", os.O_RDONLY)
+    writer, started = None, time.monotonic()
+    with open("log", "w") as log:
+        for flocks in itertools.count():
+            fcntl.flock(store, fcntl.LOCK_SH)
+            if writer is None:
+                writer = subprocess.Popen([PROGRAM, "amend", "store", "budget"], stdout=log)
+            is_published = len(list(pathlib.Path("store").glob("????-??-??"))) == 2
+            for _ in range(questions):
+                assert ("rate r1 42%" in run(*QUESTION)) == is_published
+            fcntl.flock(store, fcntl.LOCK_UN)
+            print("asked", file=log, flush=True)
+
+            # On a slow machine, the writer still gets its share of gaps.
+            if is_published or (flocks > 40 and time.monotonic() - started > 10):
+                break
+
+    os.close(store)
+    assert writer.wait(15) == 0
+    assert is_published, f"{flocks} flocks of {questions} questions held off the writer"
+
+
+publish_past_script(1)
+publish_past_script(12)
