@@ -1361,6 +1361,33 @@ test "a script's shared flock keeps writers out, and its questions are answered 
   })
 }
 
+test "however long it has waited, a writer uses the first gap between a script's flocks"
+    with scenarios {
+  with_old_store(() => {
+    var lock: io.Lock? = main_host().run_function(() => io.lock("old/", shared: true))
+    writer = start_command(each(writers))
+
+    // A file operation takes a millisecond here, so 10 ms is time for about two tries. Only after a
+    // long wait with no stream of questions does it need more.
+    (waited, questions, gap) = each(
+      (3s, 0, 10ms),
+      (3s, 1, 10ms),
+      (3s, 12, 10ms),
+      (30s, 12, 10ms),
+      (30s, 0, 100ms),
+      (30s, 1, 100ms),
+    )
+    _ = tasks.sleep(waited + each(0ms, 20ms, 40ms))
+    for _ in 0..questions { expect output("show old 2024-05-01").contains("basic 20%") }
+    _ = tasks.sleep(each(0ms, 500ms))
+
+    main_host().run_function(() => _ = lock.take())
+    _ = tasks.sleep(gap)
+    lock = main_host().run_function(() => io.lock("old/", shared: true))
+    expect writer.wait_for_exit(1s) == 0
+  })
+}
+
 test "a reader that goes away ends the tool quietly" with scenarios {
   with_store(() => {
     process = start_command("periods store")
