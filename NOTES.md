@@ -14,7 +14,7 @@
 8. A lost or damaged ledger may stop an answer, but never changes one.
 9. Once a publication in the ledger was reported as published, or as already saying this, losing or swapping dated folders never changes an answer from it: the question gets that answer, or exit 3.
 10. Nothing is ever published on top of a lost or swapped latest publication that's in the ledger.
-11. A stream of short questions never holds off a publication. The limit is that scripts whose own flocks keep overlapping may.
+11. A stream of short questions never holds off a publication. The limit is that scripts may, if their own flocks keep overlapping, or the gaps between them are too brief for a writer's tries to hit. To be sure of letting a writer through, they have to leave the store unlocked for 0.1 s.
 12. The publication that's cited for a value gives it the printed amount on the day asked about, and did change it.
 13. With the values' comments taken off, an answer of `show --sources` is exactly what `show` prints without the option.
 14. A command never publishes in a store that was moved or replaced while it waited, or answers from one, however its path is written.

@@ -41,7 +41,9 @@ Build it with `stet build`, which writes tmp/main. Then:
 
 It exits with 1 if it refuses or has no answer, 2 for a wrong command line, and 3 if a file can't be read or written or the store is damaged. After a crash, just run the command again. If it had already published, it says that there's nothing to publish. But such a repeat may be refused if it has several amendment files, or had abolished a name from the whole calendar. `periods` then shows whether the first try was published.
 
-Questions run side by side, and need no write access. A waiting `init`, `amend` or `recover` gets its turn once the questions under way have finished, and new ones wait for it. Another program's shared flock on STORE keeps writers out for as long as it's held, and questions are still answered meanwhile. So scripts whose own flocks keep overlapping may hold off a publication.
+Questions run side by side, and need no write access. A waiting `init`, `amend` or `recover` gets its turn once the questions under way have finished, and new ones wait for it. Another program's shared flock on STORE keeps writers out for as long as it's held, and questions are still answered meanwhile.
+
+**A writer can only get in during a gap between scripts' flocks,** which it finds by trying. For 3 s after it begins to wait or sees a question, it tries about every 0.1 ms, which takes about a quarter of a core. So a script that just prints a line between its flocks normally lets it in within a few seconds. Otherwise it tries every 64 ms, or more often. A gap that's shorter than the time between tries is hit only by chance, so such gaps, like flocks that keep overlapping, may hold off a publication. To be sure of letting a writer through, leave the store with no flock on it for 0.1 s, or longer on an overloaded machine.
 
 If the store, or a folder above it, is moved or replaced while a command waits for its turn, the command does nothing and exits with 3. One that starts after the move uses whatever its path leads to, so a shell that was inside the store is still in the old copy.
 
@@ -197,7 +199,7 @@ The proofs start from what the parser made of a file, from the names that the st
 - That a valid command is carried out from end to end. Drawn histories of commands are compared with a model, by asking `show`, with and without `--sources`, about each day as known on each day.
 - That the lock is held until the command has finished with the store: two commands at once act as if one ran first, and a writer that midnight overtakes changes no answer.
 - That no command uses a store that was moved or replaced while it waited, however its path is written.
-- That a stream of questions doesn't hold off a writer, that a writer that's killed while it waits holds nobody up, and that a script that holds the flock gets its answers while a writer waits.
+- That a stream of questions doesn't hold off a writer, that a writer that's killed while it waits holds nobody up, that a script that holds the flock gets its answers while a writer waits, and that the writer gets in between its flocks.
 - That a publication is all or nothing, and isn't lost once it's reported, under a simulated kill, power cut or disk failure at each file operation.
 - That after such a crash the right ledger counts: the store isn't damaged, and a publication that could be seen is missed if it's lost. The same goes for a backup that has collected the leftovers of three crashes.
 - That the steps above take a backup, and put it or its ledger back, wherever a writer was killed.

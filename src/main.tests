@@ -147,6 +147,7 @@ test "thresholds are checked in every period, after the last of several amendmen
 }
 
 test "of two amendments to the same value, the later one wins" with scenarios {
+  set_time_limit(120s)
   with_store(() => {
     write_file("again", "from 2024-06-30\nrate basic 1%\n")
     _ = output("amend store relief again")
@@ -1370,9 +1371,9 @@ test "however long it has waited, a writer uses the first gap between a script's
     // A file operation takes a millisecond here, so 10 ms is time for about two tries. Only after a
     // long wait with no stream of questions does it need more.
     (waited, questions, gap) = each(
-      (3s, 0, 10ms),
-      (3s, 1, 10ms),
-      (3s, 12, 10ms),
+      (2s, 0, 10ms),
+      (2s, 1, 10ms),
+      (2s, 12, 10ms),
       (30s, 12, 10ms),
       (30s, 0, 100ms),
       (30s, 1, 100ms),

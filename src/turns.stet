@@ -14,6 +14,12 @@ table Flag       | byte: u8 {
 
 const long_wait = 10s
 
+// Stet can't sleep in an flock, so a writer has to try it during the gap between two of a script's,
+// which may be only as long as printing a line. So it polls as fast as it can be woken, for this
+// long after it begins to wait or sees a question. Spinning would miss the gap on a single core.
+const alert_time = 3s
+const shortest_pause = 1us
+
 // The reader's flag stays raised until `folder` is closed, so drop the lock before that.
 pub fn lock_to_read(folder: io.Folder) -> io.Lock {
   var wait = Wait.new()
@@ -31,16 +37,23 @@ pub fn lock_to_read(folder: io.Folder) -> io.Lock {
 
 pub fn lock_to_write(folder: io.Folder) -> io.Lock {
   var wait = Wait.new()
+  wait.stay_alert()
   loop {
     set_flag(folder, :writer_waiting, :shared)
+    if is_raised(folder, :reading) { wait.stay_alert() }
     while is_raised(folder, :reading) { wait.pause(folder) }
     taken = try_exclusive(folder)
     set_flag(folder, :writer_waiting, :unlock)
     if take taken is some(lock) { return lock }
 
     // Another writer or another program has the flock. A program may keep it until its own question
-    // is answered, so the flag stays down during this pause.
-    wait.pause(folder)
+    // is answered, so the flag stays down until waiting questions have had time to see that.
+    down_until = Clock.monotonic() + wait.usual_pause()
+    loop {
+      wait.pause(folder)
+      if Clock.monotonic() >= down_until { break }
+      if try_exclusive(folder) is some(lock) { return lock }
+    }
   }
 }
 
@@ -63,18 +76,25 @@ fn is_raised(folder: io.Folder, flag: Flag) -> Bool {
   }
 }
 
-// As a wait gets long, it polls less often, and says once what it's for.
-type Wait { started: MonotonicTime, is_announced: Bool = false }
+// As a wait gets long, it polls less often unless it's alert, and says once what it's for.
+type Wait { started: MonotonicTime, alert_until: MonotonicTime, is_announced: Bool = false }
 
-fn Wait.new() -> Wait { Wait { started: Clock.monotonic() } }
+fn Wait.new() -> Wait {
+  started = Clock.monotonic()
+  Wait { started, alert_until: started }
+}
+
+fn Wait.stay_alert(edit self) { @alert_until = Clock.monotonic() + alert_time }
+
+fn Wait.usual_pause(self) -> Duration { min(1ms + (Clock.monotonic() - @started) / 50, 64ms) }
 
 fn Wait.pause(edit self, folder: io.Folder) {
-  waited = Clock.monotonic() - @started
-  if not @is_announced and waited >= long_wait {
+  now = Clock.monotonic()
+  if not @is_announced and now - @started >= long_wait {
     Log.line("taxrules: waiting for the lock on {folder.name}")
     @is_announced = true
   }
 
-  interval = min(1ms + waited / 50, 64ms)
+  interval = if now < @alert_until { shortest_pause } else { @usual_pause() }
   if tasks.sleep(interval) is not :woke { fail folder.error("", :canceled) }
 }
