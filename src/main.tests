@@ -101,6 +101,21 @@ test "nothing is known before the first publication, or about tomorrow" with sce
   })
 }
 
+fn wrong_clock(latest: Str, today: Str) -> CommandResult {
+  failure(1, "the latest publication is dated {latest}, but today is {today}: check the clock")
+}
+
+test "a publication that's dated after today isn't passed over without --known" with scenarios {
+  with_store(() => {
+    move_clock(48h)
+    _ = output("amend store relief")
+    move_clock(-24h)
+    question = each("show store 2024-05-01", "show store 2024-05-01 --sources", "periods store")
+    expect run_command(question) == wrong_clock("2026-06-03", "2026-06-02")
+    expect output("{question} --known 2026-06-02").starts_with("# published 2024-03-01\n")
+  })
+}
+
 test "a wrong command line exits with 2" with scenarios {
   with_store(() => {
     expect run_command(each("", "init store", "show store 2025-02-29")).exit_code == 2
