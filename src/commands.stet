@@ -267,6 +267,11 @@ fn known_publication(store: Store, asked: Day?) -> Publication {
     }
   }
 
+  // The harm: whatever the clock says, a question with no known date never gets a superseded
+  // figure, nor hears that nothing was published.
+  claim if asked is none and succeeds { result.stamp.date == store.dates.max() }
+  claim if asked is none and fails Refusal.nothing_known(_) { store.dates.is_empty() }
+
   // It only says that nothing was known if that's so.
   claim if fails Refusal.nothing_known(day) {
     any Store.as_known_on(_, _) returned _ {
