@@ -19,6 +19,7 @@
 13. With the values' comments taken off, an answer of `show --sources` is exactly what `show` prints without the option.
 14. A command never publishes in a store that was moved or replaced while it waited, or answers from one, however its path is written.
 15. An older ledger never overrules or replaces a newer one. The limit is a mix of files that can't be told from a crash, as README.md describes.
+16. Without `--known`, a question is never answered from a publication that a later one has superseded, whatever the clock says.
 
 ## Other rules
 - A publication may be dated in the past only on the store's first day, and never in the future.
@@ -32,6 +33,7 @@
 - The store's first day, on which it counts as created, is the day by the clock on which its first publication was made, whatever that one's `--date`.
 - A command's "today" is the day on which it gets the store's lock, even if it finishes after midnight.
 - "As known on" a date means at the end of that day. So an answer about today can change until today has a publication, and a known date in the future is refused.
+- If a question finds damage as well as a publication that's dated after today, it reports the damage.
 - The calendar runs from 0000-01-01 to 9999-12-31.
 - Neighboring periods with the same values are published as one.
 - If the result of `init` or `amend` is what the latest publication already says, nothing is published, whatever `--date` is, and the exit code is 0.

@@ -37,7 +37,7 @@ Build it with `stet build`, which writes tmp/main. Then:
 | `verify STORE` | Checks and lists every publication. |
 | `recover STORE` | Discards what an interrupted publication left. The next publication does that too. |
 
-`--date` and `--known` default to today, in UTC. A date has at most one publication. A past `--date` is for loading earlier publications, in order, and works only on the day that the store is created. Until that day ends, a past `--known` that's after the latest publication gets no answer, since one could still be loaded for it.
+`--date` and `--known` default to today, in UTC. But if the latest publication is dated after today, `show` and `periods` refuse without `--known`, and say to check the clock. A date has at most one publication. A past `--date` is for loading earlier publications, in order, and works only on the day that the store is created. Until that day ends, a past `--known` that's after the latest publication gets no answer, since one could still be loaded for it.
 
 It exits with 1 if it refuses or has no answer, 2 for a wrong command line, and 3 if a file can't be read or written or the store is damaged. After a crash, just run the command again. If it had already published, it says that there's nothing to publish. But such a repeat may be refused if it has several amendment files, or had abolished a name from the whole calendar. `periods` then shows whether the first try was published.
 
@@ -167,6 +167,7 @@ The proofs start from what the parser made of a file, from the names that the st
 **Commands**
 - `init` publishes only the periods that its files gave, and only in an empty store. Without `--varying-names`, they all list the same names. `amend` publishes only the latest rules with just its amendments, and never in a dry run. Both use the date that was asked for, or else today. If either succeeds without publishing, other than in a dry run, the latest publication already has those rules.
 - `show` and `periods` answer from the folder of the latest publication on or before the known date, and never for a known date in the future. They say that nothing had been published by then only if that's so. `show` picks the period that has the date.
+- Without `--known`, they only answer from the latest publication, whatever the clock says. They only blame the clock if that one is dated after today.
 
 **Sources**
 - `show --sources` picks the same period of the same publication as `show` does. If it answers, it has found a source for each value.
@@ -207,7 +208,7 @@ The proofs start from what the parser made of a file, from the names that the st
 
 ## What's trusted
 
-- The clock. If it's set back, a day that had ended can get a publication after all, provided that's later than the latest one. If it's ahead, a publication gets that date, and no other can be made until the date has passed. After the store's first day, giving `--date` catches a wrong clock: the publication is refused unless the two agree.
+- The clock. If it's set back, a day that had ended can get a publication after all, provided that's later than the latest one. If it's ahead, a publication gets that date, and no other can be made until the date has passed. Until it comes, questions need `--known`. After the store's first day, giving `--date` catches a wrong clock: the publication is refused unless the two agree.
 - That a rule file is whole. It has no end mark, so if it's cut short, `threshold allowance 12570` may become 125, and the lines after it are lost. `--dry-run` shows that.
 - That only taxrules changes a store. The checksums catch accidents. Forgery, and putting back an older copy of the whole store, can't be noticed. Nor, among publications from before the ledger, can the loss of the latest, or a swap for another store's whose dates fit. Such a swap can also change the sources that are given for a later publication's values. A manifest that has no manifest.sha256, as from earlier versions, is taken at its word about the store's first day.
 - That other programs take a shared flock on STORE, if they need an answer to be final. Otherwise they may look just after midnight, while a writer is still finishing the previous day's publication.

@@ -22,6 +22,7 @@ pub type Refusal =
   | nothing_known(Day)
   | not_known_yet(Day)
   | unsettled(Day, first_day: Day)
+  | wrong_clock(latest: Day, today: Day)
 
 Refusal is Shown {
   fn text(self) -> Text {
@@ -36,6 +37,7 @@ Refusal is Shown {
       :nothing_known(day) => "nothing had been published by {days.text(day)}"
       :not_known_yet(day) => "nobody can say yet what will be known on {days.text(day)}"
       :unsettled(day, first_day) => "what was known on {days.text(day)} isn't settled until the store's first day, {days.text(first_day)}, has ended"
+      :wrong_clock(latest, today) => "the latest publication is dated {days.text(latest)}, but today is {days.text(today)}: check the clock"
     }
   }
 }
@@ -291,10 +293,20 @@ fn known_publication(store: Store, asked: Day?) -> Publication {
     }
   }
 
+  claim if fails Refusal.wrong_clock(latest, today) {
+    asked is none and latest == store.dates.max() and today == store.today and latest > today
+  }
+
   known = asked else store.today
   if known > store.today { fail Refusal.not_known_yet(known) }
   answer = store.as_known_on(known)
   prove answer?.stamp.date == known_on(store.dates, known)
+
+  // This comes second, so that a stray folder is reported as damage and not blamed on the clock.
+  if asked is none and store.dates.max() is some(latest) and latest > store.today {
+    fail Refusal.wrong_clock(latest, store.today)
+  }
+
   found = answer else fail Refusal.nothing_known(known)
   created = found.stamp.store_created
   if History { dates: store.dates, created }.is_unsettled(known, store.today) {

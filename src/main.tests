@@ -116,6 +116,19 @@ test "a publication that's dated after today isn't passed over without --known" 
   })
 }
 
+test "wherever the clock stands, the latest publication answers, or is named with today's date"
+    with scenarios {
+  with_three_publications(() => {
+    days_back = each(-1, 0, 1, 517, 822, 823)
+    move_clock(-24h * days_back)
+    if days_back <= 0 {
+      expect output("periods store").starts_with("# published 2026-06-01\n")
+    } else {
+      expect run_command("periods store") == wrong_clock("2026-06-01", "{time.date(Clock.now())}")
+    }
+  })
+}
+
 test "a wrong command line exits with 2" with scenarios {
   with_store(() => {
     expect run_command(each("", "init store", "show store 2025-02-29")).exit_code == 2
