@@ -420,6 +420,52 @@ test "a value can't come back in another place, but only the combined result cou
   })
 }
 
+// In the store R, one command has abolished a rate, and introduced it again before a new one.
+fn with_reform(scene: fn()) {
+  with_tool(() => {
+    write_file("first.rules", "rate basic 20%\nrate higher 40%\n")
+    write_file("repeal", "from 2025-04-06\nabolish rate higher\n")
+    write_file(
+      "budget",
+      "from 2025-04-06\nintroduce rate higher 42%\nintroduce rate additional 45%\n",
+    )
+    expect output("init R first.rules --date 2024-03-01")
+      == "published 2024-03-01\n  0000-01-01_9999-12-31.rules\n"
+    expect output("amend R repeal budget --date 2025-03-01")
+      == "published 2025-03-01\n  0000-01-01_2025-04-05.rules\n  2025-04-06_9999-12-31.rules\n"
+    scene()
+  })
+}
+
+test "a repeat that would only move values publishes nothing" with scenarios {
+  with_reform(() => {
+    date = each("", "--date 2025-03-01", "--date 2025-03-02")
+    expect output("amend R repeal budget {date} {each("", "--dry-run")}")
+      == "nothing to publish: the publication of 2025-03-01 already says this\n"
+  })
+}
+
+test "other amendments can still move a value" with scenarios {
+  with_reform(() => {
+    write_file("move", "from 2025-04-06\nintroduce rate higher 42%\n")
+    expect output("amend R repeal move --date 2025-03-02 --dry-run") == """
+      # would publish 2025-03-02
+      from 0000-01-01
+      until 2025-04-05
+      rate basic 20%
+      rate higher 40%
+
+      from 2025-04-06
+      until 9999-12-31
+      rate basic 20%
+      rate additional 45%
+      rate higher 42%
+
+      """
+    expect output("amend R repeal move").starts_with("published 2026-06-01\n")
+  })
+}
+
 // In the store T, a tax begins, gains two bands, and loses them again.
 fn with_bands(scene: fn()) {
   with_tool(() => {
