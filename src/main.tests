@@ -1927,3 +1927,40 @@ test "each reform is taken or refused as a model says, and one that's taken can 
     }
   })
 }
+
+// Tries each way of removing, adding or moving one of three rates, with a file for each line.
+fn each_shift() -> List<Text> {
+  name = each("a", "b", "c")
+  verb = each("remove", "add", "move")
+  abolish = "abolish rate {name}"
+  if verb == "remove" { return [abolish] }
+
+  others = ["a", "b", "c"].filter(other => other != name)
+  placement = each("", " before rate {others[0]}", " after rate {others[1]}")
+  introduce = "introduce rate {name} 1%{placement}"
+  if verb == "add" { [introduce] } else { [abolish, introduce] }
+}
+
+test "whichever command made the latest publication, a repeat publishes nothing, and a move does"
+    with scenarios {
+  set_time_limit(120s)
+  with_tool(() => {
+    write_file("first", "rate a 1%\nrate b 1%\nrate fixed 1%\nrate moved 1%\n")
+    _ = output("init store first --date 2024-03-01")
+    var command = "amend store"
+    for at, line in each_shift() + each_shift() {
+      write_file("a{at}", line)
+      command.add(" a{at}")
+    }
+
+    if outcome_of("{command} --date 2024-03-02") != :published { return }
+    for option in ["--dry-run", ""] {
+      repeat = run_command("{command} {option}")
+      expect repeat.stdout.starts_with("nothing to publish") or repeat.exit_code == 1
+    }
+
+    write_file("out", "abolish rate moved\n")
+    write_file("back", "introduce rate moved 1% before rate fixed\n")
+    expect output("amend store out back").starts_with("published 2026-06-01\n")
+  })
+}
