@@ -20,6 +20,7 @@
 14. A command never publishes in a store that was moved or replaced while it waited, or answers from one, however its path is written.
 15. An older ledger never overrules or replaces a newer one. The limit is a mix of files that can't be told from a crash, as README.md describes.
 16. Without `--known`, a question is never answered from a publication that a later one has superseded, whatever the clock says.
+17. Repeating the command that made the latest publication never publishes another.
 
 ## Other rules
 - A publication may be dated in the past only on the store's first day, and never in the future.
@@ -37,6 +38,7 @@
 - The calendar runs from 0000-01-01 to 9999-12-31.
 - Neighboring periods with the same values are published as one.
 - If the result of `init` or `amend` is what the latest publication already says, nothing is published, whatever `--date` is, and the exit code is 0.
+- Amendments count as a repeat if they make the latest publication of the one before it, whatever their files are called or how they're worded. So a command that only moves values reads that earlier publication, and exits with 3 if it's damaged.
 - With several amendments, a later plain line wins, but a later `introduce` with another amount is refused. Only their combined result has to have rising thresholds and keep its values in order.
 - Lines end with LF or CR LF. A comment with any other line break in it, such as a lone CR, is refused.
 - A rule file has no end mark, so one that's cut short may still be valid.

@@ -39,7 +39,7 @@ Build it with `stet build`, which writes tmp/main. Then:
 
 `--date` and `--known` default to today, in UTC. But if the latest publication is dated after today, `show` and `periods` refuse without `--known`, and say to check the clock. A date has at most one publication. A past `--date` is for loading earlier publications, in order, and works only on the day that the store is created. Until that day ends, a past `--known` that's after the latest publication gets no answer, since one could still be loaded for it.
 
-It exits with 1 if it refuses or has no answer, 2 for a wrong command line, and 3 if a file can't be read or written or the store is damaged. After a crash, just run the command again. If it had already published, it says that there's nothing to publish. But such a repeat may be refused if it has several amendment files, or had abolished a name from the whole calendar. `periods` then shows whether the first try was published.
+It exits with 1 if it refuses or has no answer, 2 for a wrong command line, and 3 if a file can't be read or written or the store is damaged. After a crash, just run the command again. If it had already published, it says that there's nothing to publish. But such a repeat may be refused if it has several amendment files, or had abolished a name from the whole calendar. `periods` then shows whether the first try was published. A repeat never publishes again, even if it would list the values in another order. To move a value on purpose, abolish it in one file and introduce it in the next, and leave out the lines that you've just published.
 
 Questions run side by side, and need no write access. A waiting `init`, `amend` or `recover` gets its turn once the questions under way have finished, and new ones wait for it. Another program's shared flock on STORE keeps writers out for as long as it's held, and questions are still answered meanwhile.
 
@@ -165,7 +165,7 @@ The proofs start from what the parser made of a file, from the names that the st
 - A command locks the store once. Only then does it read the clock, and sync and list the publications.
 
 **Commands**
-- `init` publishes only the periods that its files gave, and only in an empty store. Without `--varying-names`, they all list the same names. `amend` publishes only the latest rules with just its amendments, and never in a dry run. Both use the date that was asked for, or else today. If either succeeds without publishing, other than in a dry run, the latest publication already has those rules.
+- `init` publishes only the periods that its files gave, and only in an empty store. Without `--varying-names`, they all list the same names. `amend` publishes only the latest rules with just its amendments, and never in a dry run. Both use the date that was asked for, or else today. If either succeeds without publishing, other than in a dry run, the latest publication already has those rules, or else it's what these amendments make of the one before it.
 - `show` and `periods` answer from the folder of the latest publication on or before the known date, and never for a known date in the future. They say that nothing had been published by then only if that's so. `show` picks the period that has the date.
 - Without `--known`, they only answer from the latest publication, whatever the clock says. They only blame the clock if that one is dated after today.
 
@@ -195,7 +195,7 @@ The proofs start from what the parser made of a file, from the names that the st
 - Reading and writing rule files, manifests and ledgers, and gathering a publication's files from its folder.
 - The text of answers: that each date and amount is printed correctly, and each source on its own value's line. The claims on `show` and `periods` use the same formatting code as the commands do, so they wouldn't catch a slip in it.
 - That taking the comments off the text of `show --sources` leaves exactly that of `show`, that it refuses what `show` refuses, and that lost, swapped or edited publications stop it only if it needs them. The exception is a publication from before the ledger, which it can't compare with if the one before that is lost.
-- Which file, line, values and day a refusal names, and that giving one amendment file again publishes nothing.
+- Which file, line, values and day a refusal names, that repeating the command that made the latest publication publishes nothing, and that other amendments can still move a value.
 - Reading the command line, the exit codes, what a dry run prints, `verify`, and that `recover` does discard the unfinished publication.
 - That a valid command is carried out from end to end. Drawn histories of commands are compared with a model, by asking `show`, with and without `--sources`, about each day as known on each day.
 - That the lock is held until the command has finished with the store: two commands at once act as if one ran first, and a writer that midnight overtakes changes no answer.

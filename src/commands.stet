@@ -147,6 +147,26 @@ spec fn is_latest_amended(files: [Path], rules: Timeline) -> Bool {
     and latest.timeline.becomes(changes, rules)
 }
 
+// Whether the amendments make `latest` of the publication before it.
+spec fn was_made_by(latest: Publication, changes: [Amendment]) -> Bool {
+  last Store.load_previous(stamp: latest.stamp) returned some(previous)
+    and previous.timeline.becomes(changes, latest.timeline)
+}
+
+// Whether these amendments, which make `amended` of `latest`, are the ones that made that.
+fn is_repeat(store: Store, latest: Publication, changes: [Amendment], amended: Timeline) -> Bool {
+  claim if succeeds and result {
+    amended.only_reorders(latest.timeline) and was_made_by(latest, changes)
+  }
+
+  // A value's last line decides whether it's in force, and its amount, so a repeat can only change
+  // the order. Other commands don't need the publication before.
+  if not amended.only_reorders(latest.timeline) { return false }
+  previous = store.load_previous(latest.stamp) else return false
+  first_try = previous.timeline.amended_by(changes) catch Inapplicable { .. } { return false }
+  first_try == latest.timeline
+}
+
 // The amendments are applied in order, and only their result has to have rising thresholds.
 pub fn amend(place: Place, files: [Path], date: Day?, is_dry_run: Bool) -> Text {
   // It publishes the latest rules with just these amendments, under the date that was asked for.
@@ -154,9 +174,16 @@ pub fn amend(place: Place, files: [Path], date: Day?, is_dry_run: Bool) -> Text 
     not is_dry_run and dated == (date else into.today) and is_latest_amended(files, rules)
   }
 
-  // If it succeeds without publishing, it's a dry run, or the amendments change nothing.
+  // If it succeeds without publishing, it's a dry run, or the amendments change nothing, or they
+  // made the latest publication and would now only move values.
   claim if succeeds and not is_dry_run and Store.publish never called {
-    last Store.latest returned some(found) and is_latest_amended(files, found.timeline)
+    last Store.latest returned some(found)
+      and (is_latest_amended(files, found.timeline)
+        or (last read_amendments(files) returned changes
+          and was_made_by(found, changes)
+          and any is_repeat(_, _, _, rules) returned _ {
+            is_latest_amended(files, rules) and rules.only_reorders(found.timeline)
+          }))
   }
 
   claim if succeeds { Store.publish never failed }
@@ -173,7 +200,10 @@ pub fn amend(place: Place, files: [Path], date: Day?, is_dry_run: Bool) -> Text 
     fail Refusal.misfit("{files[position]}", label, refused.obstacle, refused.day)
   }
 
-  if timeline == latest.timeline { return nothing_to_publish(latest) }
+  if timeline == latest.timeline or is_repeat(store, latest, changes, timeline) {
+    return nothing_to_publish(latest)
+  }
+
   if is_dry_run {
     return all_periods("would publish", store.prepare(date else store.today, timeline))
   }

@@ -445,6 +445,26 @@ test "a repeat that would only move values publishes nothing" with scenarios {
   })
 }
 
+test "a repeat publishes nothing, whichever periods it would have cut" with scenarios {
+  with_reform(() => {
+    write_file("out", "{each("", "until 2020-01-01\n", "from 2030-01-01\n")}abolish rate basic\n")
+    write_file("back", "introduce rate basic 20% before rate higher\n")
+    write_file("new", "introduce rate starter 10% before rate higher\n")
+    expect output("amend R out back new --date 2025-06-01").starts_with("published")
+    expect output("amend R out back new").starts_with("nothing to publish")
+  })
+}
+
+test "only a command that could be a repeat needs the publication before the latest"
+    with scenarios {
+  with_reform(() => {
+    write_file("R/2024-03-01/0000-01-01_9999-12-31.rules", "rate basic 0%\n")
+    expect is_refused_for(run_command("amend R repeal budget"), ["2024-03-01"])
+    write_file("rise", "from 2025-04-06\nintroduce rate higher 43% after rate basic\n")
+    expect output("amend R repeal rise").starts_with("published")
+  })
+}
+
 test "other amendments can still move a value" with scenarios {
   with_reform(() => {
     write_file("move", "from 2025-04-06\nintroduce rate higher 42%\n")
@@ -1923,6 +1943,9 @@ test "each reform is taken or refused as a model says, and one that's taken can 
       if second is none and known_now != known_then {
         ends_a_name = first.lines.any(((name, _)) => not known_now.contains(name.words))
         expect outcome_of("amend store a0") == if ends_a_name { :refused } else { :unchanged }
+      } else if known_now != known_then {
+        take_step(edit model, Step { wait: 1, action: :reform(first, second), days_back: none })
+        expect output("periods store") == known_now
       }
     }
   })

@@ -134,24 +134,31 @@ pub fn Model.init(edit self, given: [Row; 4], date: Int) -> Outcome {
   if latest.rows == rows { :unchanged } else { :refused }
 }
 
-pub fn Model.amend(edit self, changes: [Reform], date: Int) -> Outcome {
-  latest = @published.last() else return :refused
-  var rows = copy latest.rows
+// Returns none if a line is refused.
+fn after_changes(take rows: List<Listing>, changes: [Reform]) -> List<Listing>? {
   for change in changes {
     if change.lines.is_empty()
         or Set.of(change.lines.map(line => line.0)).size < change.lines.size {
-      return :refused
+      return none
     }
 
     for (name, verb) in change.lines {
-      if verb == :abolish and rows.all(row => place_of(row, name) is none) { return :refused }
+      if verb == :abolish and rows.all(row => place_of(row, name) is none) { return none }
       for at in min(change.one_end, change.other_end)..=max(change.one_end, change.other_end) {
-        rows[at] = after_line(rows[at], name, verb) else return :refused
+        rows[at] = try after_line(rows[at], name, verb)
       }
     }
   }
 
-  if rows == latest.rows { :unchanged } else { @publish(rows, date) }
+  rows
+}
+
+pub fn Model.amend(edit self, changes: [Reform], date: Int) -> Outcome {
+  latest = @published.last() else return :refused
+  rows = after_changes(latest.rows, changes) else return :refused
+  is_repeat = @published.get(@published.size - 2) is some(previous)
+    and after_changes(previous.rows, changes) == latest.rows
+  if rows == latest.rows or is_repeat { :unchanged } else { @publish(rows, date) }
 }
 
 fn Model.publish(edit self, rows: [Listing], date: Int) -> Outcome {

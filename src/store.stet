@@ -61,6 +61,7 @@ pub fn Store.open(place: Place, access: Access) -> Store {
 
   // There's only that lock, the store keeps it, and it's the lock of the folder at `place`.
   claim before io.Folder.lock(_, _, _) { io.Folder.lock never returned _ }
+  claim if succeeds { io.Folder.lock(shared: access == :reading) returned _ }
   claim before io.Folder.open_to_read(opened) { opened == place.path }
   claim before io.Folder.open_to_edit(opened) { opened == place.path }
   claim if succeeds {

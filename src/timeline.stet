@@ -3,7 +3,9 @@ import ./amendment {
   Amendment, Line, Obstacle, all_fit, has_line, one_line_decides, others_stay, unnamed,
 }
 import ./days { Day, Span, first_day, last_day }
-import ./values { Label, Value, amount_in, has_no_repeats, have_same_labels, same_labels }
+import ./values {
+  Label, Value, amount_in, are_same_in_any_order, has_no_repeats, have_same_labels, same_labels,
+}
 
 pub data Period { span: Span, values: List<Value> }
 
@@ -144,6 +146,17 @@ pub fn Timeline.find_change_of_names(self) -> (Span, Span)? {
   }
 
   none
+}
+
+// Whether each day has the same values and amounts as in `published`, whatever their order.
+// A publication's neighbors never differ in order alone, so each period here has to lie in just
+// one.
+pub fn Timeline.only_reorders(self, published: Timeline) -> Bool {
+  @periods.all(period => {
+    at = published.periods.partition_point(each => each.span.last < period.span.first)
+    was = published.periods[at]
+    was.span.last >= period.span.last and are_same_in_any_order(was.values, period.values)
+  })
 }
 
 // Why the line at this position in an amendment is refused. If some days are at fault, `day` is the

@@ -72,6 +72,10 @@ pub fn find_label(values: [Value], label: Label, guess: Size? = none) -> Size? {
   try values.find_where(value => value.label == label)
 }
 
+pub fn are_same_in_any_order(one: [Value], other: [Value]) -> Bool {
+  one == other or Set.of(one) == Set.of(other)
+}
+
 pub spec fn same_labels(one: [Value], other: [Value]) -> Bool {
   one.map(value => value.label) == other.map(value => value.label)
 }
