@@ -1,7 +1,7 @@
 # Notes
 
 ## Open questions
-- Should `show --sources` use publications from before the ledger? The ticket wants it to work on the stores that we have, so it does. But if such a folder is swapped for another store's whose dates fit, nothing can notice, and the comments may then change even on an answer from a publication in the ledger. So rule 9 covers a comment only as far back as the ledger goes. Making a ledger as README.md says closes the gap. The other choice is to refuse those questions until that's done.
+- Is a command that says all that the last one did, and also moves a value, a repeat? A store doesn't record its amendments, so they count as one if they'd also have made the latest publication of the one before it. After `introduce rate c 1%` on a and b, for instance, a command that moves b to the end and then introduces c again has nothing to publish. Without that last line, it moves b. The other choice is to record the amendments in each new manifest.
 
 ## Rules that must always hold
 1. In every publication, each day of the calendar is in exactly one period.
@@ -12,7 +12,7 @@
 6. Recovery discards only unfinished publications and a .next-ledger that doesn't count, and never makes the store accept a loss.
 7. A crash alone never leaves a store that counts as damaged.
 8. A lost or damaged ledger may stop an answer, but never changes one.
-9. Once a publication in the ledger was reported as published, or as already saying this, losing or swapping dated folders never changes an answer from it: the question gets that answer, or exit 3.
+9. Once a publication in the ledger was reported as published, or as already saying this, losing or swapping dated folders never changes an answer from it: the question gets that answer, or exit 3. The limit is that `--sources` also uses publications from before the ledger, so a swap among those can change its comments, until a ledger is made as README.md says.
 10. Nothing is ever published on top of a lost or swapped latest publication that's in the ledger.
 11. A stream of short questions never holds off a publication. The limit is that scripts may, if their own flocks keep overlapping, or the gaps between them are too brief for a writer's tries to hit. To be sure of letting a writer through, they have to leave the store unlocked for 0.1 s.
 12. The publication that's cited for a value gives it the printed amount on the day asked about, and did change it.
@@ -38,7 +38,7 @@
 - The calendar runs from 0000-01-01 to 9999-12-31.
 - Neighboring periods with the same values are published as one.
 - If the result of `init` or `amend` is what the latest publication already says, nothing is published, whatever `--date` is, and the exit code is 0.
-- Amendments count as a repeat if they make the latest publication of the one before it, whatever their files are called or how they're worded. So a command that only moves values reads that earlier publication, and exits with 3 if it's damaged.
+- To tell whether it's a repeat, an `amend` that only moves values reads the publication before the latest, and exits with 3 if it's damaged.
 - With several amendments, a later plain line wins, but a later `introduce` with another amount is refused. Only their combined result has to have rising thresholds and keep its values in order.
 - Lines end with LF or CR LF. A comment with any other line break in it, such as a lone CR, is refused.
 - A rule file has no end mark, so one that's cut short may still be valid.
