@@ -125,7 +125,7 @@ To put one back, replace the whole store, and don't copy over it. Anything that 
 
 A backup that's copied over an earlier one keeps the hidden files of old crashes. It's still read correctly, since the newer of two ledgers counts. But some mixes can't be told apart, and the steps above avoid them:
 - If .next-ledger lists the very publication that's in .unfinished-publication, and that date has no folder, it's taken for a crash before the commit. So if a second try was killed just after committing the same publication, the loss of its folder isn't noticed.
-- If .next-ledger is the only ledger, it counts. If it's an old one, the loss of all the later folders along with .ledger isn't noticed.
+- If the newer ledger is lost, an older one that's left counts. So it does beside .unfinished-publication and a damaged .next-ledger. If the folders that only the newer one listed are lost too, that isn't noticed.
 - If two writers in a row were killed before they committed, the first one's .next-ledger may be beside the second one's .unfinished-publication. Its date is then reported as lost. Take a new backup, or make a new ledger as below.
 
 ## If the store is damaged

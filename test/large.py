@@ -1,8 +1,8 @@
 #!/usr/bin/env python3
 """Publishes 5,000 periods of 50 values, and then 200 amendments, whose first try is killed.
 
-Then does as many periods again, with names that come and go, and asks for sources through a long
-history of many values.
+Then does as many periods again, with names that come and go, repeats a command on those, and asks
+for sources through a long history of many values.
 """
 import datetime
 import os
@@ -92,6 +92,12 @@ rows = [{name: rate for name, rate in row.items() if name not in ended} | added 
 _, _, today = sorted(os.listdir("varying"))
 assert run("periods", "varying") == listing(today, rows)
 assert run("periods", "varying", "--known", "2020-12-31") == known_then
+
+# In every period, a repeat of this command would put r2000 after the new rate.
+moves = [save("out", "abolish rate r2000\n"), save("back", "introduce rate r2000 1%\nintroduce rate new 1%\n")]
+run("init", "repeated", *pathlib.Path("varying", today).glob("*.rules"), "--varying-names", "--date", "2020-01-01")
+run("amend", "repeated", *moves, "--date", "2020-01-02")
+assert run("amend", "repeated", *moves) == "nothing to publish: the publication of 2020-01-02 already says this\n"
 
 # Each publication changes one rate, and adds one at the front, so that none keeps its place.
 NAMES, PUBLICATIONS = 10_000, 100
