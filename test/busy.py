@@ -1,9 +1,11 @@
 #!/usr/bin/env python3
 """Publishes on a store of 400 periods and 120 rates, while eight loops keep asking questions.
 
-Then publishes while one script keeps taking the shared flock, and releases it only briefly.
+Then publishes while one script keeps taking the shared flock, and releases it only briefly, also
+on a machine that wakes sleepers late.
 """
 import concurrent.futures
+import ctypes
 import datetime
 import fcntl
 import itertools
@@ -18,6 +20,7 @@ PERIODS, RATES, LOOPS = 400, 120, 8
 START = datetime.date(2000, 1, 1)
 PROGRAM = os.environ["PROGRAM"]
 QUESTION = ["show", "store", "2000-06-01"]
+PR_SET_TIMERSLACK = 29
 
 
 def run(*arguments):
@@ -58,7 +61,7 @@ assert "rate r1 42%" in after
 assert all(loop.result() <= {before, after} for loop in loops)
 
 
-def publish_past_script(questions):
+def publish_past_script(questions, writer_cores=None):
     """The script only prints a line between its flocks."""
     shutil.rmtree("store")
     shutil.copytree("unamended", "store")
@@ -69,6 +72,8 @@ def publish_past_script(questions):
             fcntl.flock(store, fcntl.LOCK_SH)
             if writer is None:
                 writer = subprocess.Popen([PROGRAM, "amend", "store", "budget"], stdout=log)
+                if writer_cores:
+                    os.sched_setaffinity(writer.pid, writer_cores)
             is_published = len(list(pathlib.Path("store").glob("????-??-??"))) == 2
             for _ in range(questions):
                 assert ("rate r1 42%" in run(*QUESTION)) == is_published
@@ -86,3 +91,13 @@ def publish_past_script(questions):
 
 publish_past_script(1)
 publish_past_script(12)
+
+# From here on, each sleep may last 4 ms too long, as on a busy machine. A writer that only tries
+# when it's woken then hits a gap by luck, so it has to get in several times. It's kept off the
+# script's core, since nothing but a prompt waking would let it run there during a gap.
+first_core, *other_cores = os.sched_getaffinity(0)
+if other_cores:
+    os.sched_setaffinity(0, [first_core])
+    assert ctypes.CDLL(None).prctl(PR_SET_TIMERSLACK, ctypes.c_ulong(4_000_000)) == 0
+    for _ in range(4):
+        publish_past_script(12, other_cores)
