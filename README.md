@@ -43,7 +43,7 @@ It exits with 1 if it refuses or has no answer, 2 for a wrong command line, and 
 
 Questions run side by side, and need no write access. A waiting `init`, `amend` or `recover` gets its turn once the questions under way have finished, and new ones wait for it. Another program's shared flock on STORE keeps writers out for as long as it's held, and questions are still answered meanwhile.
 
-**A writer can only get in during a gap between scripts' flocks,** which it finds by trying. For 3 s after it begins to wait or sees a question, it tries about every 0.1 ms, which takes about a quarter of a core. So a script that just prints a line between its flocks normally lets it in within a few seconds. Otherwise it tries every 64 ms, or more often. A gap that's shorter than the time between tries is hit only by chance, so such gaps, like flocks that keep overlapping, may hold off a publication. To be sure of letting a writer through, leave the store with no flock on it for 0.1 s, or longer on an overloaded machine.
+**A writer can only get in during a gap between scripts' flocks,** which it finds by trying. For 3 s after it begins to wait or sees a question, it tries without a break for half of the time, and about every 0.1 ms for the rest, which takes about two thirds of a core. So a script that just prints a line between its flocks normally lets it in within a few seconds. Otherwise it tries every 64 ms, or more often. A gap that's shorter than the time between tries is hit only by chance, and never if the machine doesn't run the writer during it, as when it shares one core with the script and can't interrupt it. So such gaps, like flocks that keep overlapping, may hold off a publication. To be sure of letting a writer through, leave the store with no flock on it for 0.1 s, or longer on an overloaded machine.
 
 If the store, or a folder above it, is moved or replaced while a command waits for its turn, the command does nothing and exits with 3. One that starts after the move uses whatever its path leads to, so a shell that was inside the store is still in the old copy.
 

@@ -8,6 +8,7 @@ import server/scenarios {
 }
 import ./example
 import ./model { Change, Model, Outcome, Reform, Row, june, slot_dates }
+import ./turns { Spin }
 
 const before =
   "until 2024-04-05\nrate basic 20%\nthreshold allowance 12000\nthreshold higher 50000\n"
@@ -15,6 +16,15 @@ const before =
 const after = "from 2024-04-06\nrate basic 20%\nthreshold allowance 12500\nthreshold higher 50000\n"
 const relief = "from 2024-01-01\nuntil 2024-06-30\nrate basic 15%\n"
 const rise = "from 2024-03-01\nthreshold higher 60000\n"
+
+// Trying a lock takes no simulated time, so a spinning writer would make millions of tries.
+type SlowSpin {}
+
+SlowSpin is Spin {
+  fn pause(self) -> Duration { 1ms }
+}
+
+with Spin = SlowSpin {}
 
 // Runs a test's commands on a machine that has some rule files, at noon on 2026-06-01.
 fn with_tool(scene: fn()) {

@@ -15,10 +15,27 @@ table Flag       | byte: u8 {
 const long_wait = 10s
 
 // Stet can't sleep in an flock, so a writer has to try it during the gap between two of a script's,
-// which may be only as long as printing a line. So it polls as fast as it can be woken, for this
-// long after it begins to wait or sees a question. Spinning would miss the gap on a single core.
+// which may be only as long as printing a line. So it's alert for this long after it begins to wait
+// or sees a question.
 const alert_time = 3s
-const shortest_pause = 1us
+
+// An alert writer spins for this long, naps between tries for as long, and so on. Spinning alone
+// would miss every gap when it shares the script's core, and naps alone when it's woken late.
+const spell = 10ms
+const nap = 1us
+
+// A port, since on a simulated machine only a pause makes time pass.
+pub port Spin {
+  pause() readonly -> Duration
+}
+
+type NoPause {}
+
+NoPause is Spin {
+  fn pause(self) -> Duration { 0s }
+}
+
+default Spin = NoPause {}
 
 // The reader's flag stays raised until `folder` is closed, so drop the lock before that.
 pub fn lock_to_read(folder: io.Folder) -> io.Lock {
@@ -88,6 +105,11 @@ fn Wait.stay_alert(edit self) { @alert_until = Clock.monotonic() + alert_time }
 
 fn Wait.usual_pause(self) -> Duration { min(1ms + (Clock.monotonic() - @started) / 50, 64ms) }
 
+fn Wait.alert_pause(self) -> Duration {
+  is_spinning = (Clock.monotonic() - @started) % (2 * spell) < spell
+  if is_spinning { Spin.pause() } else { nap }
+}
+
 fn Wait.pause(edit self, folder: io.Folder) {
   now = Clock.monotonic()
   if not @is_announced and now - @started >= long_wait {
@@ -95,6 +117,6 @@ fn Wait.pause(edit self, folder: io.Folder) {
     @is_announced = true
   }
 
-  interval = if now < @alert_until { shortest_pause } else { @usual_pause() }
+  interval = if now < @alert_until { @alert_pause() } else { @usual_pause() }
   if tasks.sleep(interval) is not :woke { fail folder.error("", :canceled) }
 }
