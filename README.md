@@ -37,9 +37,11 @@ Build it with `stet build`, which writes tmp/main. Then:
 | `verify STORE` | Checks and lists every publication. |
 | `recover STORE` | Discards what an interrupted publication left. The next publication does that too. |
 
-`--date` and `--known` default to today, in UTC. But if the latest publication is dated after today, `show` and `periods` refuse without `--known`, and say to check the clock. A date has at most one publication. A past `--date` is for loading earlier publications, in order, and works only on the day that the store is created. Until that day ends, a past `--known` that's after the latest publication gets no answer, since one could still be loaded for it.
+`--date` and `--known` default to today, in UTC. But if the latest publication is dated after today, `show` and `periods` refuse without `--known`, and say to check the clock. "As known on" a date means at its end, so an answer about today can change until today has a publication. Neither date may be in the future. A date has at most one publication, so a mistake is corrected by an amendment on a later day. A past `--date` is for loading earlier publications, in order, and works only on the day that the store is created. Until that day ends, a past `--known` that's after the latest publication gets no answer, since one could still be loaded for it.
 
-It exits with 1 if it refuses or has no answer, 2 for a wrong command line, and 3 if a file can't be read or written or the store is damaged. After a crash, just run the command again. If it had already published, it says that there's nothing to publish. But such a repeat may be refused if it has several amendment files, or had abolished a name from the whole calendar. `periods` then shows whether the first try was published. A repeat never publishes again, even if it would list the values in another order. To move a value on purpose, abolish it in one file and introduce it in the next, and leave out the lines that you've just published.
+It exits with 1 if it refuses or has no answer, 2 for a wrong command line, and 3 if a file can't be read or written or the store is damaged. After a crash, just run the command again. If it had already published, it says that there's nothing to publish. But such a repeat may be refused if it has several amendment files, or had abolished a name from the whole calendar. `periods` then shows whether the first try was published. A repeat never publishes again.
+
+A store doesn't record its amendments. So they count as a repeat if they'd only move values, and would also have made the latest publication out of the one before it, even if you meant the move. To make such a move, abolish the value in one file and introduce it in the next, and leave out the lines that you've just published.
 
 Questions run side by side, and need no write access. A waiting `init`, `amend` or `recover` gets its turn once the questions under way have finished, and new ones wait for it. Another program's shared flock on STORE keeps writers out for as long as it's held, and questions are still answered meanwhile.
 
@@ -49,7 +51,7 @@ If the store, or a folder above it, is moved or replaced while a command waits f
 
 ## Files
 
-Periods and amendments are written as `show` prints them, and `#` starts a comment. Both dates are included, and one that's left out means that end of the calendar. Numbers are exact, to 4 decimal places. A period lists just the values in force in it, with its thresholds from lowest to highest, or else has the line `none`. Any two values that two periods both list are in the same order in both. An amendment lists only what it changes, with one line at most for each value.
+Periods and amendments are written as `show` prints them, and `#` starts a comment. Both dates are included, and one that's left out means that end of the calendar, which runs from 0000-01-01 to 9999-12-31. Neighboring periods with the same values are published as one. Numbers are exact, to 4 decimal places. A period lists just the values in force in it, with its thresholds from lowest to highest, or else has the line `none`. Any two values that two periods both list are in the same order in both. An amendment lists only what it changes, with one line at most for each value.
 
 A publication is the folder STORE/DATE, which has its period files, a manifest.json of their checksums, and that file's own checksum in manifest.sha256. It's written under a hidden name, synced, read back and renamed into place, under an flock on STORE. So other programs can read the dated folders directly.
 
