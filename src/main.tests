@@ -90,6 +90,15 @@ test "init refuses bad rules, and publishes nothing" with scenarios {
   })
 }
 
+test "init refuses periods that leave out a leap day" with scenarios {
+  with_tool(() => {
+    write_file("winter.rules", "until 2024-02-28\nrate basic 20%\n")
+    write_file("spring.rules", "from 2024-03-01\nrate basic 21%\n")
+    expect run_command("init store winter.rules spring.rules --date 2024-03-01")
+      == failure(1, "no period covers 2024-02-29 to 2024-02-29")
+  })
+}
+
 test "init can be repeated, but can't replace the rules" with scenarios {
   with_store(() => {
     write_file("other", "rate basic 1%\n")
@@ -136,6 +145,70 @@ test "wherever the clock stands, the latest publication answers, or is named wit
     } else {
       expect run_command("periods store") == wrong_clock("2026-06-01", "{time.date(Clock.now())}")
     }
+  })
+}
+
+// Every file in a folder and below it, by its path from there.
+fn files_in(folder: Str) -> Map<Text, Text> {
+  entries = main_host().run_function(() => io.walk("./{folder}", _ => true))
+  Map.of(
+    entries.filter(entry => entry.stat.kind == :file),
+    entry => (entry.name, read_file("{folder}/{entry.name}") else panic("it was listed")),
+  )
+}
+
+test "a store goes through every command, with periods that are joined, cut and joined again"
+    with scenarios {
+  with_tool(() => {
+    write_file(
+      "a.rules",
+      "\u{feff}# Saved by another editor\r\nuntil 2023-04-05\r\n\r\nrate basic 20.00% # as before\r\nthreshold allowance 12000\r\n",
+    )
+    write_file(
+      "b.rules",
+      "from 2023-04-06\nuntil 2024-04-05\nrate basic 20%\nthreshold allowance 12000.0\n",
+    )
+    write_file("c.rules", "from 2024-04-06\nrate basic 20%\nthreshold allowance 12500\n")
+    expect output("init store c.rules a.rules b.rules --date 2024-03-01")
+      == "published 2024-03-01\n  0000-01-01_2024-04-05.rules\n  2024-04-06_9999-12-31.rules\n"
+
+    write_file("february", "from 2024-02-01\nuntil 2024-02-29\nrate basic 15%\n")
+    write_file("leap", "from 2024-02-29\nuntil 2024-02-29\nrate basic 0.0001%\n")
+    expect output("amend store february leap --date 2024-09-01") == """
+      published 2024-09-01
+        0000-01-01_2024-01-31.rules
+        2024-02-01_2024-02-28.rules
+        2024-02-29_2024-02-29.rules
+        2024-03-01_2024-04-05.rules
+        2024-04-06_9999-12-31.rules
+
+      """
+
+    write_file("flat", "threshold allowance 12500\nrate basic 20%\n")
+    expect output("amend store flat --date 2025-03-01")
+      == "published 2025-03-01\n  0000-01-01_9999-12-31.rules\n"
+    expect output("show store 2024-02-29 --sources --known 2025-02-28") == """
+      # published 2024-09-01
+      from 2024-02-29
+      until 2024-02-29
+      rate basic 0.0001% # published 2024-09-01, was 20%
+      threshold allowance 12000 # published 2024-03-01
+
+      """
+
+    (files, names) = (files_in("store"), names_in("store"))
+    write_file(leftover, "from 0000-01-01\nuntil 9999-12-31\nrate bas")
+    expect output("recover store") == "discarded an unfinished publication\n"
+    expect files_in("store") == files and names_in("store") == names
+
+    expect output("verify store") == """
+      2024-03-01 is intact: 2 periods
+      2024-09-01 is intact: 5 periods
+      2025-03-01 is intact: 1 period
+
+      """
+    expect run_command("periods store --known 2024-02-29")
+      == failure(1, "nothing had been published by 2024-02-29")
   })
 }
 
@@ -493,6 +566,22 @@ test "other amendments can still move a value" with scenarios {
 
       """
     expect output("amend R repeal move").starts_with("published 2026-06-01\n")
+  })
+}
+
+test "a move counts as a repeat if it restates the last command, and is made without that"
+    with scenarios {
+  with_tool(() => {
+    write_file("first", "rate a 1%\nrate b 1%\n")
+    write_file("new", "introduce rate c 1%\n")
+    write_file("out", "abolish rate b\n")
+    write_file("back", "introduce rate b 1%\n")
+    _ = output("init store first --date 2024-03-01")
+    _ = output("amend store new --date 2025-03-01")
+    expect output("amend store out back new")
+      == "nothing to publish: the publication of 2025-03-01 already says this\n"
+    _ = output("amend store out back")
+    expect output("periods store").ends_with("rate a 1%\nrate c 1%\nrate b 1%\n")
   })
 }
 
@@ -1126,13 +1215,7 @@ test "a damaged .ledger isn't taken to be older than .next-ledger" with scenario
 }
 
 // Copies as `cp -a FROM/. TO/` does, which removes nothing.
-fn copy_over(from: Str, to: Str) {
-  entries = main_host().run_function(() => io.walk("./{from}", _ => true))
-  for entry in entries.filter(each => each.stat.kind == :file) {
-    contents = read_file("{from}/{entry.name}") else panic("it was listed")
-    write_file("{to}/{entry.name}", contents)
-  }
-}
+fn copy_over(from: Str, to: Str) { write_files(to, files_in(from)) }
 
 // How far a writer gets before it's killed.
 type Progress = period_files | manifest | next_ledger | commit | end
