@@ -6,8 +6,8 @@ import server/scenarios {
   CommandResult, HostProcess, check_all_or_nothing, check_concurrent, main_host, move_clock,
   power_loss, read_file, remove_file, run_command, start_command, write_file,
 }
-import ./example
 import ./model { Change, Model, Outcome, Reform, Row, june, slot_dates }
+import ./old_version
 import ./turns { Spin }
 
 const before =
@@ -148,12 +148,14 @@ test "wherever the clock stands, the latest publication answers, or is named wit
   })
 }
 
+fn contents_of(path: Str) -> Text { read_file(path) else panic("{path} is missing") }
+
 // Every file in a folder and below it, by its path from there.
 fn files_in(folder: Str) -> Map<Text, Text> {
   entries = main_host().run_function(() => io.walk("./{folder}", _ => true))
   Map.of(
     entries.filter(entry => entry.stat.kind == :file),
-    entry => (entry.name, read_file("{folder}/{entry.name}") else panic("it was listed")),
+    entry => (entry.name, contents_of("{folder}/{entry.name}")),
   )
 }
 
@@ -503,7 +505,7 @@ test "a value can't come back in another place, but only the combined result cou
   })
 }
 
-// In the store R, one command has abolished a rate, and introduced it again before a new one.
+// One command has abolished a rate, and introduced it again before a new one.
 fn with_reform(scene: fn()) {
   with_tool(() => {
     write_file("first.rules", "rate basic 20%\nrate higher 40%\n")
@@ -512,9 +514,9 @@ fn with_reform(scene: fn()) {
       "budget",
       "from 2025-04-06\nintroduce rate higher 42%\nintroduce rate additional 45%\n",
     )
-    expect output("init R first.rules --date 2024-03-01")
+    expect output("init store first.rules --date 2024-03-01")
       == "published 2024-03-01\n  0000-01-01_9999-12-31.rules\n"
-    expect output("amend R repeal budget --date 2025-03-01")
+    expect output("amend store repeal budget --date 2025-03-01")
       == "published 2025-03-01\n  0000-01-01_2025-04-05.rules\n  2025-04-06_9999-12-31.rules\n"
     scene()
   })
@@ -523,7 +525,7 @@ fn with_reform(scene: fn()) {
 test "a repeat that would only move values publishes nothing" with scenarios {
   with_reform(() => {
     date = each("", "--date 2025-03-01", "--date 2025-03-02")
-    expect output("amend R repeal budget {date} {each("", "--dry-run")}")
+    expect output("amend store repeal budget {date} {each("", "--dry-run")}")
       == "nothing to publish: the publication of 2025-03-01 already says this\n"
   })
 }
@@ -533,25 +535,25 @@ test "a repeat publishes nothing, whichever periods it would have cut" with scen
     write_file("out", "{each("", "until 2020-01-01\n", "from 2030-01-01\n")}abolish rate basic\n")
     write_file("back", "introduce rate basic 20% before rate higher\n")
     write_file("new", "introduce rate starter 10% before rate higher\n")
-    expect output("amend R out back new --date 2025-06-01").starts_with("published")
-    expect output("amend R out back new").starts_with("nothing to publish")
+    expect output("amend store out back new --date 2025-06-01").starts_with("published")
+    expect output("amend store out back new").starts_with("nothing to publish")
   })
 }
 
 test "only a command that could be a repeat needs the publication before the latest"
     with scenarios {
   with_reform(() => {
-    write_file("R/2024-03-01/0000-01-01_9999-12-31.rules", "rate basic 0%\n")
-    expect is_refused_for(run_command("amend R repeal budget"), ["2024-03-01"])
+    write_file("store/2024-03-01/0000-01-01_9999-12-31.rules", "rate basic 0%\n")
+    expect is_refused_for(run_command("amend store repeal budget"), ["2024-03-01"])
     write_file("rise", "from 2025-04-06\nintroduce rate higher 43% after rate basic\n")
-    expect output("amend R repeal rise").starts_with("published")
+    expect output("amend store repeal rise").starts_with("published")
   })
 }
 
 test "other amendments can still move a value" with scenarios {
   with_reform(() => {
     write_file("move", "from 2025-04-06\nintroduce rate higher 42%\n")
-    expect output("amend R repeal move --date 2025-03-02 --dry-run") == """
+    expect output("amend store repeal move --date 2025-03-02 --dry-run") == """
       # would publish 2025-03-02
       from 0000-01-01
       until 2025-04-05
@@ -565,7 +567,7 @@ test "other amendments can still move a value" with scenarios {
       rate higher 42%
 
       """
-    expect output("amend R repeal move").starts_with("published 2026-06-01\n")
+    expect output("amend store repeal move").starts_with("published 2026-06-01\n")
   })
 }
 
@@ -585,7 +587,7 @@ test "a move counts as a repeat if it restates the last command, and is made wit
   })
 }
 
-// In the store T, a tax begins, gains two bands, and loses them again.
+// A tax begins, gains two bands, and loses them again.
 fn with_bands(scene: fn()) {
   with_tool(() => {
     write_file("before.rules", "until 1999-04-05\nnone\n")
@@ -597,14 +599,15 @@ fn with_bands(scene: fn()) {
       "late.rules",
       "from 2024-04-06\nrate basic 20%\nrate higher 40%\nthreshold allowance 12500\nthreshold higher_band 52000\n",
     )
-    expect output("init T before.rules early.rules late.rules --varying-names --date 2024-03-01")
-      == """
-        published 2024-03-01
-          0000-01-01_1999-04-05.rules
-          1999-04-06_2024-04-05.rules
-          2024-04-06_9999-12-31.rules
+    expect output(
+      "init store before.rules early.rules late.rules --varying-names --date 2024-03-01"
+    ) == """
+      published 2024-03-01
+        0000-01-01_1999-04-05.rules
+        1999-04-06_2024-04-05.rules
+        2024-04-06_9999-12-31.rules
 
-        """
+      """
 
     write_file(
       "starter",
@@ -614,7 +617,7 @@ fn with_bands(scene: fn()) {
       "budget",
       "from 2025-04-06\nrate higher 42%\nintroduce rate additional 45% after rate higher\nintroduce threshold additional_band 125140\n",
     )
-    expect output("amend T starter budget --date 2024-09-01") == """
+    expect output("amend store starter budget --date 2024-09-01") == """
       published 2024-09-01
         0000-01-01_1999-04-05.rules
         1999-04-06_2023-12-31.rules
@@ -625,7 +628,7 @@ fn with_bands(scene: fn()) {
 
       """
 
-    expect output("amend T budget --date 2024-09-01")
+    expect output("amend store budget --date 2024-09-01")
       == "nothing to publish: the publication of 2024-09-01 already says this\n"
 
     write_file("withdraw", "abolish rate starter\nabolish threshold starter_band\n")
@@ -633,7 +636,7 @@ fn with_bands(scene: fn()) {
       "sunset",
       "from 2028-04-06\nabolish rate additional\nabolish threshold additional_band\n",
     )
-    expect output("amend T withdraw sunset --date 2025-03-01") == """
+    expect output("amend store withdraw sunset --date 2025-03-01") == """
       published 2025-03-01
         0000-01-01_1999-04-05.rules
         1999-04-06_2024-04-05.rules
@@ -648,7 +651,7 @@ fn with_bands(scene: fn()) {
 
 test "bands that were abolished in the past are still in what was known earlier" with scenarios {
   with_bands(() => {
-    expect output("periods T --known 2025-02-28") == """
+    expect output("periods store --known 2025-02-28") == """
       # published 2024-09-01
       from 0000-01-01
       until 1999-04-05
@@ -698,12 +701,12 @@ test "bands that were abolished in the past are still in what was known earlier"
 test "a band that has ended can't be changed, and a new one has to fit the ladder" with scenarios {
   with_bands(() => {
     write_file("rise", "from 2026-04-06\nrate additional 47%\n")
-    expect run_command("amend T rise")
+    expect run_command("amend store rise")
       == failure(1, "rise: the rules have no rate additional on 2028-04-06")
 
     write_file("drop", "from 2030-04-06\nabolish threshold allowance\n")
     write_file("back", "from 2031-04-06\nintroduce threshold allowance 60000\n")
-    expect run_command("amend T drop back") == failure(
+    expect run_command("amend store drop back") == failure(
       1,
       "threshold allowance is listed before threshold higher_band from 2024-04-06 to 2025-04-05, but after it from 2031-04-06 to 9999-12-31",
     )
@@ -712,26 +715,25 @@ test "a band that has ended can't be changed, and a new one has to fit the ladde
       "middle",
       "from 2024-01-01\nintroduce threshold middle_band 12250 after threshold allowance\n",
     )
-    expect run_command("amend T middle --dry-run") == failure(
+    expect run_command("amend store middle --dry-run") == failure(
       1,
       "from 2024-04-06 to 2025-04-05, threshold middle_band 12250 isn't above threshold allowance 12500",
     )
-    expect output("periods T").starts_with("# published 2025-03-01\n")
+    expect output("periods store").starts_with("# published 2025-03-01\n")
   })
 }
 
 test "whatever fails, an old store takes the new lines when they're given again" with scenarios {
-  with_tool(() => {
-    write_files("old", example.old_first())
+  with_old_store(() => {
     write_file(
       "rename",
       "from 2024-04-06\nintroduce rate top 45% after rate higher\nabolish rate higher\n",
     )
-    known_then = output("periods old")
-    simulate(() => _ = run_command("amend old rename"))
-    _ = output("amend old rename")
-    expect output("show old 2025-01-01").contains("basic 20%\nrate top 45%\nthreshold")
-    expect output("periods old --known 2026-05-31") == known_then
+    known_then = output("periods store")
+    simulate(() => _ = run_command("amend store rename"))
+    _ = output("amend store rename")
+    expect output("show store 2025-01-01").contains("basic 20%\nrate top 45%\nthreshold")
+    expect output("periods store --known 2026-05-31") == known_then
   })
 }
 
@@ -895,7 +897,7 @@ test "a changed first day in a manifest is damage, and doesn't reopen backdating
   with_store(() => {
     move_clock(48h)
     path = "store/2024-03-01/manifest.json"
-    manifest = read_file(path) else panic("it was published")
+    manifest = contents_of(path)
     write_file(path, manifest.replace("2026-06-01", "2026-06-03"))
     expect run_command(each("amend store relief --date 2025-01-01", "verify store")) == failure(
       3,
@@ -907,19 +909,17 @@ test "a changed first day in a manifest is damage, and doesn't reopen backdating
 test "a removed publication isn't answered for by the one before it" with scenarios {
   with_three_publications(() => {
     date = each("2024-03-01", "2025-01-01")
-    main_host().run_function(() => io.remove_tree("store/{date}"))
-    expect run_command(each("verify store", "periods store --known {date}"))
-      == failure(3, "the publication of {date} is damaged: its folder is missing")
+    move("store/{date}", "elsewhere")
+    expect run_command(each("verify store", "periods store --known {date}")) == lost(date)
   })
 }
 
 test "a publication isn't used while the one before it is missing" with scenarios {
   with_three_publications(() => {
     known_then = output("periods store")
-    main_host().run_function(() => io.rename("store/2025-01-01", "elsewhere"))
-    expect run_command(each("periods store", "amend store relief"))
-      == failure(3, "the publication of 2025-01-01 is damaged: its folder is missing")
-    main_host().run_function(() => io.rename("elsewhere", "store/2025-01-01"))
+    move("store/2025-01-01", "elsewhere")
+    expect run_command(each("periods store", "amend store relief")) == lost("2025-01-01")
+    move("elsewhere", "store/2025-01-01")
     expect output("periods store") == known_then
   })
 }
@@ -927,7 +927,7 @@ test "a publication isn't used while the one before it is missing" with scenario
 test "a publication that's slipped in from another store gives no answer" with scenarios {
   with_three_publications(() => {
     _ = output("init other before after --date 2025-06-01")
-    main_host().run_function(() => io.rename("other/2025-06-01", "store/2025-06-01"))
+    move("other/2025-06-01", "store/2025-06-01")
     (command, date, neighbor) = each(
       ("verify store", "2025-06-01", "2025-01-01"),
       ("periods store --known 2025-06-01", "2026-06-01", "2025-06-01"),
@@ -943,7 +943,7 @@ test "a latest publication that's from a copy of the store isn't answered from o
     _ = output("amend store relief --date 2025-01-01")
     _ = output("init other before after --date 2024-03-01")
     _ = output("amend other rise --date 2025-06-01")
-    main_host().run_function(() => io.rename("other/2025-06-01", "store/2025-06-01"))
+    move("other/2025-06-01", "store/2025-06-01")
     move_clock(24h)
     reason = "it follows the publication of 2025-01-01, which its manifest contradicts"
     expect run_command(each("show store 2024-05-01", "amend store relief", "verify store"))
@@ -955,8 +955,8 @@ test "a latest publication that's from a copy of the store isn't answered from o
 const example_dates: List<Text> = ["2024-03-01", "2024-09-01", "2025-03-01"]
 
 fn write_example_periods() {
-  write_file("a.rules", example.period("0000-01-01", "2024-04-05", "20%"))
-  write_file("b.rules", example.period("2024-04-06", "9999-12-31", "20%"))
+  write_file("a.rules", old_version.period_file("0000-01-01", "2024-04-05", "20%"))
+  write_file("b.rules", old_version.period_file("2024-04-06", "9999-12-31", "20%"))
 }
 
 // Makes the store in README.md's example, where the relief is 17.5%.
@@ -980,11 +980,11 @@ fn publish_budget(store: Str) {
   expect output("amend {store} budget --date 2025-03-01").starts_with("published 2025-03-01\n")
 }
 
-// The store S has the example and then a budget.
+// The example and then a budget.
 fn with_example(scene: fn()) {
   with_tool(() => {
-    publish_example("S", "17.5%")
-    publish_budget("S")
+    publish_example("store", "17.5%")
+    publish_budget("store")
     scene()
   })
 }
@@ -999,16 +999,16 @@ fn lost(date: Str) -> CommandResult {
 
 test "a lost latest publication is noticed until it's put back" with scenarios {
   with_example(() => {
-    move("S/2025-03-01", "elsewhere")
-    if each(false, true) { expect output("recover S") == "nothing to discard\n" }
-    for command in ["show S 2025-05-01", "verify S", "amend S budget"] {
+    move("store/2025-03-01", "elsewhere")
+    if each(false, true) { expect output("recover store") == "nothing to discard\n" }
+    for command in ["show store 2025-05-01", "verify store", "amend store budget"] {
       expect run_command(command) == lost("2025-03-01")
     }
 
-    expect output("show S 2024-05-01 --known 2024-10-01").contains("rate basic 17.5%")
-    move("elsewhere", "S/2025-03-01")
-    expect output("show S 2025-05-01").contains("rate higher 42%")
-    expect output("verify S") == example_intact
+    expect output("show store 2024-05-01 --known 2024-10-01").contains("rate basic 17.5%")
+    move("elsewhere", "store/2025-03-01")
+    expect output("show store 2025-05-01").contains("rate higher 42%")
+    expect output("verify store") == example_intact
   })
 }
 
@@ -1018,15 +1018,15 @@ const known_dates: List<Text> = [
 ]
 
 fn ask_on_every_date() -> List<CommandResult> {
-  known_dates.map(known => run_command("periods S --known {known}"))
+  known_dates.map(known => run_command("periods store --known {known}"))
 }
 
 const commands_on_latest: List<Text> = [
-  "verify S",
-  "init S a.rules b.rules",
-  "amend S relief",
-  "amend S relief --dry-run",
-  "amend S flood",
+  "verify store",
+  "init store a.rules b.rules",
+  "amend store relief",
+  "amend store relief --dry-run",
+  "amend store flood",
 ]
 
 fn is_refused_for(outcome: CommandResult, dates: [Text]) -> Bool {
@@ -1043,9 +1043,9 @@ test "whichever folders are lost, no answer changes and nothing is built on the 
     move_clock(each(0h, 24h))
     answers = ask_on_every_date()
     gone = example_dates.filter(_ => each(false, true))
-    for date in gone { move("S/{date}", "./{date}") }
-    _ = output("recover S")
-    names = names_in("S")
+    for date in gone { move("store/{date}", "./{date}") }
+    _ = output("recover store")
+    names = names_in("store")
 
     are_latest = gone == example_dates.last_items(gone.size)
     for at, outcome in ask_on_every_date() {
@@ -1058,14 +1058,14 @@ test "whichever folders are lost, no answer changes and nothing is built on the 
       }
     }
 
-    if not gone.is_empty() { expect is_refused_for(run_command("verify S"), gone) }
+    if not gone.is_empty() { expect is_refused_for(run_command("verify store"), gone) }
     if gone.has("2025-03-01") {
       for command in commands_on_latest { expect is_refused_for(run_command(command), gone) }
     }
 
-    expect names_in("S") == names
-    for date in gone { move("./{date}", "S/{date}") }
-    expect ask_on_every_date() == answers and output("verify S") == example_intact
+    expect names_in("store") == names
+    for date in gone { move("./{date}", "store/{date}") }
+    expect ask_on_every_date() == answers and output("verify store") == example_intact
   })
 }
 
@@ -1099,29 +1099,29 @@ fn unlisted(date: Str) -> CommandResult {
 test "a ledger that's lost, damaged or out of date stops the store until it's put back"
     with scenarios {
   with_tool(() => {
-    publish_example("S", "17.5%")
-    earlier = read_file("S/.ledger") else panic("it was published")
-    publish_budget("S")
-    move("S/.ledger", "elsewhere")
+    publish_example("store", "17.5%")
+    earlier = contents_of("store/.ledger")
+    publish_budget("store")
+    move("store/.ledger", "elsewhere")
     refusal = match each("lost", "damaged", "out of date") {
       "lost" => unlisted("2025-03-01")
       "damaged" => {
-        write_file("S/.ledger", "")
+        write_file("store/.ledger", "")
         failure(3, "the store's ledger is damaged")
       }
       else => {
-        write_file("S/.ledger", earlier)
+        write_file("store/.ledger", earlier)
         unlisted("2025-03-01")
       }
     }
 
-    _ = run_command("recover S")
-    for command in ["show S 2025-05-01", "amend S relief", "init S a.rules b.rules"] {
+    _ = run_command("recover store")
+    for command in ["show store 2025-05-01", "amend store relief", "init store a.rules b.rules"] {
       expect run_command(command) == refusal
     }
 
-    move("elsewhere", "S/.ledger")
-    expect output("verify S") == example_intact
+    move("elsewhere", "store/.ledger")
+    expect output("verify store") == example_intact
   })
 }
 
@@ -1131,36 +1131,31 @@ fn write_files(store: Str, files: Map<Text, Text>) {
 
 test "a store from before the ledger is read and amended, and what's new in it is protected"
     with scenarios {
-  with_tool(() => {
-    write_files("old", example.old_first())
-    write_files("old", example.old_relief("17.5%"))
-    question = "show old 2024-05-01 --known 2024-10-01"
-    answer = "# published 2024-09-01\n{example.period("2024-04-06", "2024-06-30", "17.5%")}"
+  with_old_store(() => {
+    write_files("store", old_version.relief_publication("17.5%"))
+    question = "show store 2024-05-01 --known 2024-10-01"
+    answer =
+      "# published 2024-09-01\n{old_version.period_file("2024-04-06", "2024-06-30", "17.5%")}"
     expect output(question) == answer
-    expect output("amend old relief").starts_with("published 2026-06-01\n")
-    expect output("verify old").count("is intact") == 3
-    move("old/2026-06-01", "elsewhere")
-    expect run_command("show old 2024-05-01") == lost("2026-06-01")
+    expect output("amend store relief").starts_with("published 2026-06-01\n")
+    expect output("verify store").count("is intact") == 3
+    move("store/2026-06-01", "elsewhere")
+    expect run_command("show store 2024-05-01") == lost("2026-06-01")
     expect output(question) == answer
   })
 }
 
 test "whatever fails, a store from before the ledger is amended whole or not at all"
     with scenarios {
-  with_tool(() => {
-    write_files("old", example.old_first())
-    check_all_or_nothing("amend old relief", reads: ["verify old"])
+  with_old_store(() => {
+    check_all_or_nothing("amend store relief", reads: ["verify store"])
   })
 }
 
 test "whatever fails during recovery, the discarded publication doesn't count as lost"
     with scenarios {
   with_store(() => {
-    // This is what a writer leaves if it's killed just before it commits.
-    _ = output("init other before after --date 2024-03-01")
-    _ = output("amend other relief")
-    move("other/2026-06-01", "store/.unfinished-publication")
-    move("other/.ledger", "store/.next-ledger")
+    publish_until(:next_ledger, "amend store relief", "2026-06-01")
     check_all_or_nothing("recover store", reads: ["verify store"])
     _ = output("recover store")
     expect names_in("store") == [".ledger", "2024-03-01"]
@@ -1168,48 +1163,48 @@ test "whatever fails during recovery, the discarded publication doesn't count as
   })
 }
 
-// The basic rate rose to 21% on 2024-09-01 and to 22% on 2025-03-01. The store `backup` has the
+// The basic rate rose to 21% on 2024-09-01 and to 22% on 2025-03-01. The store has the
 // first rise's ledger as .next-ledger, beside the second's as .ledger.
 fn with_stale_ledger(scene: fn()) {
   with_tool(() => {
     for percent in 20..=23 { write_file("r{percent}", "rate basic {percent}%\n") }
-    _ = output("init backup r20 --date 2024-03-01")
-    _ = output("amend backup r21 --date 2024-09-01")
-    stale = read_file("backup/.ledger") else panic("it was published")
-    _ = output("amend backup r22 --date 2025-03-01")
-    write_file("backup/.next-ledger", stale)
+    _ = output("init store r20 --date 2024-03-01")
+    _ = output("amend store r21 --date 2024-09-01")
+    stale = contents_of("store/.ledger")
+    _ = output("amend store r22 --date 2025-03-01")
+    write_file("store/.next-ledger", stale)
     scene()
   })
 }
 
 test "an old .next-ledger beside a newer .ledger isn't damage" with scenarios {
   with_stale_ledger(() => {
-    expect output("show backup 2025-05-01")
+    expect output("show store 2025-05-01")
       == "# published 2025-03-01\nfrom 0000-01-01\nuntil 9999-12-31\nrate basic 22%\n"
-    expect output("verify backup").count("is intact") == 3
-    _ = output("amend backup r23")
-    expect output("verify backup").count("is intact") == 4
+    expect output("verify store").count("is intact") == 3
+    _ = output("amend store r23")
+    expect output("verify store").count("is intact") == 4
   })
 }
 
 test "an old .next-ledger hides no lost publication, before or after recovery" with scenarios {
   with_stale_ledger(() => {
-    newer = read_file("backup/.ledger")
-    move("backup/2025-03-01", "elsewhere")
-    if each(false, true) { expect output("recover backup") == "nothing to discard\n" }
-    for command in ["show backup 2025-05-01", "verify backup", "amend backup r23"] {
+    newer = read_file("store/.ledger")
+    move("store/2025-03-01", "elsewhere")
+    if each(false, true) { expect output("recover store") == "nothing to discard\n" }
+    for command in ["show store 2025-05-01", "verify store", "amend store r23"] {
       expect run_command(command) == lost("2025-03-01")
     }
 
-    expect read_file("backup/.ledger") == newer
+    expect read_file("store/.ledger") == newer
   })
 }
 
 test "a damaged .ledger isn't taken to be older than .next-ledger" with scenarios {
   with_stale_ledger(() => {
-    write_file("backup/.ledger", "")
-    move("backup/2025-03-01", "elsewhere")
-    expect run_command(each("periods backup", "recover backup"))
+    write_file("store/.ledger", "")
+    move("store/2025-03-01", "elsewhere")
+    expect run_command(each("periods store", "recover store"))
       == failure(3, "the store's ledger is damaged")
   })
 }
@@ -1220,57 +1215,57 @@ fn copy_over(from: Str, to: Str) { write_files(to, files_in(from)) }
 // How far a writer gets before it's killed.
 type Progress = period_files | manifest | next_ledger | commit | end
 
-// Runs a writer on S, and then takes back the steps that it wouldn't have reached.
+// Runs a writer, and then takes back the steps that it wouldn't have reached.
 fn publish_until(progress: Progress, command: Str, date: Str) {
-  _ = run_command("recover S")
-  earlier = read_file("S/.ledger")
+  _ = run_command("recover store")
+  earlier = read_file("store/.ledger")
   _ = output("{command} --date {date}")
   if progress == :end { return }
 
-  move("S/.ledger", "S/.next-ledger")
-  if earlier is some(contents) { write_file("S/.ledger", contents) }
+  move("store/.ledger", "store/.next-ledger")
+  if earlier is some(contents) { write_file("store/.ledger", contents) }
   if progress == :commit { return }
 
-  move("S/{date}", "S/.unfinished-publication")
+  move("store/{date}", "store/.unfinished-publication")
   if progress == :next_ledger { return }
 
-  remove_file("S/.next-ledger")
+  remove_file("store/.next-ledger")
   if progress == :manifest { return }
 
-  for name in ["json", "sha256"] { remove_file("S/.unfinished-publication/manifest.{name}") }
+  for name in ["json", "sha256"] { remove_file("store/.unfinished-publication/manifest.{name}") }
 }
 
 test "a later .next-ledger that doesn't follow from .ledger stops the store, and both are kept"
     with scenarios {
   with_tool(() => {
     publish_example("trial", "17.5%")
-    _ = output("init S a.rules b.rules --date 2024-03-01")
-    first = read_file("S/.ledger") else panic("it was published")
-    publish_until(:end, "amend S relief", "2024-09-01")
+    _ = output("init store a.rules b.rules --date 2024-03-01")
+    first = contents_of("store/.ledger")
+    publish_until(:end, "amend store relief", "2024-09-01")
     progress = each(Progress.next_ledger, Progress.commit)
-    publish_until(progress, "amend S flood", "2025-03-01")
+    publish_until(progress, "amend store flood", "2025-03-01")
 
     // One is out of date, and the other is another store's.
     if progress == :commit {
-      move("trial/.ledger", "S/.ledger")
+      move("trial/.ledger", "store/.ledger")
     } else {
-      write_file("S/.ledger", first)
+      write_file("store/.ledger", first)
     }
 
-    ledgers = (read_file("S/.ledger"), read_file("S/.next-ledger"))
-    expect run_command(each("periods S", "amend S relief", "recover S"))
+    ledgers = (read_file("store/.ledger"), read_file("store/.next-ledger"))
+    expect run_command(each("periods store", "amend store relief", "recover store"))
       == failure(3, "the store's .ledger and .next-ledger don't belong together")
-    expect (read_file("S/.ledger"), read_file("S/.next-ledger")) == ledgers
+    expect (read_file("store/.ledger"), read_file("store/.next-ledger")) == ledgers
   })
 }
 
 test "a damaged .next-ledger is discarded with its unfinished publication" with scenarios {
   with_example(() => {
-    publish_until(:next_ledger, "amend S relief", "2025-06-01")
-    write_file("S/.next-ledger", "")
-    expect output("verify S") == example_intact
-    expect output("recover S") == "discarded an unfinished publication\n"
-    expect output("verify S") == example_intact
+    publish_until(:next_ledger, "amend store relief", "2025-06-01")
+    write_file("store/.next-ledger", "")
+    expect output("verify store") == example_intact
+    expect output("recover store") == "discarded an unfinished publication\n"
+    expect output("verify store") == example_intact
   })
 }
 
@@ -1281,8 +1276,8 @@ test "whichever crashes a backup has leftovers of, it answers as the store does 
     for at, date in example_dates {
       progress = each(Progress.all)
       write_file("rate", "rate basic {at}%\n")
-      publish_until(progress, "{if latest is none { "init" } else { "amend" }} S rate", date)
-      copy_over("S", "backup")
+      publish_until(progress, "{if latest is none { "init" } else { "amend" }} store rate", date)
+      copy_over("store", "backup")
       match progress {
         :period_files => {}
         // This overwrites what showed that the last .next-ledger was never committed.
@@ -1299,7 +1294,7 @@ test "whichever crashes a backup has leftovers of, it answers as the store does 
       for command in ["verify", "periods"] {
         outcome = run_command("{command} backup")
         if missed.is_empty() {
-          original = run_command("{command} S")
+          original = run_command("{command} store")
           expect (outcome.exit_code, outcome.stdout) == (original.exit_code, original.stdout)
         } else {
           expect is_refused_for(outcome, missed)
@@ -1316,10 +1311,10 @@ test "whichever crashes a backup has leftovers of, it answers as the store does 
   })
 }
 
-// Exchanges a folder of S with the one of the same date in the store `trial`.
+// Exchanges a folder of the store with the one of the same date in the store `trial`.
 fn swap_with_trial(date: Str) {
-  move("S/{date}", "between")
-  move("trial/{date}", "S/{date}")
+  move("store/{date}", "between")
+  move("trial/{date}", "store/{date}")
   move("between", "trial/{date}")
 }
 
@@ -1329,9 +1324,9 @@ fn stranger(date: Str) -> CommandResult {
 
 test "a latest publication whose files are a trial copy's gives no answer" with scenarios {
   with_tool(() => {
-    publish_example("S", "17.5%")
-    write_files("S", example.old_relief("15%"))
-    expect run_command(each("show S 2024-05-01", "verify S")) == stranger("2024-09-01")
+    publish_example("store", "17.5%")
+    write_files("store", old_version.relief_publication("15%"))
+    expect run_command(each("show store 2024-05-01", "verify store")) == stranger("2024-09-01")
   })
 }
 
@@ -1341,10 +1336,10 @@ test "two folders from a trial copy aren't ours, though they fit each other" wit
     publish_budget("trial")
     swap_with_trial("2024-09-01")
     swap_with_trial("2025-03-01")
-    expect run_command("show S 2024-05-01 --known 2024-10-01") == stranger("2024-09-01")
-    expect run_command("verify S") == stranger("2024-09-01")
-    expect run_command("show S 2024-05-01") == stranger("2025-03-01")
-    expect run_command("amend S budget") == stranger("2025-03-01")
+    expect run_command("show store 2024-05-01 --known 2024-10-01") == stranger("2024-09-01")
+    expect run_command("verify store") == stranger("2024-09-01")
+    expect run_command("show store 2024-05-01") == stranger("2025-03-01")
+    expect run_command("amend store budget") == stranger("2025-03-01")
   })
 }
 
@@ -1353,7 +1348,7 @@ test "whichever folders are swapped, just the commands that would use one are re
   with_example(() => {
     // Up to some date, the trial's publications are exact copies of ours.
     copies = each(0..=3)
-    write_file("c.rules", example.period("0000-01-01", "2024-04-05", "19%"))
+    write_file("c.rules", old_version.period_file("0000-01-01", "2024-04-05", "19%"))
     _ = output("init trial {if copies > 0 { "a" } else { "c" }}.rules b.rules --date 2024-03-01")
     _ = output("amend trial {if copies > 1 { "flood" } else { "relief" }} --date 2024-09-01")
     write_file("other", "from 2025-04-06\nrate higher 43%\n")
@@ -1363,8 +1358,8 @@ test "whichever folders are swapped, just the commands that would use one are re
     swapped = example_dates.filter(_ => each(false, true))
     strangers = example_dates[copies..].filter(date => swapped.has(date))
     for date in swapped { swap_with_trial(date) }
-    _ = output("recover S")
-    names = names_in("S")
+    _ = output("recover store")
+    names = names_in("store")
 
     for at, outcome in ask_on_every_date() {
       source = example_dates.last_where(date => date <= known_dates[at])
@@ -1375,14 +1370,17 @@ test "whichever folders are swapped, just the commands that would use one are re
       }
     }
 
-    if not strangers.is_empty() { expect is_refused_for(run_command("verify S"), strangers) }
+    if not strangers.is_empty() {
+      expect is_refused_for(run_command("verify store"), strangers)
+    }
+
     if strangers.has("2025-03-01") {
       for command in commands_on_latest { expect is_refused_for(run_command(command), strangers) }
     }
 
-    expect names_in("S") == names
+    expect names_in("store") == names
     for date in strangers { swap_with_trial(date) }
-    expect ask_on_every_date() == answers and output("verify S") == example_intact
+    expect ask_on_every_date() == answers and output("verify store") == example_intact
   })
 }
 
@@ -1399,17 +1397,17 @@ test "a stranger's account of its own history stops no earlier answer" with scen
     }
 
     swap_with_trial("2024-09-01")
-    expect run_command("periods S --known 2024-10-01") == stranger("2024-09-01")
+    expect run_command("periods store --known 2024-10-01") == stranger("2024-09-01")
   })
 }
 
 test "a trial copy's next publication isn't ours, whichever version made it" with scenarios {
   with_tool(() => {
     publish_example("trial", "15%")
-    _ = output("init S a.rules b.rules --date 2024-03-01")
-    if each(false, true) { write_files("trial", example.old_relief("15%")) }
-    move("trial/2024-09-01", "S/2024-09-01")
-    for command in commands_on_latest + ["periods S"] {
+    _ = output("init store a.rules b.rules --date 2024-03-01")
+    if each(false, true) { write_files("trial", old_version.relief_publication("15%")) }
+    move("trial/2024-09-01", "store/2024-09-01")
+    for command in commands_on_latest + ["periods store"] {
       expect run_command(command) == unlisted("2024-09-01")
     }
   })
@@ -1467,20 +1465,20 @@ test "whenever a store is replaced under its lock, a later publication is in the
   })
 }
 
-const writers: List<Text> = ["init old a.rules b.rules", "amend old relief", "recover old"]
+const writers: List<Text> = ["init store a.rules b.rules", "amend store relief", "recover store"]
 
 const readers: List<Text> = [
-  "show old 2024-05-01",
-  "show old 2024-05-01 --sources",
-  "verify old",
-  "amend old relief --dry-run",
+  "show store 2024-05-01",
+  "show store 2024-05-01 --sources",
+  "verify store",
+  "amend store relief --dry-run",
 ]
 
-// No writer of this version has been in the store `old`, so it has had nothing prepared for them.
+// The version before the ledger made the first publication, and no later one has written there.
 fn with_old_store(scene: fn()) {
   with_tool(() => {
     write_example_periods()
-    write_files("old", example.old_first())
+    write_files("store", old_version.first_publication())
     scene()
   })
 }
@@ -1503,7 +1501,7 @@ test "whichever questions keep arriving, each writer gets its turn" with scenari
 test "wherever a question stalls, a later one follows the waiting writer, unless that's killed"
     with scenarios {
   with_old_store(() => {
-    question = "show old 2024-05-01"
+    question = "show store 2024-05-01"
     stalled = start_command(question)
     delay = each(0..=40)
     _ = tasks.sleep(1ms * delay)
@@ -1511,7 +1509,7 @@ test "wherever a question stalls, a later one follows the waiting writer, unless
     stalled.signal(:stop)
     expect output(question).contains("basic 20%")
 
-    writer = start_command("amend old relief")
+    writer = start_command("amend store relief")
     _ = tasks.sleep(200ms)
     later = start_command(question)
     _ = tasks.sleep(200ms)
@@ -1519,7 +1517,7 @@ test "wherever a question stalls, a later one follows the waiting writer, unless
       writer.signal(:kill)
       expect later.wait_for_exit(100ms) == 0 and later.stdout().contains("basic 20%")
       stalled.signal(:cont)
-      expect output("amend old relief").starts_with("published")
+      expect output("amend store relief").starts_with("published")
     } else {
       stalled.signal(:cont)
       expect writer.wait_for_exit(1s) == 0
@@ -1533,8 +1531,8 @@ test "wherever a question stalls, a later one follows the waiting writer, unless
 test "a script's shared flock keeps writers out, and its questions are answered meanwhile"
     with scenarios {
   with_old_store(() => {
-    var lock: io.Lock? = main_host().run_function(() => io.lock("old/", shared: true))
-    waiting = ["amend old relief", "recover old"].map(writer => start_command(writer))
+    var lock: io.Lock? = main_host().run_function(() => io.lock("store/", shared: true))
+    waiting = ["amend store relief", "recover store"].map(writer => start_command(writer))
     for reader in readers {
       _ = tasks.sleep(4s)
       expect start_command(reader).wait_for_exit(200ms) == 0
@@ -1544,7 +1542,7 @@ test "a script's shared flock keeps writers out, and its questions are answered 
     main_host().run_function(() => _ = lock.take())
     for writer in waiting {
       expect writer.wait_for_exit(1s) == 0
-      expect writer.stderr().count("waiting for the lock on old") == 1
+      expect writer.stderr().count("waiting for the lock on store") == 1
     }
   })
 }
@@ -1552,7 +1550,7 @@ test "a script's shared flock keeps writers out, and its questions are answered 
 test "however long it has waited, a writer uses the first gap between a script's flocks"
     with scenarios {
   with_old_store(() => {
-    var lock: io.Lock? = main_host().run_function(() => io.lock("old/", shared: true))
+    var lock: io.Lock? = main_host().run_function(() => io.lock("store/", shared: true))
     writer = start_command(each(writers))
 
     // A file operation takes a millisecond here, so 10 ms is time for about two tries. Only after a
@@ -1566,12 +1564,12 @@ test "however long it has waited, a writer uses the first gap between a script's
       (30s, 1, 100ms),
     )
     _ = tasks.sleep(waited + each(0ms, 20ms, 40ms))
-    for _ in 0..questions { expect output("show old 2024-05-01").contains("basic 20%") }
+    for _ in 0..questions { expect output("show store 2024-05-01").contains("basic 20%") }
     _ = tasks.sleep(each(0ms, 500ms))
 
     main_host().run_function(() => _ = lock.take())
     _ = tasks.sleep(gap)
-    lock = main_host().run_function(() => io.lock("old/", shared: true))
+    lock = main_host().run_function(() => io.lock("store/", shared: true))
     expect writer.wait_for_exit(1s) == 0
   })
 }
@@ -1584,7 +1582,7 @@ test "a reader that goes away ends the tool quietly" with scenarios {
   })
 }
 
-// In the store U, a relief is granted and then partly repealed, and the allowance rises twice.
+// A relief is granted and then partly repealed, and the allowance rises twice.
 fn with_repeal(scene: fn()) {
   with_tool(() => {
     write_file("before.rules", "until 1999-04-05\nnone\n")
@@ -1592,7 +1590,7 @@ fn with_repeal(scene: fn()) {
       "since.rules",
       "from 1999-04-06\nrate basic 20%\nrate higher 40%\nthreshold allowance 12000\nthreshold higher_band 50000\n",
     )
-    expect output("init U before.rules since.rules --varying-names --date 2024-03-01") == """
+    expect output("init store before.rules since.rules --varying-names --date 2024-03-01") == """
       published 2024-03-01
         0000-01-01_1999-04-05.rules
         1999-04-06_9999-12-31.rules
@@ -1607,7 +1605,7 @@ fn with_repeal(scene: fn()) {
       "budget",
       "from 2025-04-06\nthreshold allowance 12570.50\nintroduce rate additional 45% after rate higher\n",
     )
-    expect output("amend U relief budget --date 2024-09-01") == """
+    expect output("amend store relief budget --date 2024-09-01") == """
       published 2024-09-01
         0000-01-01_1999-04-05.rules
         1999-04-06_2023-12-31.rules
@@ -1622,7 +1620,7 @@ fn with_repeal(scene: fn()) {
       "from 2024-04-01\nuntil 2024-06-30\nrate basic 20%\nintroduce rate higher 40% after rate basic\n",
     )
     write_file("rise", "from 2026-04-06\nrate basic 20%\nthreshold allowance 13000\n")
-    expect output("amend U repeal rise --date 2025-03-01") == """
+    expect output("amend store repeal rise --date 2025-03-01") == """
       published 2025-03-01
         0000-01-01_1999-04-05.rules
         1999-04-06_2023-12-31.rules
@@ -1640,7 +1638,7 @@ fn with_repeal(scene: fn()) {
 test "a figure's source is the publication that changed it, and not one that repeats it"
     with scenarios {
   with_repeal(() => {
-    expect output("show U 2024-03-31 --sources") == """
+    expect output("show store 2024-03-31 --sources") == """
       # published 2025-03-01
       from 2024-01-01
       until 2024-03-31
@@ -1655,7 +1653,7 @@ test "a figure's source is the publication that changed it, and not one that rep
 test "changing an amount back is a change, and so is bringing back an abolished value"
     with scenarios {
   with_repeal(() => {
-    expect output("show U 2024-06-30 --sources") == """
+    expect output("show store 2024-06-30 --sources") == """
       # published 2025-03-01
       from 2024-04-01
       until 2025-04-05
@@ -1670,7 +1668,7 @@ test "changing an amount back is a change, and so is bringing back an abolished 
 
 test "another day of the same period may have other sources" with scenarios {
   with_repeal(() => {
-    expect output("show U 2024-07-01 --sources") == """
+    expect output("show store 2024-07-01 --sources") == """
       # published 2025-03-01
       from 2024-04-01
       until 2025-04-05
@@ -1686,7 +1684,7 @@ test "another day of the same period may have other sources" with scenarios {
 test "restating an amount or cutting its period isn't a change, and introducing a value is"
     with scenarios {
   with_repeal(() => {
-    expect output("show U 2026-04-06 --sources") == """
+    expect output("show store 2026-04-06 --sources") == """
       # published 2025-03-01
       from 2026-04-06
       until 9999-12-31
@@ -1702,7 +1700,7 @@ test "restating an amount or cutting its period isn't a change, and introducing 
 
 test "a period with no values gets no comment" with scenarios {
   with_repeal(() => {
-    expect output("show U 1999-04-05 --sources") == """
+    expect output("show store 1999-04-05 --sources") == """
       # published 2025-03-01
       from 0000-01-01
       until 1999-04-05
@@ -1714,7 +1712,7 @@ test "a period with no values gets no comment" with scenarios {
 
 test "a later publication changes no source that was known earlier" with scenarios {
   with_repeal(() => {
-    expect output("show U 2024-06-30 --sources --known 2025-02-28") == """
+    expect output("show store 2024-06-30 --sources --known 2025-02-28") == """
       # published 2024-09-01
       from 2024-01-01
       until 2024-06-30
@@ -1750,9 +1748,9 @@ test "a question that's refused is refused in the same words with --sources" wit
   with_repeal(() => {
     question = each(
       "show nowhere 2024-05-01",
-      "show U 2024-05-01 --known 2024-02-29",
-      "show U 2024-05-01 --known 2025-03-02",
-      "show U 2024-05-01 --known 2026-06-02",
+      "show store 2024-05-01 --known 2024-02-29",
+      "show store 2024-05-01 --known 2025-03-02",
+      "show store 2024-05-01 --known 2026-06-02",
     )
     refused = run_command(question)
     expect refused.exit_code == 1 and run_command("{question} --sources") == refused
@@ -1772,12 +1770,12 @@ test "only show takes --sources" with scenarios {
   })
 }
 
-// The store S has four publications, and a trial store has others under the same dates. In 2001
+// The store has four publications, and a trial store has others under the same dates. In 2001
 // the rate was last changed by the first, in 2002 by the second, and so on. 2000 has no rate.
 fn with_four_changes(scene: fn()) {
   with_tool(() => {
     write_file("nothing", "until 2000-12-31\nnone\n")
-    for (store, tens) in [("S", 1), ("trial", 2)] {
+    for (store, tens) in [("store", 1), ("trial", 2)] {
       for at, date in four_dates {
         write_file("rate", "from {2001 + at}-01-01\nrate basic {tens}{at}%\n")
         command = if at == 0 { "init {store} nothing --varying-names" } else { "amend {store}" }
@@ -1794,7 +1792,7 @@ const four_dates: List<Text> = ["2024-01-01", "2024-02-01", "2024-03-01", "2024-
 test "whichever publications are lost, swapped or edited, sources stop only if they need one"
     with scenarios {
   with_four_changes(() => {
-    questions = List.filled_by(5, year => "show S {2000 + year}-06-01")
+    questions = List.filled_by(5, year => "show store {2000 + year}-06-01")
     answers = questions.map(question => run_command("{question} --sources"))
     expect answers.all(answer => answer.exit_code == 0)
 
@@ -1802,9 +1800,9 @@ test "whichever publications are lost, swapped or edited, sources stop only if t
     harmed = four_dates.filter(_ => each(false, true))
     for date in harmed {
       match harm {
-        "lost" => move("S/{date}", "./{date}")
+        "lost" => move("store/{date}", "./{date}")
         "swapped" => swap_with_trial(date)
-        else => write_file("S/{date}/0000-01-01_2000-12-31.rules", "rate basic 0%\n")
+        else => write_file("store/{date}/0000-01-01_2000-12-31.rules", "rate basic 0%\n")
       }
     }
 
@@ -1825,17 +1823,17 @@ test "whichever publications are lost, swapped or edited, sources stop only if t
 
 test "a stray folder is never cited, and stops only the sources that would pass it" with scenarios {
   with_four_changes(() => {
-    answer = output("show S 2003-06-01 --sources")
+    answer = output("show store 2003-06-01 --sources")
     _ = output("init other before after --date 2024-01-15")
-    move("other/2024-01-15", "S/2024-01-15")
-    expect output("show S 2003-06-01 --sources") == answer
-    expect is_refused_for(run_command("show S 2002-06-01 --sources"), ["2024-01-15"])
+    move("other/2024-01-15", "store/2024-01-15")
+    expect output("show store 2003-06-01 --sources") == answer
+    expect is_refused_for(run_command("show store 2002-06-01 --sources"), ["2024-01-15"])
   })
 }
 
 test "sources come from before the ledger too, and a loss there is noticed" with scenarios {
   with_old_store(() => {
-    write_files("old", example.old_relief("17.5%"))
+    write_files("store", old_version.relief_publication("17.5%"))
     lines = """
       rate basic 17.5% # published 2024-09-01, was 20%
       rate higher 40% # published 2024-03-01
@@ -1843,13 +1841,13 @@ test "sources come from before the ledger too, and a loss there is noticed" with
       threshold higher_band 52000 # published 2024-03-01
 
       """
-    question = "show old 2024-05-01 --sources"
+    question = "show store 2024-05-01 --sources"
     expect output(question) == "# published 2024-09-01\nfrom 2024-04-06\nuntil 2024-06-30\n{lines}"
     write_file("budget", "from 2025-04-06\nrate higher 42%\n")
-    _ = output("amend old budget")
+    _ = output("amend store budget")
     expect output(question) == "# published 2026-06-01\nfrom 2024-04-06\nuntil 2024-06-30\n{lines}"
-    move("old/2024-03-01", "elsewhere")
-    expect output("show old 2024-05-01").starts_with("# published 2026-06-01")
+    move("store/2024-03-01", "elsewhere")
+    expect output("show store 2024-05-01").starts_with("# published 2026-06-01")
     expect run_command(question) == lost("2024-03-01")
   })
 }
@@ -1857,12 +1855,12 @@ test "sources come from before the ledger too, and a loss there is noticed" with
 test "sources aren't taken from a newer store's folder in place of one from before the ledger"
     with scenarios {
   with_old_store(() => {
-    write_files("old", example.old_relief("17.5%"))
+    write_files("store", old_version.relief_publication("17.5%"))
     publish_example("trial", "15%")
-    move("old/2024-03-01", "elsewhere")
-    move("trial/2024-03-01", "old/2024-03-01")
-    expect output("show old 2024-05-01").starts_with("# published 2024-09-01")
-    expect run_command("show old 2024-05-01 --sources") == unlisted("2024-03-01")
+    move("store/2024-03-01", "elsewhere")
+    move("trial/2024-03-01", "store/2024-03-01")
+    expect output("show store 2024-05-01").starts_with("# published 2024-09-01")
+    expect run_command("show store 2024-05-01 --sources") == unlisted("2024-03-01")
   })
 }
 
