@@ -10,12 +10,14 @@ import ./model { Change, Model, Outcome, Reform, Row, june, slot_dates }
 import ./old_version
 import ./turns { Spin }
 
-const before =
-  "until 2024-04-05\nrate basic 20%\nthreshold allowance 12000\nthreshold higher 50000\n"
-
-const after = "from 2024-04-06\nrate basic 20%\nthreshold allowance 12500\nthreshold higher 50000\n"
-const relief = "from 2024-01-01\nuntil 2024-06-30\nrate basic 15%\n"
-const rise = "from 2024-03-01\nthreshold higher 60000\n"
+// The rule files that every test starts with. The first three have the rules of README.md's
+// example.
+const before = "until 2024-04-05\nrate basic 20%\nrate higher 40%\nthreshold allowance 12000\nthreshold higher_band 50000\n"
+const after = "from 2024-04-06\nrate basic 20%\nrate higher 40%\nthreshold allowance 12500\nthreshold higher_band 52000\n"
+const relief = "from 2024-01-01\nuntil 2024-06-30\nrate basic 17.5%\n"
+const more_relief = "from 2024-01-01\nuntil 2024-06-30\nrate basic 15%\n"
+const budget = "from 2025-04-06\nrate higher 42%\n"
+const rise = "from 2024-03-01\nthreshold higher_band 60000\n"
 
 // Trying a lock takes no simulated time, so a spinning writer would make millions of tries.
 type SlowSpin {}
@@ -31,13 +33,24 @@ fn with_tool(scene: fn()) {
   scenarios.run(
     main,
     autostart: false,
-    files: [("before", before), ("after", after), ("relief", relief), ("rise", rise)],
+    files: [
+      ("before", before),
+      ("after", after),
+      ("relief", relief),
+      ("more_relief", more_relief),
+      ("budget", budget),
+      ("rise", rise),
+    ],
     () => {
-      noon = time.parse("2026-06-01T12:00:00Z") else panic("that's a time")
-      move_clock(noon - Clock.now())
+      set_today("2026-06-01")
       scene()
     },
   )
+}
+
+fn set_today(date: Str) {
+  noon = time.parse("{date}T12:00:00Z") else panic("{date} isn't a date")
+  move_clock(noon - Clock.now())
 }
 
 // The same, with a first publication in the folder `store`.
@@ -138,12 +151,21 @@ test "a publication that's dated after today isn't passed over without --known" 
 test "wherever the clock stands, the latest publication answers, or is named with today's date"
     with scenarios {
   with_three_publications(() => {
-    days_back = each(-1, 0, 1, 517, 822, 823)
-    move_clock(-24h * days_back)
-    if days_back <= 0 {
-      expect output("periods store").starts_with("# published 2026-06-01\n")
+    today = each(
+      "2026-06-02",
+      "2026-06-01",
+      "2025-03-02",
+      "2025-03-01",
+      "2025-02-28",
+      "2024-08-31",
+      "2024-03-01",
+      "2024-02-29",
+    )
+    set_today(today)
+    if today >= "2025-03-01" {
+      expect output("periods store").starts_with("# published 2025-03-01\n")
     } else {
-      expect run_command("periods store") == wrong_clock("2026-06-01", "{time.date(Clock.now())}")
+      expect run_command("periods store") == wrong_clock("2025-03-01", today)
     }
   })
 }
@@ -236,9 +258,10 @@ test "a retroactive amendment splits periods, and what was known earlier stays" 
       # published 2024-09-01
       from 2024-04-06
       until 2024-06-30
-      rate basic 15%
+      rate basic 17.5%
+      rate higher 40%
       threshold allowance 12500
-      threshold higher 50000
+      threshold higher_band 52000
 
       """
     expect output("show store 2024-06-30 --known 2024-08-31").contains("rate basic 20%")
@@ -248,11 +271,11 @@ test "a retroactive amendment splits periods, and what was known earlier stays" 
 
 test "thresholds are checked in every period, after the last of several amendments" with scenarios {
   with_store(() => {
-    write_file("lower", "threshold higher 12200\n")
+    write_file("lower", "threshold higher_band 12200\n")
     write_file("lowest", "threshold allowance 100\n")
     expect run_command("amend store lower") == failure(
       1,
-      "from 2024-04-06 to 9999-12-31, threshold higher 12200 isn't above threshold allowance 12500",
+      "from 2024-04-06 to 9999-12-31, threshold higher_band 12200 isn't above threshold allowance 12500",
     )
     expect output("amend store lower lowest")
       == "published 2026-06-01\n  0000-01-01_9999-12-31.rules\n"
@@ -264,7 +287,7 @@ test "of two amendments to the same value, the later one wins" with scenarios {
   with_store(() => {
     write_file("again", "from 2024-06-30\nrate basic 1%\n")
     _ = output("amend store relief again")
-    expect output("show store 2024-06-29").contains("basic 15%")
+    expect output("show store 2024-06-29").contains("basic 17.5%")
     expect output("show store 2024-06-30").contains("basic 1%")
   })
 }
@@ -349,10 +372,10 @@ test "on the store's first day, a backdated publication is what was known from i
     with scenarios {
   with_store(() => {
     _ = output("amend store relief --date 2024-09-01")
-    expect output("show store 2024-05-01 --known 2024-09-01").contains("basic 15%")
+    expect output("show store 2024-05-01 --known 2024-09-01").contains("basic 17.5%")
     expect output("show store 2024-05-01 --known 2024-08-31").contains("basic 20%")
     move_clock(24h)
-    expect output("show store 2024-05-01 --known 2025-01-01").contains("basic 15%")
+    expect output("show store 2024-05-01 --known 2025-01-01").contains("basic 17.5%")
   })
 }
 
@@ -368,14 +391,14 @@ test "a dry run prints what would be published, and publishes nothing" with scen
 
 test "init only takes names that differ if it's told that they may" with scenarios {
   with_tool(() => {
-    write_file("more", "{after}rate higher 40%\n")
+    write_file("more", "{after}rate additional 45%\n")
     expect run_command("init store before more") == failure(
       1,
       "the periods 0000-01-01 to 2024-04-05 and 2024-04-06 to 9999-12-31 don't list the same names in the same order (if the names are meant to differ, give --varying-names)",
     )
     _ = output("init --varying-names store before more")
-    expect not output("show store 2024-04-05").contains("rate higher")
-    expect output("show store 2024-04-06").ends_with("rate higher 40%\n")
+    expect not output("show store 2024-04-05").contains("rate additional")
+    expect output("show store 2024-04-06").ends_with("rate additional 45%\n")
   })
 }
 
@@ -385,16 +408,16 @@ test "init checks the order of values and thresholds, whether or not names may v
     option = each("", "--varying-names")
     write_file(
       "swapped",
-      "from 2024-04-06\nthreshold allowance 1\nrate basic 20%\nthreshold higher 2\n",
+      "from 2024-04-06\nthreshold allowance 1\nrate basic 20%\nthreshold higher_band 2\n",
     )
-    write_file("falling", after.replace("50000", "1"))
+    write_file("falling", after.replace("52000", "1"))
     expect run_command("init store before swapped {option}") == failure(
       1,
       "rate basic is listed before threshold allowance from 0000-01-01 to 2024-04-05, but after it from 2024-04-06 to 9999-12-31",
     )
     expect run_command("init store before falling {option}") == failure(
       1,
-      "from 2024-04-06 to 9999-12-31, threshold higher 1 isn't above threshold allowance 12500",
+      "from 2024-04-06 to 9999-12-31, threshold higher_band 1 isn't above threshold allowance 12500",
     )
   })
 }
@@ -414,7 +437,10 @@ test "nothing need be in force, and a plain line doesn't change that" with scena
 
 test "a value is abolished on just the amendment's days, and days without it stay" with scenarios {
   with_store(() => {
-    write_file("pause", "from 2024-01-01\nuntil 2024-06-30\nabolish threshold allowance\n")
+    write_file(
+      "pause",
+      "from 2024-01-01\nuntil 2024-06-30\nabolish threshold allowance\nthreshold higher_band 50000\n",
+    )
     expect output("amend store pause --date 2024-09-01") == """
       published 2024-09-01
         0000-01-01_2023-12-31.rules
@@ -423,9 +449,12 @@ test "a value is abolished on just the amendment's days, and days without it sta
 
       """
     expect output("show store 2024-05-01")
-      .ends_with("06-30\nrate basic 20%\nthreshold higher 50000\n")
+      .ends_with("06-30\nrate basic 20%\nrate higher 40%\nthreshold higher_band 50000\n")
     expect output("amend store pause").starts_with("nothing to publish")
-    write_file("end", "abolish threshold allowance\nabolish threshold higher\nabolish rate basic\n")
+    write_file(
+      "end",
+      "abolish threshold allowance\nabolish threshold higher_band\nabolish rate basic\nabolish rate higher\n",
+    )
     _ = output("amend store end")
     expect output("periods store")
       == "# published 2026-06-01\nfrom 0000-01-01\nuntil 9999-12-31\nnone\n"
@@ -475,13 +504,13 @@ test "an introduction needs its neighbor only on the days when it adds the value
     _ = output("amend store sooner")
     expect output("show store 2024-12-31")
       .contains("until 2024-12-31\nrate flat 9%\nrate basic 20%")
-    expect output("show store 2025-01-01").contains("9999-12-31\nrate flat 9%\nthreshold")
+    expect output("show store 2025-01-01").contains("9999-12-31\nrate flat 9%\nrate higher")
   })
 }
 
 test "an introduction neither moves a value that's in force nor changes its amount" with scenarios {
   with_store(() => {
-    write_file("same", "introduce rate basic 20.0% after threshold higher\n")
+    write_file("same", "introduce rate basic 20.0% after threshold higher_band\n")
     write_file("other", "introduce threshold allowance 12000\n")
     expect output("amend store same").starts_with("nothing to publish")
     expect run_command("amend store other") == failure(
@@ -495,11 +524,11 @@ test "a value can't come back in another place, but only the combined result cou
     with scenarios {
   with_store(() => {
     write_file("drop", "from 2025-01-01\nabolish rate basic\n")
-    write_file("back", "from 2026-01-01\nintroduce rate basic 20% after threshold allowance\n")
+    write_file("back", "from 2026-01-01\nintroduce rate basic 20% after rate higher\n")
     write_file("never", "until 2025-12-31\nabolish rate basic\n")
     expect run_command("amend store drop back {each("", "--dry-run")}") == failure(
       1,
-      "rate basic is listed before threshold allowance from 0000-01-01 to 2024-04-05, but after it from 2026-01-01 to 9999-12-31",
+      "rate basic is listed before rate higher from 0000-01-01 to 2024-04-05, but after it from 2026-01-01 to 9999-12-31",
     )
     expect output("amend store drop back never").starts_with("published")
   })
@@ -831,38 +860,33 @@ test "a writer that midnight overtakes never changes an answer about the day tha
     if operation == 1 { expect report.starts_with("published 2026-06-03\n") }
     if operation == 150 { expect answer is none }  // So no operation was left out.
     if answer is some(given) { expect output(question) == given }
-    expect output("show store 2024-01-01").contains("rate basic 15%")
+    expect output("show store 2024-01-01").contains("rate basic 17.5%")
   })
 }
 
-// Publications of 2024-03-01, 2025-01-01 and 2026-06-01.
+const three_dates: List<Text> = ["2024-03-01", "2024-09-01", "2025-03-01"]
+
+// The same, with `relief` and then `budget` published too.
 fn with_three_publications(scene: fn()) {
   with_store(() => {
-    _ = output("amend store relief --date 2025-01-01")
-    _ = output("amend store rise")
+    _ = output("amend store relief --date 2024-09-01")
+    _ = output("amend store budget --date 2025-03-01")
     scene()
   })
 }
 
 test "verify lists the publications" with scenarios {
-  with_three_publications(() => {
-    expect output("verify store") == """
-      2024-03-01 is intact: 2 periods
-      2025-01-01 is intact: 4 periods
-      2026-06-01 is intact: 5 periods
-
-      """
-  })
+  with_three_publications(() => { expect output("verify store") == three_intact })
 }
 
 test "an edited publication gives no answer, and the others still do" with scenarios {
   with_three_publications(() => {
     name = "2024-07-01_9999-12-31.rules"
-    write_file("store/2025-01-01/{name}", "rate basic 0%\n")
-    expect run_command(each("verify store", "show store 2025-01-01 --known 2025-01-01"))
-      == failure(3, "the publication of 2025-01-01 is damaged: {name} isn't as it was published")
-    expect output("periods store --known 2024-12-31").starts_with("# published 2024-03-01")
-    expect output("periods store").starts_with("# published 2026-06-01")
+    write_file("store/2024-09-01/{name}", "rate basic 0%\n")
+    expect run_command(each("verify store", "show store 2025-01-01 --known 2024-09-01"))
+      == failure(3, "the publication of 2024-09-01 is damaged: {name} isn't as it was published")
+    expect output("periods store --known 2024-08-31").starts_with("# published 2024-03-01")
+    expect output("periods store").starts_with("# published 2025-03-01")
   })
 }
 
@@ -883,13 +907,13 @@ test "a period file that's added to a publication is damage, and other files are
 
 test "a question gets no answer if its manifest or the next one is damaged" with scenarios {
   with_three_publications(() => {
-    write_file("store/2025-01-01/manifest.json", "\{")
-    refused = run_command("periods store --known {each("2024-12-31", "2025-01-01")}")
+    write_file("store/2024-09-01/manifest.json", "\{")
+    refused = run_command("periods store --known {each("2024-08-31", "2024-09-01")}")
     expect refused.exit_code == 3 and refused.stdout == ""
     expect refused.stderr.starts_with(
-      "taxrules: the publication of 2025-01-01 is damaged: manifest.json: "
+      "taxrules: the publication of 2024-09-01 is damaged: manifest.json: "
     )
-    expect output("periods store").starts_with("# published 2026-06-01")
+    expect output("periods store").starts_with("# published 2025-03-01")
   })
 }
 
@@ -908,7 +932,7 @@ test "a changed first day in a manifest is damage, and doesn't reopen backdating
 
 test "a removed publication isn't answered for by the one before it" with scenarios {
   with_three_publications(() => {
-    date = each("2024-03-01", "2025-01-01")
+    date = each("2024-03-01", "2024-09-01")
     move("store/{date}", "elsewhere")
     expect run_command(each("verify store", "periods store --known {date}")) == lost(date)
   })
@@ -917,20 +941,20 @@ test "a removed publication isn't answered for by the one before it" with scenar
 test "a publication isn't used while the one before it is missing" with scenarios {
   with_three_publications(() => {
     known_then = output("periods store")
-    move("store/2025-01-01", "elsewhere")
-    expect run_command(each("periods store", "amend store relief")) == lost("2025-01-01")
-    move("elsewhere", "store/2025-01-01")
+    move("store/2024-09-01", "elsewhere")
+    expect run_command(each("periods store", "amend store relief")) == lost("2024-09-01")
+    move("elsewhere", "store/2024-09-01")
     expect output("periods store") == known_then
   })
 }
 
 test "a publication that's slipped in from another store gives no answer" with scenarios {
   with_three_publications(() => {
-    _ = output("init other before after --date 2025-06-01")
-    move("other/2025-06-01", "store/2025-06-01")
+    _ = output("init other before after --date 2025-01-01")
+    move("other/2025-01-01", "store/2025-01-01")
     (command, date, neighbor) = each(
-      ("verify store", "2025-06-01", "2025-01-01"),
-      ("periods store --known 2025-06-01", "2026-06-01", "2025-06-01"),
+      ("verify store", "2025-01-01", "2024-09-01"),
+      ("periods store --known 2025-01-01", "2025-03-01", "2025-01-01"),
     )
     reason = "it follows the publication of {neighbor}, which its manifest contradicts"
     expect run_command(command) == failure(3, "the publication of {date} is damaged: {reason}")
@@ -952,44 +976,13 @@ test "a latest publication that's from a copy of the store isn't answered from o
   })
 }
 
-const example_dates: List<Text> = ["2024-03-01", "2024-09-01", "2025-03-01"]
-
-fn write_example_periods() {
-  write_file("a.rules", old_version.period_file("0000-01-01", "2024-04-05", "20%"))
-  write_file("b.rules", old_version.period_file("2024-04-06", "9999-12-31", "20%"))
+// Makes the store `trial`, which starts as ours does, but has `more_relief` in place of `relief`.
+fn publish_trial() {
+  _ = output("init trial before after --date 2024-03-01")
+  _ = output("amend trial more_relief --date 2024-09-01")
 }
 
-// Makes the store in README.md's example, where the relief is 17.5%.
-fn publish_example(store: Str, relief_rate: Str) {
-  write_example_periods()
-  write_file("flood", "from 2024-01-01\nuntil 2024-06-30\nrate basic {relief_rate}\n")
-  expect output("init {store} a.rules b.rules --date 2024-03-01")
-    == "published 2024-03-01\n  0000-01-01_2024-04-05.rules\n  2024-04-06_9999-12-31.rules\n"
-  expect output("amend {store} flood --date 2024-09-01") == """
-    published 2024-09-01
-      0000-01-01_2023-12-31.rules
-      2024-01-01_2024-04-05.rules
-      2024-04-06_2024-06-30.rules
-      2024-07-01_9999-12-31.rules
-
-    """
-}
-
-fn publish_budget(store: Str) {
-  write_file("budget", "from 2025-04-06\nrate higher 42%\n")
-  expect output("amend {store} budget --date 2025-03-01").starts_with("published 2025-03-01\n")
-}
-
-// The example and then a budget.
-fn with_example(scene: fn()) {
-  with_tool(() => {
-    publish_example("store", "17.5%")
-    publish_budget("store")
-    scene()
-  })
-}
-
-const example_intact = "2024-03-01 is intact: 2 periods\n2024-09-01 is intact: 4 periods\n2025-03-01 is intact: 5 periods\n"
+const three_intact = "2024-03-01 is intact: 2 periods\n2024-09-01 is intact: 4 periods\n2025-03-01 is intact: 5 periods\n"
 
 fn move(from: Path, to: Path) { main_host().run_function(() => io.rename(from, to)) }
 
@@ -998,7 +991,7 @@ fn lost(date: Str) -> CommandResult {
 }
 
 test "a lost latest publication is noticed until it's put back" with scenarios {
-  with_example(() => {
+  with_three_publications(() => {
     move("store/2025-03-01", "elsewhere")
     if each(false, true) { expect output("recover store") == "nothing to discard\n" }
     for command in ["show store 2025-05-01", "verify store", "amend store budget"] {
@@ -1008,11 +1001,11 @@ test "a lost latest publication is noticed until it's put back" with scenarios {
     expect output("show store 2024-05-01 --known 2024-10-01").contains("rate basic 17.5%")
     move("elsewhere", "store/2025-03-01")
     expect output("show store 2025-05-01").contains("rate higher 42%")
-    expect output("verify store") == example_intact
+    expect output("verify store") == three_intact
   })
 }
 
-// The days on which the example's publications appeared, the days before those, and its first day.
+// The days on which the three publications appeared, the days before those, and the first day.
 const known_dates: List<Text> = [
   "2024-02-29", "2024-03-01", "2024-08-31", "2024-09-01", "2025-02-28", "2025-03-01", "2026-06-01",
 ]
@@ -1023,10 +1016,10 @@ fn ask_on_every_date() -> List<CommandResult> {
 
 const commands_on_latest: List<Text> = [
   "verify store",
-  "init store a.rules b.rules",
+  "init store before after",
+  "amend store more_relief",
+  "amend store more_relief --dry-run",
   "amend store relief",
-  "amend store relief --dry-run",
-  "amend store flood",
 ]
 
 fn is_refused_for(outcome: CommandResult, dates: [Text]) -> Bool {
@@ -1039,15 +1032,15 @@ fn names_in(store: Path) -> List<Text> { main_host().run_function(() => io.list_
 
 test "whichever folders are lost, no answer changes and nothing is built on the loss"
     with scenarios {
-  with_example(() => {
+  with_three_publications(() => {
     move_clock(each(0h, 24h))
     answers = ask_on_every_date()
-    gone = example_dates.filter(_ => each(false, true))
+    gone = three_dates.filter(_ => each(false, true))
     for date in gone { move("store/{date}", "./{date}") }
     _ = output("recover store")
     names = names_in("store")
 
-    are_latest = gone == example_dates.last_items(gone.size)
+    are_latest = gone == three_dates.last_items(gone.size)
     for at, outcome in ask_on_every_date() {
       if not are_latest {
         expect outcome == answers[at] or is_refused_for(outcome, gone)
@@ -1065,7 +1058,7 @@ test "whichever folders are lost, no answer changes and nothing is built on the 
 
     expect names_in("store") == names
     for date in gone { move("./{date}", "store/{date}") }
-    expect ask_on_every_date() == answers and output("verify store") == example_intact
+    expect ask_on_every_date() == answers and output("verify store") == three_intact
   })
 }
 
@@ -1098,10 +1091,10 @@ fn unlisted(date: Str) -> CommandResult {
 
 test "a ledger that's lost, damaged or out of date stops the store until it's put back"
     with scenarios {
-  with_tool(() => {
-    publish_example("store", "17.5%")
+  with_store(() => {
+    _ = output("amend store relief --date 2024-09-01")
     earlier = contents_of("store/.ledger")
-    publish_budget("store")
+    _ = output("amend store budget --date 2025-03-01")
     move("store/.ledger", "elsewhere")
     refusal = match each("lost", "damaged", "out of date") {
       "lost" => unlisted("2025-03-01")
@@ -1116,12 +1109,12 @@ test "a ledger that's lost, damaged or out of date stops the store until it's pu
     }
 
     _ = run_command("recover store")
-    for command in ["show store 2025-05-01", "amend store relief", "init store a.rules b.rules"] {
+    for command in ["show store 2025-05-01", "amend store more_relief", "init store before after"] {
       expect run_command(command) == refusal
     }
 
     move("elsewhere", "store/.ledger")
-    expect output("verify store") == example_intact
+    expect output("verify store") == three_intact
   })
 }
 
@@ -1137,7 +1130,7 @@ test "a store from before the ledger is read and amended, and what's new in it i
     answer =
       "# published 2024-09-01\n{old_version.period_file("2024-04-06", "2024-06-30", "17.5%")}"
     expect output(question) == answer
-    expect output("amend store relief").starts_with("published 2026-06-01\n")
+    expect output("amend store more_relief").starts_with("published 2026-06-01\n")
     expect output("verify store").count("is intact") == 3
     move("store/2026-06-01", "elsewhere")
     expect run_command("show store 2024-05-01") == lost("2026-06-01")
@@ -1237,13 +1230,12 @@ fn publish_until(progress: Progress, command: Str, date: Str) {
 
 test "a later .next-ledger that doesn't follow from .ledger stops the store, and both are kept"
     with scenarios {
-  with_tool(() => {
-    publish_example("trial", "17.5%")
-    _ = output("init store a.rules b.rules --date 2024-03-01")
+  with_store(() => {
+    publish_trial()
     first = contents_of("store/.ledger")
     publish_until(:end, "amend store relief", "2024-09-01")
     progress = each(Progress.next_ledger, Progress.commit)
-    publish_until(progress, "amend store flood", "2025-03-01")
+    publish_until(progress, "amend store more_relief", "2025-03-01")
 
     // One is out of date, and the other is another store's.
     if progress == :commit {
@@ -1260,12 +1252,12 @@ test "a later .next-ledger that doesn't follow from .ledger stops the store, and
 }
 
 test "a damaged .next-ledger is discarded with its unfinished publication" with scenarios {
-  with_example(() => {
-    publish_until(:next_ledger, "amend store relief", "2025-06-01")
+  with_three_publications(() => {
+    publish_until(:next_ledger, "amend store more_relief", "2025-06-01")
     write_file("store/.next-ledger", "")
-    expect output("verify store") == example_intact
+    expect output("verify store") == three_intact
     expect output("recover store") == "discarded an unfinished publication\n"
-    expect output("verify store") == example_intact
+    expect output("verify store") == three_intact
   })
 }
 
@@ -1273,7 +1265,7 @@ test "whichever crashes a backup has leftovers of, it answers as the store does 
     with scenarios {
   with_tool(() => {
     var latest: Text? = none, staged: Text? = none, in_doubt: Text? = none
-    for at, date in example_dates {
+    for at, date in three_dates {
       progress = each(Progress.all)
       write_file("rate", "rate basic {at}%\n")
       publish_until(progress, "{if latest is none { "init" } else { "amend" }} store rate", date)
@@ -1304,7 +1296,7 @@ test "whichever crashes a backup has leftovers of, it answers as the store does 
       _ = output("recover backup")
     }
 
-    expect names_in("backup").all(name => name == ".ledger" or example_dates.has(name))
+    expect names_in("backup").all(name => name == ".ledger" or three_dates.has(name))
     if not missed.is_empty() {
       expect is_refused_for(run_command("amend backup rate"), missed)
     }
@@ -1323,17 +1315,17 @@ fn stranger(date: Str) -> CommandResult {
 }
 
 test "a latest publication whose files are a trial copy's gives no answer" with scenarios {
-  with_tool(() => {
-    publish_example("store", "17.5%")
+  with_store(() => {
+    _ = output("amend store relief --date 2024-09-01")
     write_files("store", old_version.relief_publication("15%"))
     expect run_command(each("show store 2024-05-01", "verify store")) == stranger("2024-09-01")
   })
 }
 
 test "two folders from a trial copy aren't ours, though they fit each other" with scenarios {
-  with_example(() => {
-    publish_example("trial", "15%")
-    publish_budget("trial")
+  with_three_publications(() => {
+    publish_trial()
+    _ = output("amend trial budget --date 2025-03-01")
     swap_with_trial("2024-09-01")
     swap_with_trial("2025-03-01")
     expect run_command("show store 2024-05-01 --known 2024-10-01") == stranger("2024-09-01")
@@ -1345,24 +1337,24 @@ test "two folders from a trial copy aren't ours, though they fit each other" wit
 
 test "whichever folders are swapped, just the commands that would use one are refused"
     with scenarios {
-  with_example(() => {
+  with_three_publications(() => {
     // Up to some date, the trial's publications are exact copies of ours.
     copies = each(0..=3)
-    write_file("c.rules", old_version.period_file("0000-01-01", "2024-04-05", "19%"))
-    _ = output("init trial {if copies > 0 { "a" } else { "c" }}.rules b.rules --date 2024-03-01")
-    _ = output("amend trial {if copies > 1 { "flood" } else { "relief" }} --date 2024-09-01")
+    write_file("lower", before.replace("20%", "19%"))
+    _ = output("init trial {if copies > 0 { "before" } else { "lower" }} after --date 2024-03-01")
+    _ = output("amend trial {if copies > 1 { "relief" } else { "more_relief" }} --date 2024-09-01")
     write_file("other", "from 2025-04-06\nrate higher 43%\n")
     _ = output("amend trial {if copies > 2 { "budget" } else { "other" }} --date 2025-03-01")
 
     answers = ask_on_every_date()
-    swapped = example_dates.filter(_ => each(false, true))
-    strangers = example_dates[copies..].filter(date => swapped.has(date))
+    swapped = three_dates.filter(_ => each(false, true))
+    strangers = three_dates[copies..].filter(date => swapped.has(date))
     for date in swapped { swap_with_trial(date) }
     _ = output("recover store")
     names = names_in("store")
 
     for at, outcome in ask_on_every_date() {
-      source = example_dates.last_where(date => date <= known_dates[at])
+      source = three_dates.last_where(date => date <= known_dates[at])
       if source is some(date) and strangers.has(date) {
         expect is_refused_for(outcome, [date])
       } else {
@@ -1380,16 +1372,16 @@ test "whichever folders are swapped, just the commands that would use one are re
 
     expect names_in("store") == names
     for date in strangers { swap_with_trial(date) }
-    expect ask_on_every_date() == answers and output("verify store") == example_intact
+    expect ask_on_every_date() == answers and output("verify store") == three_intact
   })
 }
 
 test "a stranger's account of its own history stops no earlier answer" with scenarios {
-  with_example(() => {
+  with_three_publications(() => {
     answers = ask_on_every_date()
-    publish_example("trial", "15%")
-    _ = output("amend trial a.rules --date 2025-01-01")
-    publish_budget("trial")
+    publish_trial()
+    _ = output("amend trial before --date 2025-01-01")
+    _ = output("amend trial budget --date 2025-03-01")
     swap_with_trial("2025-03-01")
     for at, outcome in ask_on_every_date() {
       expect outcome
@@ -1402,9 +1394,8 @@ test "a stranger's account of its own history stops no earlier answer" with scen
 }
 
 test "a trial copy's next publication isn't ours, whichever version made it" with scenarios {
-  with_tool(() => {
-    publish_example("trial", "15%")
-    _ = output("init store a.rules b.rules --date 2024-03-01")
+  with_store(() => {
+    publish_trial()
     if each(false, true) { write_files("trial", old_version.relief_publication("15%")) }
     move("trial/2024-09-01", "store/2024-09-01")
     for command in commands_on_latest + ["periods store"] {
@@ -1465,7 +1456,7 @@ test "whenever a store is replaced under its lock, a later publication is in the
   })
 }
 
-const writers: List<Text> = ["init store a.rules b.rules", "amend store relief", "recover store"]
+const writers: List<Text> = ["init store before after", "amend store relief", "recover store"]
 
 const readers: List<Text> = [
   "show store 2024-05-01",
@@ -1477,7 +1468,6 @@ const readers: List<Text> = [
 // The version before the ledger made the first publication, and no later one has written there.
 fn with_old_store(scene: fn()) {
   with_tool(() => {
-    write_example_periods()
     write_files("store", old_version.first_publication())
     scene()
   })
@@ -1521,7 +1511,7 @@ test "wherever a question stalls, a later one follows the waiting writer, unless
     } else {
       stalled.signal(:cont)
       expect writer.wait_for_exit(1s) == 0
-      expect later.wait_for_exit(1s) == 0 and later.stdout().contains("basic 15%")
+      expect later.wait_for_exit(1s) == 0 and later.stdout().contains("basic 17.5%")
     }
 
     expect stalled.wait_for_exit(1s) == 0
@@ -1843,7 +1833,6 @@ test "sources come from before the ledger too, and a loss there is noticed" with
       """
     question = "show store 2024-05-01 --sources"
     expect output(question) == "# published 2024-09-01\nfrom 2024-04-06\nuntil 2024-06-30\n{lines}"
-    write_file("budget", "from 2025-04-06\nrate higher 42%\n")
     _ = output("amend store budget")
     expect output(question) == "# published 2026-06-01\nfrom 2024-04-06\nuntil 2024-06-30\n{lines}"
     move("store/2024-03-01", "elsewhere")
@@ -1856,7 +1845,7 @@ test "sources aren't taken from a newer store's folder in place of one from befo
     with scenarios {
   with_old_store(() => {
     write_files("store", old_version.relief_publication("17.5%"))
-    publish_example("trial", "15%")
+    publish_trial()
     move("store/2024-03-01", "elsewhere")
     move("trial/2024-03-01", "store/2024-03-01")
     expect output("show store 2024-05-01").starts_with("# published 2024-09-01")
