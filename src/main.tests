@@ -1,35 +1,26 @@
 // These tests run the real main on a simulated machine.
-import io
-import sim
-import tasks
 import server/scenarios {
-  CommandResult, HostProcess, check_all_or_nothing, check_concurrent, main_host, move_clock,
-  power_loss, read_file, remove_file, run_command, start_command, write_file,
+  CommandResult, check_all_or_nothing, move_clock, power_loss, read_file, run_command,
+  start_command, write_file,
 }
-import ./model { Change, Model, Outcome, Reform, Row, june, slot_dates }
-import ./old_version
-import ./turns { Spin }
+import ./tests/helpers {
+  Progress, contents_of, failure, files_in, is_refused_for, leftover, lost, move, names_in, output,
+  publish_trial, publish_until, set_today, swap_with_trial, unlisted, write_files,
+}
+import ./tests/model { Change, Model, Outcome, Reform, Row, june, slot_dates }
+import ./tests/old_version
 
 // The rule files that every test starts with. The first three have the rules of README.md's
 // example.
-const before = "until 2024-04-05\nrate basic 20%\nrate higher 40%\nthreshold allowance 12000\nthreshold higher_band 50000\n"
-const after = "from 2024-04-06\nrate basic 20%\nrate higher 40%\nthreshold allowance 12500\nthreshold higher_band 52000\n"
-const relief = "from 2024-01-01\nuntil 2024-06-30\nrate basic 17.5%\n"
+pub const before = "until 2024-04-05\nrate basic 20%\nrate higher 40%\nthreshold allowance 12000\nthreshold higher_band 50000\n"
+pub const after = "from 2024-04-06\nrate basic 20%\nrate higher 40%\nthreshold allowance 12500\nthreshold higher_band 52000\n"
+pub const relief = "from 2024-01-01\nuntil 2024-06-30\nrate basic 17.5%\n"
 const more_relief = "from 2024-01-01\nuntil 2024-06-30\nrate basic 15%\n"
 const budget = "from 2025-04-06\nrate higher 42%\n"
 const rise = "from 2024-03-01\nthreshold higher_band 60000\n"
 
-// Trying a lock takes no simulated time, so a spinning writer would make millions of tries.
-type SlowSpin {}
-
-SlowSpin is Spin {
-  fn pause(self) -> Duration { 1ms }
-}
-
-with Spin = SlowSpin {}
-
 // Runs a test's commands on a machine that has some rule files, at noon on 2026-06-01.
-fn with_tool(scene: fn()) {
+pub fn with_tool(scene: fn()) {
   scenarios.run(
     main,
     autostart: false,
@@ -48,28 +39,54 @@ fn with_tool(scene: fn()) {
   )
 }
 
-fn set_today(date: Str) {
-  noon = time.parse("{date}T12:00:00Z") else panic("{date} isn't a date")
-  move_clock(noon - Clock.now())
-}
-
-// The same, with a first publication in the folder `store`.
-fn with_store(scene: fn()) {
+// The folder `store` has a first publication, of `before` and `after`.
+pub fn with_store(scene: fn()) {
   with_tool(() => {
     _ = output("init store before after --date 2024-03-01")
     scene()
   })
 }
 
-// Runs a command that has to succeed.
-fn output(arguments: Str) -> Text {
-  outcome = run_command(arguments)
-  expect outcome.stderr == "" and outcome.exit_code == 0
-  outcome.stdout
+pub const three_dates: List<Text> = ["2024-03-01", "2024-09-01", "2025-03-01"]
+
+// The store has been amended by `relief`, and then by `budget`.
+pub fn with_three_publications(scene: fn()) {
+  with_store(() => {
+    _ = output("amend store relief --date 2024-09-01")
+    _ = output("amend store budget --date 2025-03-01")
+    scene()
+  })
 }
 
-fn failure(exit_code: Int, message: Str) -> CommandResult {
-  CommandResult { exit_code, stderr: "taxrules: {message}\n" }
+// What `verify` says of those.
+pub const three_intact = "2024-03-01 is intact: 2 periods\n2024-09-01 is intact: 4 periods\n2025-03-01 is intact: 5 periods\n"
+
+// The days on which the three publications appeared, the days before those, and the first day.
+pub const known_dates: List<Text> = [
+  "2024-02-29", "2024-03-01", "2024-08-31", "2024-09-01", "2025-02-28", "2025-03-01", "2026-06-01",
+]
+
+// Asks for the periods as known on each of those.
+pub fn ask_on_every_date() -> List<CommandResult> {
+  known_dates.map(known => run_command("periods store --known {known}"))
+}
+
+// The commands, other than questions, that use the latest publication. Some would change nothing.
+pub const commands_on_latest: List<Text> = [
+  "verify store",
+  "init store before after",
+  "amend store more_relief",
+  "amend store more_relief --dry-run",
+  "amend store relief",
+]
+
+// The version before the ledger has published `before` and `after`, so the store has nothing that
+// this version would have prepared.
+pub fn with_old_store(scene: fn()) {
+  with_tool(() => {
+    write_files("store", old_version.first_publication())
+    scene()
+  })
 }
 
 test "init publishes a file for each period, dated today" with scenarios {
@@ -168,17 +185,6 @@ test "wherever the clock stands, the latest publication answers, or is named wit
       expect run_command("periods store") == wrong_clock("2025-03-01", today)
     }
   })
-}
-
-fn contents_of(path: Str) -> Text { read_file(path) else panic("{path} is missing") }
-
-// Every file in a folder and below it, by its path from there.
-fn files_in(folder: Str) -> Map<Text, Text> {
-  entries = main_host().run_function(() => io.walk("./{folder}", _ => true))
-  Map.of(
-    entries.filter(entry => entry.stat.kind == :file),
-    entry => (entry.name, contents_of("{folder}/{entry.name}")),
-  )
 }
 
 test "a store goes through every command, with periods that are joined, cut and joined again"
@@ -766,8 +772,6 @@ test "whatever fails, an old store takes the new lines when they're given again"
   })
 }
 
-const leftover = "store/.unfinished-publication/0000-01-01_9999-12-31.rules"
-
 test "recovery discards an unfinished publication, and nothing else" with scenarios {
   with_store(() => {
     known_then = output("periods store")
@@ -812,66 +816,6 @@ test "an answer that's given after a crash outlasts recovery and a power cut" wi
     _ = output("recover store")
     expect not output("recover store").contains("unfinished")
     expect output("periods store") == answer
-  })
-}
-
-table Concurrent  | arguments: Str {
-  amend_earlier   | "amend store relief --date 2025-01-01"
-  amend_today     | "amend store rise"
-  amend_today_too | "amend store relief"
-  read            | "periods store"
-  recover         | "recover store"
-}
-
-test "two commands at once act as if one ran after the other" with scenarios {
-  set_time_limit(120s)
-  (first, second) = (each(Concurrent.all), each(Concurrent.all))
-  with_store(() => check_concurrent(first.arguments, second.arguments, reads: [
-    "periods store",
-    "periods store --known 2025-01-01",
-  ]))
-}
-
-test "of two first publications at once, one wins" with scenarios {
-  with_tool(() => {
-    write_file("other", "rate basic 1%\n")
-    check_concurrent("init store before after", "init store other --date 2025-01-01", reads: [
-      "periods store",
-    ])
-  })
-}
-
-test "a writer that midnight overtakes never changes an answer about the day that ended"
-    with scenarios {
-  with_store(() => {
-    move_clock(24h)
-    question = "periods store --known 2026-06-02"
-    operation = each(1..=150)
-    (report, answer) = sim.pause_at_file_operation(
-      operation,
-      1s,  // After a long wait for the lock, the reader would say so on standard error.
-      () => output("amend store relief"),
-      _ => {
-        move_clock(24h)
-        output(question)
-      },
-    )
-
-    if operation == 1 { expect report.starts_with("published 2026-06-03\n") }
-    if operation == 150 { expect answer is none }  // So no operation was left out.
-    if answer is some(given) { expect output(question) == given }
-    expect output("show store 2024-01-01").contains("rate basic 17.5%")
-  })
-}
-
-const three_dates: List<Text> = ["2024-03-01", "2024-09-01", "2025-03-01"]
-
-// The same, with `relief` and then `budget` published too.
-fn with_three_publications(scene: fn()) {
-  with_store(() => {
-    _ = output("amend store relief --date 2024-09-01")
-    _ = output("amend store budget --date 2025-03-01")
-    scene()
   })
 }
 
@@ -976,20 +920,6 @@ test "a latest publication that's from a copy of the store isn't answered from o
   })
 }
 
-// Makes the store `trial`, which starts as ours does, but has `more_relief` in place of `relief`.
-fn publish_trial() {
-  _ = output("init trial before after --date 2024-03-01")
-  _ = output("amend trial more_relief --date 2024-09-01")
-}
-
-const three_intact = "2024-03-01 is intact: 2 periods\n2024-09-01 is intact: 4 periods\n2025-03-01 is intact: 5 periods\n"
-
-fn move(from: Path, to: Path) { main_host().run_function(() => io.rename(from, to)) }
-
-fn lost(date: Str) -> CommandResult {
-  failure(3, "the publication of {date} is damaged: its folder is missing")
-}
-
 test "a lost latest publication is noticed until it's put back" with scenarios {
   with_three_publications(() => {
     move("store/2025-03-01", "elsewhere")
@@ -1004,31 +934,6 @@ test "a lost latest publication is noticed until it's put back" with scenarios {
     expect output("verify store") == three_intact
   })
 }
-
-// The days on which the three publications appeared, the days before those, and the first day.
-const known_dates: List<Text> = [
-  "2024-02-29", "2024-03-01", "2024-08-31", "2024-09-01", "2025-02-28", "2025-03-01", "2026-06-01",
-]
-
-fn ask_on_every_date() -> List<CommandResult> {
-  known_dates.map(known => run_command("periods store --known {known}"))
-}
-
-const commands_on_latest: List<Text> = [
-  "verify store",
-  "init store before after",
-  "amend store more_relief",
-  "amend store more_relief --dry-run",
-  "amend store relief",
-]
-
-fn is_refused_for(outcome: CommandResult, dates: [Text]) -> Bool {
-  outcome.exit_code == 3
-    and outcome.stdout == ""
-    and dates.any(date => outcome.stderr.contains(date))
-}
-
-fn names_in(store: Path) -> List<Text> { main_host().run_function(() => io.list_names(store)) }
 
 test "whichever folders are lost, no answer changes and nothing is built on the loss"
     with scenarios {
@@ -1082,13 +987,6 @@ test "whatever fails, the store isn't damaged, and what anyone has seen can't be
   })
 }
 
-fn unlisted(date: Str) -> CommandResult {
-  failure(
-    3,
-    "the publication of {date} is damaged: the store's ledger doesn't list it, or is missing",
-  )
-}
-
 test "a ledger that's lost, damaged or out of date stops the store until it's put back"
     with scenarios {
   with_store(() => {
@@ -1116,10 +1014,6 @@ test "a ledger that's lost, damaged or out of date stops the store until it's pu
     move("elsewhere", "store/.ledger")
     expect output("verify store") == three_intact
   })
-}
-
-fn write_files(store: Str, files: Map<Text, Text>) {
-  for path, text in files { write_file("{store}/{path}", text) }
 }
 
 test "a store from before the ledger is read and amended, and what's new in it is protected"
@@ -1205,29 +1099,6 @@ test "a damaged .ledger isn't taken to be older than .next-ledger" with scenario
 // Copies as `cp -a FROM/. TO/` does, which removes nothing.
 fn copy_over(from: Str, to: Str) { write_files(to, files_in(from)) }
 
-// How far a writer gets before it's killed.
-type Progress = period_files | manifest | next_ledger | commit | end
-
-// Runs a writer, and then takes back the steps that it wouldn't have reached.
-fn publish_until(progress: Progress, command: Str, date: Str) {
-  _ = run_command("recover store")
-  earlier = read_file("store/.ledger")
-  _ = output("{command} --date {date}")
-  if progress == :end { return }
-
-  move("store/.ledger", "store/.next-ledger")
-  if earlier is some(contents) { write_file("store/.ledger", contents) }
-  if progress == :commit { return }
-
-  move("store/{date}", "store/.unfinished-publication")
-  if progress == :next_ledger { return }
-
-  remove_file("store/.next-ledger")
-  if progress == :manifest { return }
-
-  for name in ["json", "sha256"] { remove_file("store/.unfinished-publication/manifest.{name}") }
-}
-
 test "a later .next-ledger that doesn't follow from .ledger stops the store, and both are kept"
     with scenarios {
   with_store(() => {
@@ -1301,13 +1172,6 @@ test "whichever crashes a backup has leftovers of, it answers as the store does 
       expect is_refused_for(run_command("amend backup rate"), missed)
     }
   })
-}
-
-// Exchanges a folder of the store with the one of the same date in the store `trial`.
-fn swap_with_trial(date: Str) {
-  move("store/{date}", "between")
-  move("trial/{date}", "store/{date}")
-  move("between", "trial/{date}")
 }
 
 fn stranger(date: Str) -> CommandResult {
@@ -1401,166 +1265,6 @@ test "a trial copy's next publication isn't ours, whichever version made it" wit
     for command in commands_on_latest + ["periods store"] {
       expect run_command(command) == unlisted("2024-09-01")
     }
-  })
-}
-
-// Puts the folder `backup` in the store's place, and keeps the store as `aside`.
-fn swap_in_backup() {
-  io.rename("store", "aside")
-  io.rename("backup", "store")
-}
-
-test "a writer that waits while the store is replaced doesn't publish in the old one"
-    with scenarios {
-  with_store(() => {
-    _ = output("init backup before after --date 2024-03-01")
-    var lock: io.Lock? = main_host().run_function(() => io.lock("store/"))
-    writer = start_command("amend store relief")
-    _ = tasks.sleep(1s)
-    main_host().run_function(() => {
-      swap_in_backup()
-      _ = lock.take()
-    })
-
-    expect writer.wait_for_exit(1m) == 3
-    expect writer.stderr() == "taxrules: store: it has changed since it was read\n"
-    expect output("verify aside") == "2024-03-01 is intact: 2 periods\n"
-    expect output("amend store relief").starts_with("published 2026-06-01\n")
-  })
-}
-
-test "whenever a store is replaced under its lock, a later publication is in the new one"
-    with scenarios {
-  with_store(() => {
-    _ = output("init backup before after --date 2024-03-01")
-    manifest = "2026-06-01/manifest.json"
-    operation = each(1..=150)
-    (outcome, was_published) = sim.pause_at_file_operation(
-      operation,
-      1s,
-      () => run_command("amend store relief"),
-      _ => main_host().run_function(() => {
-        _lock = io.lock("store/")
-        had_it = io.exists("store/2026-06-01")
-        swap_in_backup()
-        had_it
-      }),
-    )
-
-    if operation == 1 { expect outcome.exit_code == 0 }
-    if operation == 150 { expect was_published is none }  // So no operation was left out.
-    if was_published == false {
-      expect read_file("aside/{manifest}") is none
-      expect (outcome.exit_code == 0) == (read_file("store/{manifest}") is not none)
-    }
-  })
-}
-
-const writers: List<Text> = ["init store before after", "amend store relief", "recover store"]
-
-const readers: List<Text> = [
-  "show store 2024-05-01",
-  "show store 2024-05-01 --sources",
-  "verify store",
-  "amend store relief --dry-run",
-]
-
-// The version before the ledger made the first publication, and no later one has written there.
-fn with_old_store(scene: fn()) {
-  with_tool(() => {
-    write_files("store", old_version.first_publication())
-    scene()
-  })
-}
-
-test "whichever questions keep arriving, each writer gets its turn" with scenarios {
-  with_old_store(() => {
-    (writer, reader, gap) = (each(writers), each(readers), each(3ms, 7ms))
-    var questions = List<HostProcess>(), waiting = List<HostProcess>()
-    for at in 0..100 {
-      questions.push(start_command(reader))
-      if at is 10 | 12 { waiting.push(start_command(writer)) }
-      _ = tasks.sleep(gap)
-    }
-
-    expect waiting.all(process => process.exit_code() == 0)
-    expect questions.all(process => process.wait_for_exit(1s) == 0)
-  })
-}
-
-test "wherever a question stalls, a later one follows the waiting writer, unless that's killed"
-    with scenarios {
-  with_old_store(() => {
-    question = "show store 2024-05-01"
-    stalled = start_command(question)
-    delay = each(0..=40)
-    _ = tasks.sleep(1ms * delay)
-    if delay == 40 { expect stalled.exit_code() == 0 }  // So no moment was left out.
-    stalled.signal(:stop)
-    expect output(question).contains("basic 20%")
-
-    writer = start_command("amend store relief")
-    _ = tasks.sleep(200ms)
-    later = start_command(question)
-    _ = tasks.sleep(200ms)
-    if writer.exit_code() is none and each(false, true) {
-      writer.signal(:kill)
-      expect later.wait_for_exit(100ms) == 0 and later.stdout().contains("basic 20%")
-      stalled.signal(:cont)
-      expect output("amend store relief").starts_with("published")
-    } else {
-      stalled.signal(:cont)
-      expect writer.wait_for_exit(1s) == 0
-      expect later.wait_for_exit(1s) == 0 and later.stdout().contains("basic 17.5%")
-    }
-
-    expect stalled.wait_for_exit(1s) == 0
-  })
-}
-
-test "a script's shared flock keeps writers out, and its questions are answered meanwhile"
-    with scenarios {
-  with_old_store(() => {
-    var lock: io.Lock? = main_host().run_function(() => io.lock("store/", shared: true))
-    waiting = ["amend store relief", "recover store"].map(writer => start_command(writer))
-    for reader in readers {
-      _ = tasks.sleep(4s)
-      expect start_command(reader).wait_for_exit(200ms) == 0
-    }
-
-    expect waiting.all(writer => writer.exit_code() is none)
-    main_host().run_function(() => _ = lock.take())
-    for writer in waiting {
-      expect writer.wait_for_exit(1s) == 0
-      expect writer.stderr().count("waiting for the lock on store") == 1
-    }
-  })
-}
-
-test "however long it has waited, a writer uses the first gap between a script's flocks"
-    with scenarios {
-  with_old_store(() => {
-    var lock: io.Lock? = main_host().run_function(() => io.lock("store/", shared: true))
-    writer = start_command(each(writers))
-
-    // A file operation takes a millisecond here, so 10 ms is time for about two tries. Only after a
-    // long wait with no stream of questions does it need more.
-    (waited, questions, gap) = each(
-      (2s, 0, 10ms),
-      (2s, 1, 10ms),
-      (2s, 12, 10ms),
-      (30s, 12, 10ms),
-      (30s, 0, 100ms),
-      (30s, 1, 100ms),
-    )
-    _ = tasks.sleep(waited + each(0ms, 20ms, 40ms))
-    for _ in 0..questions { expect output("show store 2024-05-01").contains("basic 20%") }
-    _ = tasks.sleep(each(0ms, 500ms))
-
-    main_host().run_function(() => _ = lock.take())
-    _ = tasks.sleep(gap)
-    lock = main_host().run_function(() => io.lock("store/", shared: true))
-    expect writer.wait_for_exit(1s) == 0
   })
 }
 
