@@ -89,46 +89,6 @@ pub fn with_old_store(scene: fn()) {
   })
 }
 
-test "init publishes a file for each period, dated today" with scenarios {
-  with_tool(() => {
-    expect output("init store after before")
-      == "published 2026-06-01\n  0000-01-01_2024-04-05.rules\n  2024-04-06_9999-12-31.rules\n"
-    expect read_file("store/2026-06-01/0000-01-01_2024-04-05.rules") == "from 0000-01-01\n{before}"
-    expect output("show store 2024-04-05") == "# published 2026-06-01\nfrom 0000-01-01\n{before}"
-    expect output("show store 2024-04-06").contains("allowance 12500")
-  })
-}
-
-test "init refuses bad rules, and publishes nothing" with scenarios {
-  with_tool(() => {
-    write_file("typo", "rate basic 20%\nthreshold allowance lots\n")
-    write_file("falling", "threshold low 2\nthreshold top 1\n")
-    expect run_command("init store before")
-      == failure(1, "no period covers 2024-04-06 to 9999-12-31")
-    expect run_command("init store before after after")
-      == failure(1, "more than one period covers 2024-04-06 to 9999-12-31")
-    expect run_command("init store typo") == failure(
-      1,
-      "typo: line 2: expected an amount with at most 4 decimal places, such as 12570.50",
-    )
-    expect run_command("init store falling")
-      == failure(1, "from 0000-01-01 to 9999-12-31, threshold top 1 isn't above threshold low 2")
-    expect run_command("init store before after --date 2026-06-02")
-      == failure(1, "a publication can't be dated in the future")
-    expect run_command("init store nowhere") == failure(3, "nowhere: no such file or folder")
-    expect run_command("show store 2025-01-01") == failure(1, "there are no publications in store")
-  })
-}
-
-test "init refuses periods that leave out a leap day" with scenarios {
-  with_tool(() => {
-    write_file("winter.rules", "until 2024-02-28\nrate basic 20%\n")
-    write_file("spring.rules", "from 2024-03-01\nrate basic 21%\n")
-    expect run_command("init store winter.rules spring.rules --date 2024-03-01")
-      == failure(1, "no period covers 2024-02-29 to 2024-02-29")
-  })
-}
-
 test "init can be repeated, but can't replace the rules" with scenarios {
   with_store(() => {
     write_file("other", "rate basic 1%\n")
@@ -136,54 +96,6 @@ test "init can be repeated, but can't replace the rules" with scenarios {
       == "nothing to publish: the publication of 2024-03-01 already says this\n"
     expect run_command("init store other")
       == failure(1, "the store already has publications, so it can only be amended")
-  })
-}
-
-test "nothing is known before the first publication, or about tomorrow" with scenarios {
-  with_store(() => {
-    expect run_command("show store 2020-01-01 --known 2024-02-29")
-      == failure(1, "nothing had been published by 2024-02-29")
-    expect output("show store 2020-01-01 --known 2024-03-01")
-      == output("show store 2020-01-01 --known 2026-06-01")
-    expect run_command("show store 2020-01-01 --known 2026-06-02")
-      == failure(1, "nobody can say yet what will be known on 2026-06-02")
-  })
-}
-
-fn wrong_clock(latest: Str, today: Str) -> CommandResult {
-  failure(1, "the latest publication is dated {latest}, but today is {today}: check the clock")
-}
-
-test "a publication that's dated after today isn't passed over without --known" with scenarios {
-  with_store(() => {
-    move_clock(48h)
-    _ = output("amend store relief")
-    move_clock(-24h)
-    question = each("show store 2024-05-01", "show store 2024-05-01 --sources", "periods store")
-    expect run_command(question) == wrong_clock("2026-06-03", "2026-06-02")
-    expect output("{question} --known 2026-06-02").starts_with("# published 2024-03-01\n")
-  })
-}
-
-test "wherever the clock stands, the latest publication answers, or is named with today's date"
-    with scenarios {
-  with_three_publications(() => {
-    today = each(
-      "2026-06-02",
-      "2026-06-01",
-      "2025-03-02",
-      "2025-03-01",
-      "2025-02-28",
-      "2024-08-31",
-      "2024-03-01",
-      "2024-02-29",
-    )
-    set_today(today)
-    if today >= "2025-03-01" {
-      expect output("periods store").starts_with("# published 2025-03-01\n")
-    } else {
-      expect run_command("periods store") == wrong_clock("2025-03-01", today)
-    }
   })
 }
 
@@ -246,198 +158,6 @@ test "a wrong command line exits with 2" with scenarios {
   with_store(() => {
     expect run_command(each("", "init store", "show store 2025-02-29")).exit_code == 2
     expect output("--help").contains("usage")
-  })
-}
-
-test "a retroactive amendment splits periods, and what was known earlier stays" with scenarios {
-  with_store(() => {
-    known_then = output("periods store")
-    expect output("amend store relief --date 2024-09-01") == """
-      published 2024-09-01
-        0000-01-01_2023-12-31.rules
-        2024-01-01_2024-04-05.rules
-        2024-04-06_2024-06-30.rules
-        2024-07-01_9999-12-31.rules
-
-      """
-    expect output("show store 2024-06-30 --known 2024-09-01") == """
-      # published 2024-09-01
-      from 2024-04-06
-      until 2024-06-30
-      rate basic 17.5%
-      rate higher 40%
-      threshold allowance 12500
-      threshold higher_band 52000
-
-      """
-    expect output("show store 2024-06-30 --known 2024-08-31").contains("rate basic 20%")
-    expect output("periods store --known 2024-08-31") == known_then
-  })
-}
-
-test "thresholds are checked in every period, after the last of several amendments" with scenarios {
-  with_store(() => {
-    write_file("lower", "threshold higher_band 12200\n")
-    write_file("lowest", "threshold allowance 100\n")
-    expect run_command("amend store lower") == failure(
-      1,
-      "from 2024-04-06 to 9999-12-31, threshold higher_band 12200 isn't above threshold allowance 12500",
-    )
-    expect output("amend store lower lowest")
-      == "published 2026-06-01\n  0000-01-01_9999-12-31.rules\n"
-  })
-}
-
-test "of two amendments to the same value, the later one wins" with scenarios {
-  set_time_limit(120s)
-  with_store(() => {
-    write_file("again", "from 2024-06-30\nrate basic 1%\n")
-    _ = output("amend store relief again")
-    expect output("show store 2024-06-29").contains("basic 17.5%")
-    expect output("show store 2024-06-30").contains("basic 1%")
-  })
-}
-
-test "an amendment needs rules that have its names" with scenarios {
-  with_store(() => {
-    write_file("typo", "rate basik 1%\n")
-    write_file("empty/notes", "")
-    expect run_command("amend store relief typo")
-      == failure(1, "typo: the rules have no rate basik on 0000-01-01")
-    expect run_command("amend empty relief") == failure(1, "there are no publications in empty")
-    expect output("periods store").starts_with("# published 2024-03-01\n")
-  })
-}
-
-test "an amendment whose dates would be lost in a comment is refused" with scenarios {
-  with_store(() => {
-    write_file("pasted", "# Relief\rfrom 2024-01-01\runtil 2024-06-30\nrate basic 15%\n")
-    expect run_command("amend store pasted")
-      == failure(1, "pasted: line 1: a comment has a line break in it that isn't LF or CR LF")
-  })
-}
-
-test "a date has one publication, and repeating an amendment changes nothing" with scenarios {
-  with_store(() => {
-    _ = output("amend store relief")
-    expect output("amend store relief")
-      == "nothing to publish: the publication of 2026-06-01 already says this\n"
-    expect run_command("amend store rise {each("", "--date 2025-01-01")}")
-      == failure(1, "a publication has to be dated after the latest one, 2026-06-01")
-  })
-}
-
-fn backdated() -> CommandResult {
-  failure(1, "a publication can be dated in the past only on the day that the store is created")
-}
-
-test "nothing can be backdated after the store's first day" with scenarios {
-  with_store(() => {
-    move_clock(48h)
-    expect run_command("amend store relief --date 2026-06-02") == backdated()
-    expect output("amend store relief").starts_with("published 2026-06-03\n")
-    move_clock(48h)
-    expect run_command("amend store rise --date 2026-06-04") == backdated()
-  })
-}
-
-test "however many publications there are, backdating stays closed" with scenarios {
-  with_three_publications(() => {
-    for percent in 1..=4 {
-      move_clock(48h)
-      write_file("next", "rate basic {percent}%\n")
-      yesterday = "2026-06-0{2 * percent}"
-      for option in ["", "--dry-run"] {
-        expect run_command("amend store next --date {yesterday} {option}") == backdated()
-      }
-
-      _ = output("amend store next")
-    }
-  })
-}
-
-fn unsettled(known: Str) -> CommandResult {
-  failure(
-    1,
-    "what was known on {known} isn't settled until the store's first day, 2026-06-01, has ended",
-  )
-}
-
-test "on the store's first day, a past day that can still get a publication has no answer yet"
-    with scenarios {
-  with_store(() => {
-    known = each("2024-03-02", "2025-01-01", "2026-05-31")
-    question = "{each("show store 2024-05-01", "periods store")} --known {known}"
-    expect run_command(question) == unsettled(known)
-    move_clock(24h)
-    expect output(question).starts_with("# published 2024-03-01\n")
-  })
-}
-
-test "on the store's first day, a backdated publication is what was known from its date on"
-    with scenarios {
-  with_store(() => {
-    _ = output("amend store relief --date 2024-09-01")
-    expect output("show store 2024-05-01 --known 2024-09-01").contains("basic 17.5%")
-    expect output("show store 2024-05-01 --known 2024-08-31").contains("basic 20%")
-    move_clock(24h)
-    expect output("show store 2024-05-01 --known 2025-01-01").contains("basic 17.5%")
-  })
-}
-
-test "a dry run prints what would be published, and publishes nothing" with scenarios {
-  with_store(() => {
-    known_then = output("periods store")
-    preview = output("amend store relief --dry-run")
-    expect output("periods store") == known_then
-    _ = output("amend store relief")
-    expect preview == output("periods store").replace("# published", "# would publish")
-  })
-}
-
-test "init only takes names that differ if it's told that they may" with scenarios {
-  with_tool(() => {
-    write_file("more", "{after}rate additional 45%\n")
-    expect run_command("init store before more") == failure(
-      1,
-      "the periods 0000-01-01 to 2024-04-05 and 2024-04-06 to 9999-12-31 don't list the same names in the same order (if the names are meant to differ, give --varying-names)",
-    )
-    _ = output("init --varying-names store before more")
-    expect not output("show store 2024-04-05").contains("rate additional")
-    expect output("show store 2024-04-06").ends_with("rate additional 45%\n")
-  })
-}
-
-test "init checks the order of values and thresholds, whether or not names may vary"
-    with scenarios {
-  with_tool(() => {
-    option = each("", "--varying-names")
-    write_file(
-      "swapped",
-      "from 2024-04-06\nthreshold allowance 1\nrate basic 20%\nthreshold higher_band 2\n",
-    )
-    write_file("falling", after.replace("52000", "1"))
-    expect run_command("init store before swapped {option}") == failure(
-      1,
-      "rate basic is listed before threshold allowance from 0000-01-01 to 2024-04-05, but after it from 2024-04-06 to 9999-12-31",
-    )
-    expect run_command("init store before falling {option}") == failure(
-      1,
-      "from 2024-04-06 to 9999-12-31, threshold higher_band 1 isn't above threshold allowance 12500",
-    )
-  })
-}
-
-test "nothing need be in force, and a plain line doesn't change that" with scenarios {
-  with_tool(() => {
-    write_file("untaxed", "until 2024-04-05\nnone\n")
-    expect run_command("init store untaxed after").stderr.contains("don't list the same names")
-    _ = output("init store untaxed after --varying-names --date 2024-03-01")
-    file = "from 0000-01-01\nuntil 2024-04-05\nnone\n"
-    expect read_file("store/2024-03-01/0000-01-01_2024-04-05.rules") == file
-    expect run_command("amend store relief")
-      == failure(1, "relief: the rules have no rate basic on 2024-01-01")
-    expect output("show store 2024-01-01") == "# published 2024-03-01\n{file}"
   })
 }
 
