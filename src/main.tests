@@ -7,7 +7,6 @@ import ./tests/helpers {
   Progress, contents_of, failure, files_in, is_refused_for, leftover, lost, move, names_in, output,
   publish_trial, publish_until, set_today, swap_with_trial, unlisted, write_files,
 }
-import ./tests/model { Change, Model, Outcome, Reform, Row, june, slot_dates }
 import ./tests/old_version
 
 // The rule files that every test starts with. The first three have the rules of README.md's
@@ -89,16 +88,6 @@ pub fn with_old_store(scene: fn()) {
   })
 }
 
-test "init can be repeated, but can't replace the rules" with scenarios {
-  with_store(() => {
-    write_file("other", "rate basic 1%\n")
-    expect output("init store before after")
-      == "nothing to publish: the publication of 2024-03-01 already says this\n"
-    expect run_command("init store other")
-      == failure(1, "the store already has publications, so it can only be amended")
-  })
-}
-
 test "a store goes through every command, with periods that are joined, cut and joined again"
     with scenarios {
   with_tool(() => {
@@ -158,88 +147,6 @@ test "a wrong command line exits with 2" with scenarios {
   with_store(() => {
     expect run_command(each("", "init store", "show store 2025-02-29")).exit_code == 2
     expect output("--help").contains("usage")
-  })
-}
-
-// One command has abolished a rate, and introduced it again before a new one.
-fn with_reform(scene: fn()) {
-  with_tool(() => {
-    write_file("first.rules", "rate basic 20%\nrate higher 40%\n")
-    write_file("repeal", "from 2025-04-06\nabolish rate higher\n")
-    write_file(
-      "budget",
-      "from 2025-04-06\nintroduce rate higher 42%\nintroduce rate additional 45%\n",
-    )
-    expect output("init store first.rules --date 2024-03-01")
-      == "published 2024-03-01\n  0000-01-01_9999-12-31.rules\n"
-    expect output("amend store repeal budget --date 2025-03-01")
-      == "published 2025-03-01\n  0000-01-01_2025-04-05.rules\n  2025-04-06_9999-12-31.rules\n"
-    scene()
-  })
-}
-
-test "a repeat that would only move values publishes nothing" with scenarios {
-  with_reform(() => {
-    date = each("", "--date 2025-03-01", "--date 2025-03-02")
-    expect output("amend store repeal budget {date} {each("", "--dry-run")}")
-      == "nothing to publish: the publication of 2025-03-01 already says this\n"
-  })
-}
-
-test "a repeat publishes nothing, whichever periods it would have cut" with scenarios {
-  with_reform(() => {
-    write_file("out", "{each("", "until 2020-01-01\n", "from 2030-01-01\n")}abolish rate basic\n")
-    write_file("back", "introduce rate basic 20% before rate higher\n")
-    write_file("new", "introduce rate starter 10% before rate higher\n")
-    expect output("amend store out back new --date 2025-06-01").starts_with("published")
-    expect output("amend store out back new").starts_with("nothing to publish")
-  })
-}
-
-test "only a command that could be a repeat needs the publication before the latest"
-    with scenarios {
-  with_reform(() => {
-    write_file("store/2024-03-01/0000-01-01_9999-12-31.rules", "rate basic 0%\n")
-    expect is_refused_for(run_command("amend store repeal budget"), ["2024-03-01"])
-    write_file("rise", "from 2025-04-06\nintroduce rate higher 43% after rate basic\n")
-    expect output("amend store repeal rise").starts_with("published")
-  })
-}
-
-test "other amendments can still move a value" with scenarios {
-  with_reform(() => {
-    write_file("move", "from 2025-04-06\nintroduce rate higher 42%\n")
-    expect output("amend store repeal move --date 2025-03-02 --dry-run") == """
-      # would publish 2025-03-02
-      from 0000-01-01
-      until 2025-04-05
-      rate basic 20%
-      rate higher 40%
-
-      from 2025-04-06
-      until 9999-12-31
-      rate basic 20%
-      rate additional 45%
-      rate higher 42%
-
-      """
-    expect output("amend store repeal move").starts_with("published 2026-06-01\n")
-  })
-}
-
-test "a move counts as a repeat if it restates the last command, and is made without that"
-    with scenarios {
-  with_tool(() => {
-    write_file("first", "rate a 1%\nrate b 1%\n")
-    write_file("new", "introduce rate c 1%\n")
-    write_file("out", "abolish rate b\n")
-    write_file("back", "introduce rate b 1%\n")
-    _ = output("init store first --date 2024-03-01")
-    _ = output("amend store new --date 2025-03-01")
-    expect output("amend store out back new")
-      == "nothing to publish: the publication of 2025-03-01 already says this\n"
-    _ = output("amend store out back")
-    expect output("periods store").ends_with("rate a 1%\nrate c 1%\nrate b 1%\n")
   })
 }
 
@@ -1039,220 +946,5 @@ test "sources aren't taken from a newer store's folder in place of one from befo
     move("trial/2024-03-01", "store/2024-03-01")
     expect output("show store 2024-05-01").starts_with("# published 2024-09-01")
     expect run_command("show store 2024-05-01 --sources") == unlisted("2024-03-01")
-  })
-}
-
-// A drawn history starts on 2026-06-06. A step waits for some days, and then runs one command.
-const start_day = 6
-
-type Wait = Int where 0 <= it <= 2
-type DaysBack = Int where -1 <= it <= 4
-
-type Action =
-  | amend(Change, Change?)
-  | reform(Reform, Reform?)
-  | dry_run(Change)
-  | init([Row; 4])
-  | recover
-
-data Step { wait: Wait, action: Action, days_back: DaysBack? }
-
-fn outcome_of(arguments: Str) -> Outcome {
-  ran = run_command(arguments)
-  if ran.exit_code == 1 { return :refused }
-  expect ran.exit_code == 0
-  if ran.stdout.starts_with("nothing to publish") { :unchanged } else { :published }
-}
-
-fn amend_both(edit model: Model, first: Reform, second: Reform?, date: Int, options: Str) {
-  var changes: List<Reform> = [first]
-  if second is some(change) { changes.push(change) }
-  for at, change in changes { write_file("a{at}", change.file()) }
-  files = if second is none { "a0" } else { "a0 a1" }
-  expect outcome_of("amend store {files} {options}") == model.amend(changes, date)
-}
-
-// Takes the step in both the program and the model.
-fn take_step(edit model: Model, step: Step) {
-  move_clock(24h * step.wait)
-  model.today += step.wait
-  date = model.today - (step.days_back else 0)
-  option = if step.days_back is none { "" } else { "--date {june(date)}" }
-  match step.action {
-    :init(rows) => {
-      for at, row in rows { write_file("p{at}", row.file(at, at)) }
-      expect outcome_of("init store p2 p0 p3 p1 {option}") == model.init(rows, date)
-    }
-    :amend(first, second) => amend_both(edit model, first.reform(), second?.reform(), date, option)
-    :reform(first, second) => amend_both(edit model, first, second, date, option)
-    :dry_run(change) => {
-      var discarded = copy model
-      amend_both(edit discarded, change.reform(), none, date, "--dry-run {option}")
-    }
-    :recover => {
-      write_file(leftover, "rate bas")
-      expect output("recover store") == "discarded an unfinished publication\n"
-    }
-  }
-}
-
-fn without_comments(answer: Str) -> Text {
-  answer.lines().map(line => "{line.cut_text(" # ").0}\n").join("")
-}
-
-// Asks about every pair of dates after each step.
-fn check_history(steps: [Step]) {
-  with_tool(() => {
-    move_clock(24h * (start_day - 1))
-    var model = Model.new(start_day), settled = Map<Text, (CommandResult, CommandResult)>()
-    for step in steps {
-      take_step(edit model, step)
-      for known in 1..=model.today + 1 {
-        for slot in 0..=3 {
-          question = "show store {slot_dates[slot]} --known {june(known)}"
-          answer = run_command(question)
-          if model.show(slot, known) is some(text) {
-            expect answer == CommandResult { stdout: text }
-          } else {
-            expect answer.exit_code == 1 and answer.stdout == ""
-          }
-
-          cited = run_command("{question} --sources")
-          expect cited.stdout == (model.show_sources(slot, known) else "")
-          expect CommandResult { ..cited, stdout: without_comments(cited.stdout) } == answer
-
-          // Whatever the model says, an answer about a day that has ended is given for good.
-          if settled.get(question) is some(earlier) { expect (answer, cited) == earlier }
-          is_answer = answer.exit_code == 0 or answer.stderr.contains("nothing had been published")
-          is_after_first_day = model.first_day is some(first) and model.today > first
-          if known < model.today and (is_answer or is_after_first_day) {
-            settled[question] = (answer, cited)
-          }
-        }
-      }
-    }
-  })
-}
-
-test "on both dates, any history of commands agrees with a model" (
-  first: [Row; 4],
-  days_back: DaysBack?,
-  later: [Step; 8],
-) with scenarios {
-  set_time_limit(120s)
-  var steps: List<Step> = [Step { wait: 0, action: :init(first), days_back }]
-  steps.extend(later)
-  check_history(steps)
-}
-
-// Most of the steps above are refused, so here each day has an amendment that's nearly always
-// valid.
-test "on both dates, a long history of publications agrees with a model" (changes: [Change; 8])
-    with scenarios {
-  set_time_limit(120s)
-  row = Row { rate: 0, low: 0, top: 3 }
-  var steps: List<Step> = [Step { wait: 0, action: :init([row; 4]), days_back: 2 }]
-  for at, change in changes {
-    action = Action.amend(Change { ..change, rate: (at + 1) % 3 }, none)
-    steps.push(Step { wait: 1, action, days_back: none })
-  }
-
-  check_history(steps)
-}
-
-// Nor do they often load several publications on the first day, so here each of its past days may
-// get one.
-test "on both dates, a history that's loaded on the first day agrees with a model" (
-  changes: [Change?; 4],
-) with scenarios {
-  set_time_limit(120s)
-  row = Row { rate: 0, low: 0, top: 3 }
-  var steps: List<Step> = [Step { wait: 0, action: :init([row; 4]), days_back: 4 }]
-  for at, change in changes {
-    if change is some(drawn) {
-      steps.push(Step { wait: 0, action: :amend(drawn, none), days_back: 3 - at })
-    }
-  }
-
-  steps.push(Step { wait: 1, action: :recover, days_back: none })
-  check_history(steps)
-}
-
-// Most drawn reforms are refused, so this history has the first eight that the model publishes.
-test "on both dates, a history of values that come and go agrees with a model" (
-  reforms: [Reform; 80],
-) with scenarios {
-  set_time_limit(120s)
-  rows = [Row { rate: 0, low: 0, top: 4 }; 4]
-  var steps: List<Step> = [Step { wait: 0, action: :init(rows), days_back: none }]
-  var trial = Model.new(0)
-  _ = trial.init(rows, 0)
-  for reform in reforms {
-    trial.today += 1
-    if steps.size <= 8 and trial.amend([reform], trial.today) == :published {
-      steps.push(Step { wait: 1, action: :reform(reform, none), days_back: none })
-    }
-  }
-
-  check_history(steps)
-}
-
-test "each reform is taken or refused as a model says, and one that's taken can be given again" (
-  reforms: [(Reform, Reform?); 60],
-) with scenarios {
-  set_time_limit(120s)
-  with_tool(() => {
-    var model = Model.new(1)
-    first_rules = Action.init([Row { rate: 0, low: 0, top: 4 }; 4])
-    take_step(edit model, Step { wait: 0, action: first_rules, days_back: none })
-    for (first, second) in reforms {
-      known_then = output("periods store")
-      take_step(edit model, Step { wait: 1, action: :reform(first, second), days_back: none })
-      known_now = output("periods store")
-      if second is none and known_now != known_then {
-        ends_a_name = first.lines.any(((name, _)) => not known_now.contains(name.words))
-        expect outcome_of("amend store a0") == if ends_a_name { :refused } else { :unchanged }
-      } else if known_now != known_then {
-        take_step(edit model, Step { wait: 1, action: :reform(first, second), days_back: none })
-        expect output("periods store") == known_now
-      }
-    }
-  })
-}
-
-// Tries each way of removing, adding or moving one of three rates, with a file for each line.
-fn each_shift() -> List<Text> {
-  name = each("a", "b", "c")
-  verb = each("remove", "add", "move")
-  abolish = "abolish rate {name}"
-  if verb == "remove" { return [abolish] }
-
-  others = ["a", "b", "c"].filter(other => other != name)
-  placement = each("", " before rate {others[0]}", " after rate {others[1]}")
-  introduce = "introduce rate {name} 1%{placement}"
-  if verb == "add" { [introduce] } else { [abolish, introduce] }
-}
-
-test "whichever command made the latest publication, a repeat publishes nothing, and a move does"
-    with scenarios {
-  set_time_limit(120s)
-  with_tool(() => {
-    write_file("first", "rate a 1%\nrate b 1%\nrate fixed 1%\nrate moved 1%\n")
-    _ = output("init store first --date 2024-03-01")
-    var command = "amend store"
-    for at, line in each_shift() + each_shift() {
-      write_file("a{at}", line)
-      command.add(" a{at}")
-    }
-
-    if outcome_of("{command} --date 2024-03-02") != :published { return }
-    for option in ["--dry-run", ""] {
-      repeat = run_command("{command} {option}")
-      expect repeat.stdout.starts_with("nothing to publish") or repeat.exit_code == 1
-    }
-
-    write_file("out", "abolish rate moved\n")
-    write_file("back", "introduce rate moved 1% before rate fixed\n")
-    expect output("amend store out back").starts_with("published 2026-06-01\n")
   })
 }

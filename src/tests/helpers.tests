@@ -4,6 +4,7 @@ import time
 import server/scenarios {
   CommandResult, main_host, move_clock, read_file, remove_file, run_command, write_file,
 }
+import ./model { Outcome }
 import ../turns { Spin }
 
 // Runs a command that has to succeed.
@@ -11,6 +12,13 @@ pub fn output(arguments: Str) -> Text {
   outcome = run_command(arguments)
   expect outcome.stderr == "" and outcome.exit_code == 0
   outcome.stdout
+}
+
+pub fn outcome_of(arguments: Str) -> Outcome {
+  ran = run_command(arguments)
+  if ran.exit_code == 1 { return :refused }
+  expect ran.exit_code == 0
+  if ran.stdout.starts_with("nothing to publish") { :unchanged } else { :published }
 }
 
 pub fn failure(exit_code: Int, message: Str) -> CommandResult {
