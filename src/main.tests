@@ -1,9 +1,7 @@
-// These tests run the real main on a simulated machine.
-import server/scenarios { CommandResult, move_clock, run_command, start_command, write_file }
-import ./tests/helpers {
-  contents_of, failure, files_in, is_refused_for, leftover, lost, move, names_in, output,
-  publish_trial, set_today, swap_with_trial, unlisted, write_files,
-}
+// The scenes that run the real main on a simulated machine, and the tests of its command line.
+// The tests of each rule are in tests/, in a file for each subject.
+import server/scenarios { CommandResult, run_command, start_command, write_file }
+import ./tests/helpers { failure, files_in, leftover, names_in, output, set_today, write_files }
 import ./tests/old_version
 
 // The rule files that every test starts with. The first three have the rules of README.md's
@@ -144,248 +142,6 @@ test "a wrong command line exits with 2" with scenarios {
   with_store(() => {
     expect run_command(each("", "init store", "show store 2025-02-29")).exit_code == 2
     expect output("--help").contains("usage")
-  })
-}
-
-test "verify lists the publications" with scenarios {
-  with_three_publications(() => { expect output("verify store") == three_intact })
-}
-
-test "an edited publication gives no answer, and the others still do" with scenarios {
-  with_three_publications(() => {
-    name = "2024-07-01_9999-12-31.rules"
-    write_file("store/2024-09-01/{name}", "rate basic 0%\n")
-    expect run_command(each("verify store", "show store 2025-01-01 --known 2024-09-01"))
-      == failure(3, "the publication of 2024-09-01 is damaged: {name} isn't as it was published")
-    expect output("periods store --known 2024-08-31").starts_with("# published 2024-03-01")
-    expect output("periods store").starts_with("# published 2025-03-01")
-  })
-}
-
-test "a period file that's added to a publication is damage, and other files aren't"
-    with scenarios {
-  with_store(() => {
-    known_then = output("periods store")
-    write_file("store/2024-03-01/notes.txt", "mine")
-    write_file("store/2024-03-02.bak/notes.rules", "mine")
-    expect output("periods store") == known_then
-    write_file("store/2024-03-01/extra.rules", relief)
-    expect run_command(each("verify store", "periods store", "amend store rise")) == failure(
-      3,
-      "the publication of 2024-03-01 is damaged: extra.rules isn't as it was published",
-    )
-  })
-}
-
-test "a question gets no answer if its manifest or the next one is damaged" with scenarios {
-  with_three_publications(() => {
-    write_file("store/2024-09-01/manifest.json", "\{")
-    refused = run_command("periods store --known {each("2024-08-31", "2024-09-01")}")
-    expect refused.exit_code == 3 and refused.stdout == ""
-    expect refused.stderr.starts_with(
-      "taxrules: the publication of 2024-09-01 is damaged: manifest.json: "
-    )
-    expect output("periods store").starts_with("# published 2025-03-01")
-  })
-}
-
-test "a changed first day in a manifest is damage, and doesn't reopen backdating" with scenarios {
-  with_store(() => {
-    move_clock(48h)
-    path = "store/2024-03-01/manifest.json"
-    manifest = contents_of(path)
-    write_file(path, manifest.replace("2026-06-01", "2026-06-03"))
-    expect run_command(each("amend store relief --date 2025-01-01", "verify store")) == failure(
-      3,
-      "the publication of 2024-03-01 is damaged: manifest.json isn't as it was published",
-    )
-  })
-}
-
-test "a removed publication isn't answered for by the one before it" with scenarios {
-  with_three_publications(() => {
-    date = each("2024-03-01", "2024-09-01")
-    move("store/{date}", "elsewhere")
-    expect run_command(each("verify store", "periods store --known {date}")) == lost(date)
-  })
-}
-
-test "a publication isn't used while the one before it is missing" with scenarios {
-  with_three_publications(() => {
-    known_then = output("periods store")
-    move("store/2024-09-01", "elsewhere")
-    expect run_command(each("periods store", "amend store relief")) == lost("2024-09-01")
-    move("elsewhere", "store/2024-09-01")
-    expect output("periods store") == known_then
-  })
-}
-
-test "a publication that's slipped in from another store gives no answer" with scenarios {
-  with_three_publications(() => {
-    _ = output("init other before after --date 2025-01-01")
-    move("other/2025-01-01", "store/2025-01-01")
-    (command, date, neighbor) = each(
-      ("verify store", "2025-01-01", "2024-09-01"),
-      ("periods store --known 2025-01-01", "2025-03-01", "2025-01-01"),
-    )
-    reason = "it follows the publication of {neighbor}, which its manifest contradicts"
-    expect run_command(command) == failure(3, "the publication of {date} is damaged: {reason}")
-  })
-}
-
-test "a latest publication that's from a copy of the store isn't answered from or amended"
-    with scenarios {
-  with_store(() => {
-    _ = output("amend store relief --date 2025-01-01")
-    _ = output("init other before after --date 2024-03-01")
-    _ = output("amend other rise --date 2025-06-01")
-    move("other/2025-06-01", "store/2025-06-01")
-    move_clock(24h)
-    reason = "it follows the publication of 2025-01-01, which its manifest contradicts"
-    expect run_command(each("show store 2024-05-01", "amend store relief", "verify store"))
-      == failure(3, "the publication of 2025-06-01 is damaged: {reason}")
-    expect output("show store 2024-05-01 --known 2024-12-31").contains("basic 20%")
-  })
-}
-
-test "a lost latest publication is noticed until it's put back" with scenarios {
-  with_three_publications(() => {
-    move("store/2025-03-01", "elsewhere")
-    if each(false, true) { expect output("recover store") == "nothing to discard\n" }
-    for command in ["show store 2025-05-01", "verify store", "amend store budget"] {
-      expect run_command(command) == lost("2025-03-01")
-    }
-
-    expect output("show store 2024-05-01 --known 2024-10-01").contains("rate basic 17.5%")
-    move("elsewhere", "store/2025-03-01")
-    expect output("show store 2025-05-01").contains("rate higher 42%")
-    expect output("verify store") == three_intact
-  })
-}
-
-test "whichever folders are lost, no answer changes and nothing is built on the loss"
-    with scenarios {
-  with_three_publications(() => {
-    move_clock(each(0h, 24h))
-    answers = ask_on_every_date()
-    gone = three_dates.filter(_ => each(false, true))
-    for date in gone { move("store/{date}", "./{date}") }
-    _ = output("recover store")
-    names = names_in("store")
-
-    are_latest = gone == three_dates.last_items(gone.size)
-    for at, outcome in ask_on_every_date() {
-      if not are_latest {
-        expect outcome == answers[at] or is_refused_for(outcome, gone)
-      } else if gone.any(date => date <= known_dates[at]) {
-        expect is_refused_for(outcome, gone)
-      } else {
-        expect outcome == answers[at]
-      }
-    }
-
-    if not gone.is_empty() { expect is_refused_for(run_command("verify store"), gone) }
-    if gone.has("2025-03-01") {
-      for command in commands_on_latest { expect is_refused_for(run_command(command), gone) }
-    }
-
-    expect names_in("store") == names
-    for date in gone { move("./{date}", "store/{date}") }
-    expect ask_on_every_date() == answers and output("verify store") == three_intact
-  })
-}
-
-fn stranger(date: Str) -> CommandResult {
-  failure(3, "the publication of {date} is damaged: it isn't the one that this store published")
-}
-
-test "a latest publication whose files are a trial copy's gives no answer" with scenarios {
-  with_store(() => {
-    _ = output("amend store relief --date 2024-09-01")
-    write_files("store", old_version.relief_publication("15%"))
-    expect run_command(each("show store 2024-05-01", "verify store")) == stranger("2024-09-01")
-  })
-}
-
-test "two folders from a trial copy aren't ours, though they fit each other" with scenarios {
-  with_three_publications(() => {
-    publish_trial()
-    _ = output("amend trial budget --date 2025-03-01")
-    swap_with_trial("2024-09-01")
-    swap_with_trial("2025-03-01")
-    expect run_command("show store 2024-05-01 --known 2024-10-01") == stranger("2024-09-01")
-    expect run_command("verify store") == stranger("2024-09-01")
-    expect run_command("show store 2024-05-01") == stranger("2025-03-01")
-    expect run_command("amend store budget") == stranger("2025-03-01")
-  })
-}
-
-test "whichever folders are swapped, just the commands that would use one are refused"
-    with scenarios {
-  with_three_publications(() => {
-    // Up to some date, the trial's publications are exact copies of ours.
-    copies = each(0..=3)
-    write_file("lower", before.replace("20%", "19%"))
-    _ = output("init trial {if copies > 0 { "before" } else { "lower" }} after --date 2024-03-01")
-    _ = output("amend trial {if copies > 1 { "relief" } else { "more_relief" }} --date 2024-09-01")
-    write_file("other", "from 2025-04-06\nrate higher 43%\n")
-    _ = output("amend trial {if copies > 2 { "budget" } else { "other" }} --date 2025-03-01")
-
-    answers = ask_on_every_date()
-    swapped = three_dates.filter(_ => each(false, true))
-    strangers = three_dates[copies..].filter(date => swapped.has(date))
-    for date in swapped { swap_with_trial(date) }
-    _ = output("recover store")
-    names = names_in("store")
-
-    for at, outcome in ask_on_every_date() {
-      source = three_dates.last_where(date => date <= known_dates[at])
-      if source is some(date) and strangers.has(date) {
-        expect is_refused_for(outcome, [date])
-      } else {
-        expect outcome == answers[at]
-      }
-    }
-
-    if not strangers.is_empty() {
-      expect is_refused_for(run_command("verify store"), strangers)
-    }
-
-    if strangers.has("2025-03-01") {
-      for command in commands_on_latest { expect is_refused_for(run_command(command), strangers) }
-    }
-
-    expect names_in("store") == names
-    for date in strangers { swap_with_trial(date) }
-    expect ask_on_every_date() == answers and output("verify store") == three_intact
-  })
-}
-
-test "a stranger's account of its own history stops no earlier answer" with scenarios {
-  with_three_publications(() => {
-    answers = ask_on_every_date()
-    publish_trial()
-    _ = output("amend trial before --date 2025-01-01")
-    _ = output("amend trial budget --date 2025-03-01")
-    swap_with_trial("2025-03-01")
-    for at, outcome in ask_on_every_date() {
-      expect outcome
-        == if known_dates[at] < "2025-03-01" { answers[at] } else { stranger("2025-03-01") }
-    }
-
-    swap_with_trial("2024-09-01")
-    expect run_command("periods store --known 2024-10-01") == stranger("2024-09-01")
-  })
-}
-
-test "a trial copy's next publication isn't ours, whichever version made it" with scenarios {
-  with_store(() => {
-    publish_trial()
-    if each(false, true) { write_files("trial", old_version.relief_publication("15%")) }
-    move("trial/2024-09-01", "store/2024-09-01")
-    for command in commands_on_latest + ["periods store"] {
-      expect run_command(command) == unlisted("2024-09-01")
-    }
   })
 }
 
