@@ -4,10 +4,12 @@ import io
 import system
 import time
 import ./commands
-import ./ledger { ConflictingLedgers, DamagedLedger }
+import ./layout { next_ledger, saved_ledger, unfinished }
+import ./ledger { DamagedLedger }
+import ./ledger_choice { ConflictingLedgers }
 import ./place { Place }
 import ./publication { Damaged }
-import ./store { Store, ledger_name, next_ledger, unfinished }
+import ./store { Store }
 
 // Nothing is removed but the unfinished publication and its ledger, and nothing is written outside
 // it.
@@ -19,7 +21,7 @@ claim never uses io.Folder.rename_new except [Store.publish]
 // Only the ledger is ever replaced.
 claim before io.Folder.rename(_, from, to, _, _) {
   (from.starts_with("{unfinished}/") and to == next_ledger)
-    or (from == next_ledger and to == ledger_name)
+    or (from == next_ledger and to == saved_ledger)
 }
 
 // Each of those needs the lock that keeps everyone else out, so what's removed is no live writer's.

@@ -3,26 +3,13 @@ import io
 import time
 import ./days { Day }
 import ./history { History, known_on }
-import ./ledger { DamagedLedger, Ledger, is_newer, keeps }
+import ./layout { draft_ledger, next_ledger, saved_ledger, unfinished }
+import ./ledger { Ledger }
+import ./ledger_choice { Choice }
 import ./place { Place }
 import ./publication { Damaged, Files, Publication, Stamp, fingerprint }
 import ./timeline { Timeline }
 import ./turns
-
-// A publication is written under this name, and renaming it to its date is what commits it.
-pub const unfinished = ".unfinished-publication"
-
-pub const ledger_name = ".ledger"
-
-// The ledger that lists the unfinished publication too. It counts as soon as that publication has
-// left the name `unfinished`, so one rename commits them both, and no crash can leave one without
-// the other.
-pub const next_ledger = ".next-ledger"
-
-// It's written here first, so that `next_ledger` is always whole.
-const draft_ledger = ".unfinished-publication/ledger"
-
-const unfinished_manifest = ".unfinished-publication/manifest.json"
 
 const read_only = 0o444
 
@@ -31,7 +18,8 @@ pub type Store {
   // This comes first so that it's dropped first, as `turns.lock_to_read` asks.
   _lock: io.Lock,
   folder: io.Folder,
-  listed: Ledger,
+  // The one that counts, of the two that a store may have.
+  ledger: Ledger,
   // The dates that have a folder.
   pub readonly present: List<Day>,
   // Those, and the ones that have lost it.
@@ -40,7 +28,7 @@ pub type Store {
 }
   claim @dates.is_sorted() and @present.is_sorted()
   claim every date: Day {
-    @dates.has(date) == (@present.has(date) or @listed.has(date))
+    @dates.has(date) == (@present.has(date) or @ledger.has(date))
   }
 
 // Readers share the store, and a writer has it alone.
@@ -86,15 +74,15 @@ pub fn Store.open(place: Place, access: Access) -> Store {
   // the name that's never removed.
   claim if succeeds {
     last io.Folder.list_names(path: "") returned names
-      and last current_ledger(names: names) returned current
-      and result.listed == current.listed
-      and if access == :writing and current.is_next {
-        io.Folder.rename(from: next_ledger, to: ledger_name, durable: true) returned _
+      and last ledger_choice.choose(names: names) returned choice
+      and result.ledger == choice.ledger
+      and if access == :writing and choice.is_next {
+        io.Folder.rename(from: next_ledger, to: saved_ledger, durable: true) returned _
       }
   }
 
   claim before io.Folder.rename(_, _, _, _, _) {
-    last current_ledger returned current and current.is_next
+    last ledger_choice.choose returned choice and choice.is_next
   }
 
   // The command may already have waited, for a file that's a pipe.
@@ -121,57 +109,14 @@ pub fn Store.open(place: Place, access: Access) -> Store {
   folder.sync()
 
   names = folder.list_names()
-  CurrentLedger { listed, is_next } = current_ledger(folder, names)
+  Choice { ledger: counted, is_next } = ledger_choice.choose(folder, names)
 
   // Such a writer also left its last step undone.
-  if access == :writing and is_next { folder.rename(next_ledger, ledger_name) }
+  if access == :writing and is_next { folder.rename(next_ledger, saved_ledger) }
 
   present = names.filter_map(name => days.read(name)).sorted()
-  dates = (listed.keys() + present.filter(date => not listed.has(date))).sorted()
-  Store { folder, _lock: lock, listed, present, dates, today }
-}
-
-data CurrentLedger { listed: Ledger, is_next: Bool }
-
-// Returns the ledger that counts, in a store whose folder has these names.
-fn current_ledger(folder: io.Folder, names: [Text]) -> CurrentLedger {
-  // The harm: nothing that's in .ledger is ever forgotten.
-  claim if succeeds {
-    last read_ledger(name: ledger_name) returned saved and keeps(result.listed, saved)
-  }
-
-  // Nor is .next-ledger passed over if it has a later publication that may have been committed.
-  claim if succeeds {
-    last read_next_ledger returned next
-      and last read_ledger(name: ledger_name) returned saved
-      and last find_uncommitted(next: next) returned uncommitted
-      and result.is_next == is_newer(next, saved, uncommitted)
-      and result.listed == if result.is_next { next } else { saved }
-  }
-
-  next = read_next_ledger(folder, names)
-  saved = read_ledger(folder, names, ledger_name)
-  is_next = ledger.supersedes(next, saved, find_uncommitted(folder, names, next))
-  CurrentLedger { listed: if is_next { next } else { saved }, is_next }
-}
-
-fn read_ledger(folder: io.Folder, names: [Text], name: Str) -> Ledger {
-  if names.has(name) { ledger.parse(folder.read(name)) } else { Ledger() }
-}
-
-fn read_next_ledger(folder: io.Folder, names: [Text]) -> Ledger {
-  read_ledger(folder, names, next_ledger) catch DamagedLedger(damage) {
-    // It's about to be discarded with the unfinished publication.
-    if names.has(unfinished) { Ledger() } else { fail damage }
-  }
-}
-
-// Returns the latest date in `next`, if that publication is still the unfinished one. Another may
-// have that name, in a backup that has kept it from an earlier crash.
-fn find_uncommitted(folder: io.Folder, names: [Text], next: Ledger) -> Day? {
-  date = try next.keys().max()
-  if names.has(days.text(date)) or not folder.exists(unfinished_manifest) { return none }
-  if publication.checksum(folder.read(unfinished_manifest)) == next[date] { date } else { none }
+  dates = (counted.keys() + present.filter(date => not counted.has(date))).sorted()
+  Store { folder, _lock: lock, ledger: counted, present, dates, today }
 }
 
 // Whether the publication with this stamp was made just after the one that's before it here.
@@ -187,10 +132,10 @@ spec fn Store.is_in_place(self, stamp: Stamp) -> Bool {
 
 // Whether these files are the ones that the ledger lists, or else are from before there was one.
 spec fn Store.is_ours(self, stamp: Stamp, files: Files) -> Bool {
-  if @listed.get(stamp.date) is some(published) {
+  if @ledger.get(stamp.date) is some(published) {
     files.get("manifest.json") is some(manifest) and publication.checksum(manifest) == published
   } else {
-    not stamp.in_ledger and every date, _ in @listed { stamp.date < date }
+    not stamp.in_ledger and every date, _ in @ledger { stamp.date < date }
   }
 }
 
@@ -207,7 +152,7 @@ pub fn Store.load(self, date: Day) -> Publication {
 
   loaded = @read_publication(date)
   @check_previous(loaded.stamp)
-  if not @listed.has(date) and not @predates_ledger(loaded.stamp) {
+  if not @ledger.has(date) and not @predates_ledger(loaded.stamp) {
     fail Damaged { date, reason: "the store's ledger doesn't list it, or is missing" }
   }
 
@@ -232,7 +177,7 @@ pub fn Store.load_previous(self, stamp: Stamp) -> Publication? {
   date = try stamp.previous
 
   // If the ledger vouches for it, it can be compared with even though the one before it is lost.
-  if @listed.has(date) { @read_publication(date) } else { @load(date) }
+  if @ledger.has(date) { @read_publication(date) } else { @load(date) }
 }
 
 // Checks a publication's files, but not its place in the history.
@@ -252,11 +197,11 @@ fn Store.check_present(self, date: Day) {
 }
 
 fn Store.is_swapped(self, date: Day, files: Files) -> Bool {
-  @listed.get(date) is some(published) and published != fingerprint(files)
+  @ledger.get(date) is some(published) and published != fingerprint(files)
 }
 
 fn Store.predates_ledger(self, stamp: Stamp) -> Bool {
-  not stamp.in_ledger and @listed.all((date, _) => date > stamp.date)
+  not stamp.in_ledger and @ledger.all((date, _) => date > stamp.date)
 }
 
 fn Store.read_files(self, name: Str, is_wanted: fn(Str) -> Bool) -> Files {
@@ -291,7 +236,7 @@ pub fn Store.as_known_on(self, known: Day) -> Publication? {
   // The harm: whichever folders are gone, an earlier publication never answers for one in the
   // ledger.
   claim if succeeds {
-    every published, _ in @listed {
+    every published, _ in @ledger {
       published > known or (result is some(found) and found.stamp.date >= published)
     }
   }
@@ -302,7 +247,7 @@ pub fn Store.as_known_on(self, known: Day) -> Publication? {
     stamp = Stamp.from_files(next, manifest)
 
     // Where the ledger covers the day, another store's manifest mustn't contradict it.
-    is_overruled = @is_swapped(next, manifest) and @listed.any((date, _) => date <= known)
+    is_overruled = @is_swapped(next, manifest) and @ledger.any((date, _) => date <= known)
     if not is_overruled { @check_previous(stamp) }
   }
 
@@ -345,7 +290,7 @@ pub fn Store.prepare(self, date: Day, take timeline: Timeline) -> Publication {
   // The harm: it's never built on a publication that's older than one in the ledger, or that
   // didn't load.
   claim if succeeds {
-    every published, _ in @listed {
+    every published, _ in @ledger {
       result.stamp.previous is some(base)
         and base >= published
         and Store.load(date: base) returned _
@@ -408,7 +353,7 @@ pub fn Store.publish(take self, date: Day, take timeline: Timeline) -> Publicati
       and last io.Folder.read(path: draft_ledger) returned draft
       and last ledger.parse(contents: draft) returned staged
       and staged.has(date)
-      and every earlier, sum in (old self).listed { staged.get(earlier) == sum }
+      and every earlier, sum in (old self).ledger { staged.get(earlier) == sum }
   }
 
   // That ledger never counts before the commit.
@@ -435,24 +380,26 @@ pub fn Store.publish(take self, date: Day, take timeline: Timeline) -> Publicati
     @folder.create_new("{unfinished}/{name}", replacing: none, mode: read_only).add(contents)
   }
 
-  var listed = copy @listed
-  listed[date] = fingerprint(files)
-  @folder.create_new(draft_ledger, replacing: none, mode: read_only).add(ledger.format(listed))
+  var new_ledger = copy @ledger
+  new_ledger[date] = fingerprint(files)
+  @folder.create_new(draft_ledger, replacing: none, mode: read_only).add(ledger.format(new_ledger))
   @folder.sync_tree(unfinished)
 
   // What's checked last is the files themselves, by the code that readers will use.
   if Publication.from_files(date, @read_files(unfinished, publication.is_part)) != prepared
-      or ledger.parse(@folder.read(draft_ledger)) != listed {
+      or ledger.parse(@folder.read(draft_ledger)) != new_ledger {
     fail Damaged { date, reason: "it didn't read back as it was written" }
   }
 
   @folder.rename(draft_ledger, next_ledger)
   @folder.rename_new(unfinished, days.text(date))
-  @folder.rename(next_ledger, ledger_name)
+  @folder.rename(next_ledger, saved_ledger)
   prepared
 }
 
-// Returns whether there was anything to discard. Under the lock, it can only be a dead writer's.
+// Removes the unfinished publication and any .next-ledger, which under the lock can only be a dead
+// writer's. Returns whether there was an unfinished publication, so a stale ledger alone gives
+// false.
 pub fn Store.discard_unfinished(self) -> Bool {
   // Its ledger goes first, since that would count if a crash left it alone.
   claim before io.Folder.remove_tree(_, _, _) {
