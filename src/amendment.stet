@@ -1,7 +1,7 @@
 // What an amendment is, and what it does to one period.
 part proofs/amendment
 
-import ./days { Span }
+import ./days { Day, Span }
 import ./values { Amount, Label, Value, amount_in, find_label, has_no_repeats }
 
 pub type Side = before | after
@@ -20,7 +20,7 @@ spec fn Line.fits(self, values: [Value]) -> Bool {
     :set(_) => amount_in(values, @label) is not none
     :introduce(amount, placement) => match amount_in(values, @label) {
       some(in_force) => in_force == amount
-      none => if placement is some(place) { amount_in(values, place.neighbor) is not none }
+      none => if placement is some(placed) { amount_in(values, placed.neighbor) is not none }
     }
     :abolish => true
   }
@@ -34,9 +34,9 @@ spec fn Line.applied_to(self, values: [Value]) -> [Value] {
     :introduce(amount, placement) => {
       if amount_in(values, @label) is not none { return values }
       added = Value { label: @label, amount }
-      place = placement else return values + [added]
-      at = values.find_where(value => value.label == place.neighbor) else return values
-      match place.side {
+      placed = placement else return values + [added]
+      at = values.find_where(value => value.label == placed.neighbor) else return values
+      match placed.side {
         :before => values[..at] + [added] + values[at..]
         :after => values[..at + 1] + [added] + values[at + 1..]
       }
@@ -48,7 +48,7 @@ spec fn Line.applied_to(self, values: [Value]) -> [Value] {
 // Why a line doesn't fit a period.
 pub type Obstacle = not_in_force | other_amount | no_neighbor(Label)
 
-pub fn Obstacle.describe(self, label: Label) -> Text {
+fn Obstacle.describe(self, label: Label) -> Text {
   match self {
     :not_in_force => "the rules have no {label}"
     :other_amount => "{label} can't be introduced, since it has another amount"
@@ -70,9 +70,12 @@ fn Line.apply(self, edit values: List<Value>, likely_at: Size?) -> Obstacle? {
     }
     :introduce(amount, placement) => if found is some(at) {
       if values[at].amount != amount { return :other_amount }
-    } else if placement is some(place) {
-      at = find_label(values, place.neighbor) else return :no_neighbor(place.neighbor)
-      values.insert(if place.side == :after { at + 1 } else { at }, Value { label: @label, amount })
+    } else if placement is some(placed) {
+      at = find_label(values, placed.neighbor) else return :no_neighbor(placed.neighbor)
+      values.insert(if placed.side == :after { at + 1 } else { at }, Value {
+        label: @label,
+        amount,
+      })
     } else {
       values.push(Value { label: @label, amount })
     }
@@ -100,7 +103,7 @@ pub type Amendment {
   line_for: Map<Label, Size>,
 }
   claim @lines.all_distinct(line => line.label)
-  claim every _, position in @line_for { position < @lines.size }
+  claim every _, line_index in @line_for { line_index < @lines.size }
 
 pub fn Amendment.of(span: Span, lines: [Line]) -> Amendment {
   proved require lines.all_distinct(line => line.label)
@@ -116,27 +119,37 @@ pub spec fn Amendment.applied_on(self, day: Int, values: [Value]) -> [Value] {
   if @span.first <= day <= @span.last { after_lines(@lines, values) } else { values }
 }
 
-// The line at this position in an amendment doesn't fit.
-pub data Misfit { position: Size, obstacle: Obstacle }
+// A line that doesn't fit, by its index among its amendment's lines. If some days are at fault,
+// `day` is the first.
+pub data Misfit { line_index: Size, label: Label, obstacle: Obstacle, day: Day? }
 
-// Applies the lines to one period's values, and stops at the first that doesn't fit.
-pub fn Amendment.apply(self, edit values: List<Value>) -> Misfit? {
+Misfit is Shown {
+  fn text(self) -> Text {
+    when = @day.map(day => days.text(day)) else "any day"
+    "{@obstacle.describe(@label)} on {when}"
+  }
+}
+
+// Applies the lines to the values of a period that starts on `first_day`, and stops at the first
+// line that doesn't fit.
+pub fn Amendment.apply(self, edit values: List<Value>, first_day: Day) -> Misfit? {
   proved require has_no_repeats(values)
   claim has_no_repeats(values)
   claim (result is none) == all_fit(@lines, old values)
   claim if result is none { values == after_lines(@lines, old values) }
+  claim if result is some(misfit) { misfit.day == first_day }
 
   // One pass finds every line's value, so that a long amendment needn't search for each.
   var likely_at = List<Size?>.filled(@lines.size, none)
   for at, value in values {
-    if @line_for.get(value.label) is some(position) { likely_at[position] = at }
+    if @line_for.get(value.label) is some(line_index) { likely_at[line_index] = at }
   }
 
-  for position, line in @lines {
-    invariant has_no_repeats(values) and values == after_lines(@lines[..position], old values)
+  for line_index, line in @lines {
+    invariant has_no_repeats(values) and values == after_lines(@lines[..line_index], old values)
 
-    if line.apply(edit values, likely_at[position]) is some(obstacle) {
-      return Misfit { position, obstacle }
+    if line.apply(edit values, likely_at[line_index]) is some(obstacle) {
+      return Misfit { line_index, label: line.label, obstacle, day: first_day }
     }
   }
 

@@ -1,7 +1,7 @@
 // What each command does. Each returns its output, so that the store is unlocked before a slow
 // reader gets any of it.
 import io
-import ./amendment { Amendment, Obstacle }
+import ./amendment { Amendment, Misfit }
 import ./days { Day, Span }
 import ./history { History, known_on }
 import ./order
@@ -10,12 +10,12 @@ import ./publication { Publication }
 import ./rule_file
 import ./sources
 import ./store { Access, Store }
-import ./timeline { Inapplicable, Period, Timeline }
-import ./values { Label, has_no_repeats }
+import ./timeline { MisfitInAmendment, Period, Timeline }
+import ./values { has_no_repeats }
 
 pub type Refusal =
   | invalid_file(file: Text, rule_file.Invalid)
-  | misfit(file: Text, Label, Obstacle, Day?)
+  | misfit(file: Text, Misfit)
   | different_names(Span, Span)
   | already_started
   | no_publications(store: Text)
@@ -28,9 +28,7 @@ Refusal is Shown {
   fn text(self) -> Text {
     match self {
       :invalid_file(file, invalid) => "{file}: {invalid}"
-      :misfit(file, label, obstacle, some(day)) =>
-        "{file}: {obstacle.describe(label)} on {days.text(day)}"
-      :misfit(file, label, obstacle, none) => "{file}: {obstacle.describe(label)} on any day"
+      :misfit(file, misfit) => "{file}: {misfit}"
       :different_names(one, other) => "the periods {one} and {other} don't list the same names in the same order (if the names are meant to differ, give --varying-names)"
       :already_started => "the store already has publications, so it can only be amended"
       :no_publications(store) => "there are no publications in {store}"
@@ -163,7 +161,7 @@ fn is_repeat(store: Store, latest: Publication, changes: [Amendment], amended: T
   // the order. Other commands don't need the publication before.
   if not amended.only_reorders(latest.timeline) { return false }
   previous = store.load_previous(latest.stamp) else return false
-  first_try = previous.timeline.amended_by(changes) catch Inapplicable { .. } { return false }
+  first_try = previous.timeline.amended_by(changes) catch MisfitInAmendment { .. } { return false }
   first_try == latest.timeline
 }
 
@@ -195,9 +193,11 @@ pub fn amend(place: Place, files: [Path], date: Day?, is_dry_run: Bool) -> Text 
   store = open_started(place, if is_dry_run { :reading } else { :writing })
   latest = store.latest() else panic("a started store has a publication")
 
-  timeline = latest.timeline.amended_by(changes) catch Inapplicable { position, refused } {
-    label = changes[position].lines[refused.position].label
-    fail Refusal.misfit("{files[position]}", label, refused.obstacle, refused.day)
+  timeline = latest.timeline.amended_by(changes) catch MisfitInAmendment {
+    amendment_index,
+    misfit,
+  } {
+    fail Refusal.misfit("{files[amendment_index]}", misfit)
   }
 
   if timeline == latest.timeline or is_repeat(store, latest, changes, timeline) {

@@ -1,6 +1,6 @@
 // Periods that cover the whole calendar, and the values that apply in each.
 import ./amendment {
-  Amendment, Line, Obstacle, all_fit, has_line, one_line_decides, others_stay, unnamed,
+  Amendment, Line, Misfit, all_fit, has_line, one_line_decides, others_stay, unnamed,
 }
 import ./days { Day, Span, first_day, last_day }
 import ./values {
@@ -159,10 +159,6 @@ pub fn Timeline.only_reorders(self, published: Timeline) -> Bool {
   })
 }
 
-// Why the line at this position in an amendment is refused. If some days are at fault, `day` is the
-// first.
-pub data Refused { position: Size, obstacle: Obstacle, day: Day? }
-
 spec fn Timeline.has_on_some_day(self, label: Label) -> Bool {
   any day: Day { amount_in(values_on(@periods, day), label) is not none }
 }
@@ -195,12 +191,12 @@ pub fn Timeline.amended(self, amendment: Amendment) -> Timeline {
     }
   }
 
-  var periods = List<Period>(), refusals = List<Refused>()
+  var periods = List<Period>(), misfits = List<Misfit>()
   for at, period in @periods {
     invariant ends_before(periods, if at == 0 { first_day } else { @periods[at - 1].span.last + 1 })
-    invariant refusals.is_empty() or not @takes(amendment)
+    invariant misfits.is_empty() or not @takes(amendment)
     invariant every day: Day {
-      if refusals.is_empty() and at > 0 and day <= @periods[at - 1].span.last {
+      if misfits.is_empty() and at > 0 and day <= @periods[at - 1].span.last {
         values_on(periods, day) == amendment.applied_on(day, values_on(@periods, day))
           and if amendment.span.has(day) { all_fit(amendment.lines, values_on(@periods, day)) }
       }
@@ -212,16 +208,17 @@ pub fn Timeline.amended(self, amendment: Amendment) -> Timeline {
       own_values(@periods, last_day + 1, period, day)
     }
 
-    if append_amended(edit periods, period, amendment) is some(refused) { refusals.push(refused) }
+    if append_amended(edit periods, period, amendment) is some(misfit) { misfits.push(misfit) }
   }
 
   unknown = amendment.lines.find_where(line => line.action == :abolish and not @lists(line.label))
-  if unknown is some(position) {
-    refusals.push(Refused { position, obstacle: :not_in_force, day: none })
+  if unknown is some(line_index) {
+    label = amendment.lines[line_index].label
+    misfits.push(Misfit { line_index, label, obstacle: :not_in_force, day: none })
   }
 
   // Lines apply in order, so an earlier one is refused first, even if it's for a later day.
-  if refusals.min_by(refused => refused.position) is some(first) { fail first }
+  if misfits.min_by(misfit => misfit.line_index) is some(first) { fail first }
   Timeline { periods }
 }
 
@@ -251,8 +248,8 @@ spec fn Timeline.takes_after(self, done: [Amendment], next: Amendment) -> Bool {
     }
 }
 
-// The amendment at this position is refused.
-pub data Inapplicable { position: Size, refused: Refused }
+// A misfit in one of several amendments.
+pub data MisfitInAmendment { amendment_index: Size, misfit: Misfit }
 
 // Applies some amendments, in order.
 pub fn Timeline.amended_by(self, amendments: [Amendment]) -> Timeline {
@@ -260,18 +257,20 @@ pub fn Timeline.amended_by(self, amendments: [Amendment]) -> Timeline {
   claim if succeeds { @becomes(amendments, result) }
 
   var timeline = self
-  for position, amendment in amendments {
-    invariant @becomes(amendments[..position], timeline)
-    invariant every at in 0..position { @takes_after(amendments[..at], amendments[at]) }
+  for amendment_index, amendment in amendments {
+    invariant @becomes(amendments[..amendment_index], timeline)
+    invariant every at in 0..amendment_index { @takes_after(amendments[..at], amendments[at]) }
 
-    timeline = timeline.amended(amendment) catch refused { fail Inapplicable { position, refused } }
+    timeline = timeline.amended(amendment) catch misfit {
+      fail MisfitInAmendment { amendment_index, misfit }
+    }
   }
 
   timeline
 }
 
-// If this returns a refusal, the periods that it added are only partly amended.
-fn append_amended(edit periods: List<Period>, period: Period, amendment: Amendment) -> Refused? {
+// If this returns a misfit, the periods that it added are only partly amended.
+fn append_amended(edit periods: List<Period>, period: Period, amendment: Amendment) -> Misfit? {
   proved require ends_before(periods, period.span.first) and has_no_repeats(period.values)
   claim ends_before(periods, period.span.last + 1)
   claim if is_merged(old periods) { is_merged(periods) }
@@ -287,14 +286,14 @@ fn append_amended(edit periods: List<Period>, period: Period, amendment: Amendme
     }
   }
 
-  claim if result is some(refusal) {
-    refusal.day is some(day)
+  claim if result is some(found) {
+    found.day is some(day)
       and period.span.has(day)
       and amendment.span.has(day)
       and not all_fit(amendment.lines, period.values)
   }
 
-  var refused: Refused? = none
+  var misfit: Misfit? = none
   Span { first, last } = period.span
   if Span.of(first, min(last, amendment.span.first - 1)) is some(before) {
     append(edit periods, Period { span: before, values: period.values })
@@ -302,10 +301,7 @@ fn append_amended(edit periods: List<Period>, period: Period, amendment: Amendme
 
   if Span.of(max(first, amendment.span.first), min(last, amendment.span.last)) is some(within) {
     var values = period.values
-    if amendment.apply(edit values) is some(misfit) {
-      refused = Refused { position: misfit.position, obstacle: misfit.obstacle, day: within.first }
-    }
-
+    misfit = amendment.apply(edit values, within.first)
     append(edit periods, Period { span: within, values })
   }
 
@@ -313,7 +309,7 @@ fn append_amended(edit periods: List<Period>, period: Period, amendment: Amendme
     append(edit periods, Period { span: after, values: period.values })
   }
 
-  refused
+  misfit
 }
 
 pub fn Timeline.period_on(self, day: Day) -> Period {

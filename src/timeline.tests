@@ -80,7 +80,12 @@ test "a misspelled name is refused, and so is a rate that's called a threshold" 
   expect timeline.amended(plain(span("2024-01-01", "2024-01-01"), [
     rate("basic", 1),
     unknown,
-  ])) fails Refused { position: 1, obstacle: :not_in_force, day: day("2024-01-01") }
+  ])) fails Misfit {
+    line_index: 1,
+    label: unknown.label,
+    obstacle: :not_in_force,
+    day: day("2024-01-01"),
+  }
 }
 
 test "of several amendments the last one wins, and the first with an unknown name is reported" {
@@ -94,7 +99,10 @@ test "of several amendments the last one wins, and the first with an unknown nam
     == [period("0000-01-01", "2023-12-31", 1), narrow, rest]
 
   typo = plain(wide.span, [rate("basik", 1)])
-  expect timeline.amended_by([to_wide, typo, typo]) fails Inapplicable { position: 1, .. }
+  expect timeline.amended_by([to_wide, typo, typo]) fails MisfitInAmendment {
+    amendment_index: 1,
+    ..,
+  }
 }
 
 // The model has a row for each of ten days. The first and the last stand for the rest of the
