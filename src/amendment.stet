@@ -18,9 +18,9 @@ pub data Line { label: Label, action: Action }
 spec fn Line.fits(self, values: [Value]) -> Bool {
   match @action {
     :set(_) => amount_in(values, @label) is not none
-    :introduce(amount, placement) => match amount_in(values, @label) {
+    :introduce(amount, given) => match amount_in(values, @label) {
       some(in_force) => in_force == amount
-      none => if placement is some(placed) { amount_in(values, placed.neighbor) is not none }
+      none => if given is some(placement) { amount_in(values, placement.neighbor) is not none }
     }
     :abolish => true
   }
@@ -31,12 +31,12 @@ spec fn Line.applied_to(self, values: [Value]) -> [Value] {
   match @action {
     :set(amount) =>
       values.map(value => if value.label == @label { Value { ..value, amount } } else { value })
-    :introduce(amount, placement) => {
+    :introduce(amount, given) => {
       if amount_in(values, @label) is not none { return values }
       added = Value { label: @label, amount }
-      placed = placement else return values + [added]
-      at = values.find_where(value => value.label == placed.neighbor) else return values
-      match placed.side {
+      placement = given else return values + [added]
+      at = values.find_where(value => value.label == placement.neighbor) else return values
+      match placement.side {
         :before => values[..at] + [added] + values[at..]
         :after => values[..at + 1] + [added] + values[at + 1..]
       }
@@ -68,14 +68,12 @@ fn Line.apply(self, edit values: List<Value>, likely_at: Size?) -> Obstacle? {
       at = found else return :not_in_force
       values[at].amount = amount
     }
-    :introduce(amount, placement) => if found is some(at) {
+    :introduce(amount, given) => if found is some(at) {
       if values[at].amount != amount { return :other_amount }
-    } else if placement is some(placed) {
-      at = find_label(values, placed.neighbor) else return :no_neighbor(placed.neighbor)
-      values.insert(if placed.side == :after { at + 1 } else { at }, Value {
-        label: @label,
-        amount,
-      })
+    } else if given is some(placement) {
+      at = find_label(values, placement.neighbor) else return :no_neighbor(placement.neighbor)
+      added = Value { label: @label, amount }
+      values.insert(if placement.side == :after { at + 1 } else { at }, added)
     } else {
       values.push(Value { label: @label, amount })
     }

@@ -43,23 +43,23 @@ Refusal is Shown {
 // A reader takes a pipe too. Bytes that aren't UTF-8 can only pass inside a comment.
 fn read_text(path: Path) -> Text { io.reader(path).read_all().utf8_lossy() }
 
-fn read_rule_file(path: Path) -> Period {
+fn read_period(path: Path) -> Period {
   claim if succeeds { has_no_repeats(result.values) }
   claim if succeeds {
     io.reader(path) returned _
       and last io.Reader.read_all returned contents
-      and last rule_file.parse(text: contents.utf8_lossy()) returned parsed
+      and last rule_file.parse_period(text: contents.utf8_lossy()) returned parsed
       and result == parsed
   }
 
   text = read_text(path)
-  rule_file.parse(text) catch invalid { fail Refusal.invalid_file("{path}", invalid) }
+  rule_file.parse_period(text) catch invalid { fail Refusal.invalid_file("{path}", invalid) }
 }
 
-fn read_rule_files(files: [Path]) -> List<Period> {
+fn read_periods(files: [Path]) -> List<Period> {
   claim if succeeds {
     result.size == files.size and every at, period in result {
-      any read_rule_file(path) returned found { path == files[at] and found == period }
+      any read_period(path) returned found { path == files[at] and found == period }
     }
   }
 
@@ -67,7 +67,7 @@ fn read_rule_files(files: [Path]) -> List<Period> {
     every period in result { has_no_repeats(period.values) }
   }
 
-  files.map(file => read_rule_file(file))
+  files.map(file => read_period(file))
 }
 
 fn read_amendment(path: Path) -> Amendment {
@@ -107,21 +107,21 @@ pub fn init(place: Place, files: [Path], date: Day?, names_may_vary: Bool) -> Te
   claim before Store.publish(into, dated, rules) {
     into.dates.is_empty()
       and dated == (date else into.today)
-      and last read_rule_files(files) returned given
+      and last read_periods(files) returned given
       and rules == Timeline.of(given)
       and (names_may_vary or rules.has_fixed_names())
   }
 
   // If it succeeds without publishing, the latest publication already says that.
   claim if succeeds and Store.publish never called {
-    last read_rule_files(files) returned given
+    last read_periods(files) returned given
       and last Store.latest returned some(found)
       and found.timeline == Timeline.of(given)
   }
 
   claim if succeeds { Store.publish never failed }
 
-  timeline = Timeline.of(read_rule_files(files))
+  timeline = Timeline.of(read_periods(files))
 
   // This is checked before the names, since its refusal says which two values are at fault.
   order.check(timeline.periods)
@@ -236,7 +236,7 @@ pub fn show(place: Place, day: Day, known: Day?, with_sources: Bool) -> Text {
     last known_publication returned found
       and was_known(place, known, found)
       and result
-        == "# published {days.text(found.stamp.date)}\n{rule_file.format(found.timeline.period_on(day))}"
+        == "# published {days.text(found.stamp.date)}\n{rule_file.format_period(found.timeline.period_on(day))}"
   }
 
   // With sources, it's that same period, and the sources are those of that publication and day.
@@ -254,7 +254,7 @@ pub fn show(place: Place, day: Day, known: Day?, with_sources: Bool) -> Text {
   lines = if with_sources {
     sources.format(period, sources.find(store, published, day))
   } else {
-    rule_file.format(period)
+    rule_file.format_period(period)
   }
 
   "# published {days.text(published.stamp.date)}\n{lines}"
@@ -272,7 +272,7 @@ pub fn periods(place: Place, known: Day?) -> Text {
 }
 
 fn all_periods(verb: Str, shown: Publication) -> Text {
-  files = shown.timeline.periods.map(period => rule_file.format(period))
+  files = shown.timeline.periods.map(period => rule_file.format_period(period))
   "# {verb} {days.text(shown.stamp.date)}\n{files.join("\n")}"
 }
 

@@ -47,13 +47,14 @@ pub fn check(periods: [Period]) {
   (labels, rows) = numbered(periods)
   is_suspect = out_of_order(rows, guess_ranks(rows, labels.size))
   var last_led = List.filled(labels.size, -1)
-  for name, places in places_of(rows, is_suspect) {
+  for name, occurrences in occurrences_of(rows, is_suspect) {
     // Each suspect so far has been cleared.
     invariant every done in 0..name {
       if is_suspect[done] { keeps_its_place(rows, done) }
     }
 
-    if is_suspect[name] and find_on_both_sides(rows, name, places, edit last_led) is some(found) {
+    if is_suspect[name]
+        and find_on_both_sides(rows, name, occurrences, edit last_led) is some(found) {
       proof swap_shows(periods, labels, rows, found.leads_in, found.follows_in, found.name, name)
       (earlier, later) = if found.leads_in < found.follows_in {
         (found.name, name)
@@ -199,62 +200,65 @@ fn out_of_order(rows: [Row], ranks: [Int]) -> List<Bool> {
   is_marked
 }
 
-data Place { row: Size, at: Size }
+// Where a name is listed: in which row, and how far along it.
+data Occurrence { row: Size, at: Size }
 
-spec fn only_hold(rows: [Row], places: [Place], name: Int) -> Bool {
-  every place in places {
-    place.row < rows.size and place.at < rows[place.row].size and rows[place.row][place.at] == name
+spec fn only_hold(rows: [Row], occurrences: [Occurrence], name: Int) -> Bool {
+  every occurrence in occurrences {
+    occurrence.row < rows.size
+      and occurrence.at < rows[occurrence.row].size
+      and rows[occurrence.row][occurrence.at] == name
   }
 }
 
-spec fn miss_none(rows: [Row], places: [Place], name: Int) -> Bool {
+spec fn miss_none(rows: [Row], occurrences: [Occurrence], name: Int) -> Bool {
   every row in 0..rows.size {
     every at in 0..rows[row].size {
-      if rows[row][at] == name { has_place(places, row, at) }
+      if rows[row][at] == name { occurs_at(occurrences, row, at) }
     }
   }
 }
 
-spec fn has_place(places: [Place], row: Int, at: Int) -> Bool {
-  any place in places { place.row == row and place.at == at }
+spec fn occurs_at(occurrences: [Occurrence], row: Int, at: Int) -> Bool {
+  any occurrence in occurrences { occurrence.row == row and occurrence.at == at }
 }
 
-// For each name that's wanted, every place where it's listed.
-fn places_of(rows: [Row], is_wanted: [Bool]) -> List<List<Place>> {
+// For each name that's wanted, everywhere that it's listed.
+fn occurrences_of(rows: [Row], is_wanted: [Bool]) -> List<List<Occurrence>> {
   proved require all_below(rows, is_wanted.size)
   claim result.size == is_wanted.size
-  claim every name, places in result { only_hold(rows, places, name) }
-  claim every name, places in result {
-    if is_wanted[name] { miss_none(rows, places, name) }
+  claim every name, occurrences in result { only_hold(rows, occurrences, name) }
+  claim every name, occurrences in result {
+    if is_wanted[name] { miss_none(rows, occurrences, name) }
   }
 
-  var places = List.filled(is_wanted.size, List<Place>())
+  var occurrences = List.filled(is_wanted.size, List<Occurrence>())
   for row, names in rows {
     for at, name in names {
       invariant every done in 0..at {
-        if is_wanted[names[done]] { has_place(places[names[done]], row, done) }
+        if is_wanted[names[done]] { occurs_at(occurrences[names[done]], row, done) }
       }
 
-      if is_wanted[name] { places[name].push(Place { row, at }) }
+      if is_wanted[name] { occurrences[name].push(Occurrence { row, at }) }
     }
   }
 
-  places
+  occurrences
 }
 
 // A name, a row in which it's before another, and a row in which it's after that one.
 data OnBothSides { name: Size, leads_in: Size, follows_in: Size }
 
-// Finds a name that's before `suspect` at one of its places, and after it at another.
+// Finds a name that's before `suspect` in one of its rows, and after it in another.
 // `last_led` has the latest suspect that each name was seen before, so it never needs clearing.
 fn find_on_both_sides(
   rows: [Row],
   suspect: Size,
-  places: [Place],
+  occurrences: [Occurrence],
   edit last_led: [Int],
 ) -> OnBothSides? {
   proved require all_below(rows, last_led.size)
-  proved require only_hold(rows, places, suspect) and miss_none(rows, places, suspect)
+  proved require only_hold(rows, occurrences, suspect) and miss_none(rows, occurrences, suspect)
   claim if result is none { keeps_its_place(rows, suspect) }
   claim if result is some(found) {
     found.leads_in < rows.size
@@ -263,27 +267,29 @@ fn find_on_both_sides(
       and precedes(rows[found.follows_in], suspect, found.name)
   }
 
-  for position, place in places {
+  for position, occurrence in occurrences {
     invariant every done in 0..position {
-      every ahead in 0..places[done].at { last_led[rows[places[done].row][ahead]] == suspect }
-    }
-
-    row = rows[place.row]
-    for at in 0..place.at { last_led[row[at]] = suspect }
-  }
-
-  for position, place in places {
-    invariant every done in 0..position {
-      every behind in places[done].at + 1..rows[places[done].row].size {
-        last_led[rows[places[done].row][behind]] != suspect
+      every ahead in 0..occurrences[done].at {
+        last_led[rows[occurrences[done].row][ahead]] == suspect
       }
     }
 
-    if rows[place.row][place.at + 1..].first_where(each => last_led[each] == suspect)
+    row = rows[occurrence.row]
+    for at in 0..occurrence.at { last_led[row[at]] = suspect }
+  }
+
+  for position, occurrence in occurrences {
+    invariant every done in 0..position {
+      every behind in occurrences[done].at + 1..rows[occurrences[done].row].size {
+        last_led[rows[occurrences[done].row][behind]] != suspect
+      }
+    }
+
+    if rows[occurrence.row][occurrence.at + 1..].first_where(each => last_led[each] == suspect)
         is some(name) {
-      other = places.first_where(each => rows[each.row][..each.at].has(name))
-        else panic("a name is only marked for a place that it's before")
-      return OnBothSides { name, leads_in: other.row, follows_in: place.row }
+      other = occurrences.first_where(each => rows[each.row][..each.at].has(name))
+        else panic("a name is only marked for a row in which it's before the suspect")
+      return OnBothSides { name, leads_in: other.row, follows_in: occurrence.row }
     }
   }
 

@@ -84,7 +84,7 @@ fn seal(manifest: [u8]) -> List<u8> { "{checksum(manifest)}  {manifest_name}\n".
 pub fn Publication.files(self) -> Files {
   var files = Map.of(
     @timeline.periods,
-    period => (file_name(period.span), rule_file.format(period).into_bytes()),
+    period => (file_name(period.span), rule_file.format_period(period).into_bytes()),
   )
   manifest = Manifest {
     published: time.Date.from_day_number(@stamp.date),
@@ -125,7 +125,7 @@ pub fn Publication.from_files(date: Day, files: Files) -> Publication {
       fail Damaged { date, reason: "{name} isn't as it was published" }
     }
 
-    periods.push(rule_file.parse(contents.utf8_lossy()) catch e {
+    periods.push(rule_file.parse_period(contents.utf8_lossy()) catch e {
       fail Damaged { date, reason: "{name}: {e}" }
     })
   }

@@ -1,4 +1,4 @@
-// The text form of a period, which is also that of an amendment:
+// A rule file holds either a period or an amendment. Both may have these lines:
 //
 //     # A comment
 //     from 2025-04-06
@@ -41,7 +41,7 @@ Invalid is Shown {
   }
 }
 
-pub fn parse(text: Str) -> Period {
+pub fn parse_period(text: Str) -> Period {
   claim if succeeds { has_no_repeats(result.values) }
 
   var amounts = Map<Label, Amount>(), says_none = false
@@ -173,7 +173,7 @@ fn read_label(kind: Kind, name: Str) -> Label {
   Label { kind, name }
 }
 
-pub fn format(period: Period) -> Text {
+pub fn format_period(period: Period) -> Text {
   var text = opening_lines(period)
   for value in period.values { text.add("{value}\n") }
   text

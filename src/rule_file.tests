@@ -2,15 +2,16 @@ import ./samples { rate, span, threshold }
 
 test "a file is read with its comments, blank lines, CR LF and byte-order mark" {
   text = "\u{feff}# Budget\r\n\r\nuntil 2026-04-05\r\n rate\tbasic  12.5% # was 20%\r\nthreshold basic 100"
-  expect parse(text) == Period {
+  expect parse_period(text) == Period {
     span: span("0000-01-01", "2026-04-05"),
     values: [rate("basic", 12.5), threshold("basic", 100)],
   }
 }
 
 test "a period is written with both of its dates" {
-  expect format(parse("from 2025-04-06\nrate basic 20.50%\nrate nil 0%\nthreshold top 1000.00"))
-    == "from 2025-04-06\nuntil 9999-12-31\nrate basic 20.5%\nrate nil 0%\nthreshold top 1000\n"
+  expect format_period(
+    parse_period("from 2025-04-06\nrate basic 20.50%\nrate nil 0%\nthreshold top 1000.00")
+  ) == "from 2025-04-06\nuntil 9999-12-31\nrate basic 20.5%\nrate nil 0%\nthreshold top 1000\n"
 }
 
 test "each mistake is reported with its line" {
@@ -29,7 +30,7 @@ test "each mistake is reported with its line" {
     ("from 2025-01-01", Mistake.repeated),
   )
   text = "from 2025-01-01\nrate a 1%\n{line}\n"
-  expect parse(text) fails Invalid { mistake, line: 3 }
+  expect parse_period(text) fails Invalid { mistake, line: 3 }
   expect parse_amendment(text) fails Invalid { mistake, line: 3 }
 }
 
@@ -53,27 +54,27 @@ test "each mistake in an amendment's own lines is reported, and a period has no 
     ("abolish rate a", Mistake.repeated),
   )
   expect parse_amendment("rate a 1%\n{line}") fails Invalid { mistake, line: 2 }
-  expect parse("rate a 1%\n{line}") fails Invalid { mistake: :only_in_amendment, line: 2 }
+  expect parse_period("rate a 1%\n{line}") fails Invalid { mistake: :only_in_amendment, line: 2 }
 }
 
 test "a file needs a value, and dates that are in order" {
-  expect parse(each("", "from 2025-01-01")) fails Invalid { mistake: :no_values, line: none }
-  expect parse("from 2025-01-02\nuntil 2025-01-01\nrate a 1%") fails Invalid {
+  expect parse_period(each("", "from 2025-01-01")) fails Invalid { mistake: :no_values, line: none }
+  expect parse_period("from 2025-01-02\nuntil 2025-01-01\nrate a 1%") fails Invalid {
     mistake: :ends_too_soon,
     line: none,
   }
 }
 
 test "a period with no values says so, and an amendment can't" {
-  expect format(parse("until 1999-04-05\nnone # yet"))
+  expect format_period(parse_period("until 1999-04-05\nnone # yet"))
     == "from 0000-01-01\nuntil 1999-04-05\nnone\n"
-  expect parse("rate none 1%").values == [rate("none", 1)]
-  expect parse(each("none\nrate a 1%", "rate a 1%\nnone")) fails Invalid {
+  expect parse_period("rate none 1%").values == [rate("none", 1)]
+  expect parse_period(each("none\nrate a 1%", "rate a 1%\nnone")) fails Invalid {
     mistake: :none_and_values,
     line: none,
   }
 
-  expect parse("none\nnone") fails Invalid { mistake: :repeated, line: 2 }
+  expect parse_period("none\nnone") fails Invalid { mistake: :repeated, line: 2 }
   expect parse_amendment(each("none", "none\nrate a 1%")) fails Invalid {
     mistake: :only_in_period,
     line: 1,
@@ -87,7 +88,7 @@ test "what's written reads back the same" (span_of_days: Span, drawn: List<(Kind
   }
 
   period = Period { span: span_of_days, values }
-  expect parse(format(period)) == period
+  expect parse_period(format_period(period)) == period
 }
 
 // All that Unicode counts as ending a line, and what CR LF becomes if it's converted twice.
@@ -112,7 +113,7 @@ test "however its lines end, a file is read as an editor shows it, or is refused
     text.add("{line}{if has_comment { " # £5 – see §2…" } else { "" }}{ending.text}")
   }
 
-  period = parse(text) catch Invalid { .. } {
+  period = parse_period(text) catch Invalid { .. } {
     expect endings.any(((_, ending)) => not ending.must_work)
     return
   }
@@ -127,6 +128,6 @@ test "a damaged file is refused, or is read as a period that can be written" (
   var bytes = copy "from 2025-04-06\nuntil 2026-04-05 # end\nrate a 2.5%\nthreshold b -10\n".bytes
   at = Int(position) % bytes.size
   if byte is some(new_byte) { bytes[at] = new_byte } else { bytes.truncate(at) }
-  period = parse(bytes.utf8_lossy()) catch Invalid { .. } { return }
-  expect parse(format(period)) == period
+  period = parse_period(bytes.utf8_lossy()) catch Invalid { .. } { return }
+  expect parse_period(format_period(period)) == period
 }

@@ -64,18 +64,18 @@ pub fn find(store: Store, shown: Publication, day: Day) -> List<Source> {
     }
   }
 
-  listed = shown.timeline.period_on(day).values
-  var sources = List.filled<Source?>(listed.size, none), later = shown.stamp
+  in_force = shown.timeline.period_on(day).values
+  var sources = List.filled<Source?>(in_force.size, none), later = shown.stamp
   while sources.has(none) {
-    invariant sources.size == listed.size
-    invariant every at, value in listed {
+    invariant sources.size == in_force.size
+    invariant every at, value in in_force {
       is_kept_since(store, shown, day, value, sources[at]?.date else later.date)
         and if sources[at] is some(source) { is_changed_by(source, day, value) }
     }
 
     earlier = store.load_previous(later)
     amounts = amounts_on(earlier, day)
-    for at, value in listed {
+    for at, value in in_force {
       was = amounts.get(value.label)
       if sources[at] is none and was != value.amount {
         sources[at] = Source { date: later.date, was }
