@@ -4,17 +4,16 @@ import io
 import ./amendment { Amendment, Misfit }
 import ./days { Day, Span }
 import ./history { History, known_on }
+import ./inputs { read_amendments, read_periods }
 import ./order
 import ./place { Place }
 import ./publication { Publication }
 import ./rule_file
 import ./sources
 import ./store { Access, Store }
-import ./timeline { MisfitInAmendment, Period, Timeline }
-import ./values { has_no_repeats }
+import ./timeline { MisfitInAmendment, Timeline }
 
 pub type Refusal =
-  | invalid_file(file: Text, rule_file.Invalid)
   | misfit(file: Text, Misfit)
   | different_names(Span, Span)
   | already_started
@@ -27,7 +26,6 @@ pub type Refusal =
 Refusal is Shown {
   fn text(self) -> Text {
     match self {
-      :invalid_file(file, invalid) => "{file}: {invalid}"
       :misfit(file, misfit) => "{file}: {misfit}"
       :different_names(one, other) => "the periods {one} and {other} don't list the same names in the same order (if the names are meant to differ, give --varying-names)"
       :already_started => "the store already has publications, so it can only be amended"
@@ -38,58 +36,6 @@ Refusal is Shown {
       :wrong_clock(latest, today) => "the latest publication is dated {days.text(latest)}, but today is {days.text(today)}: check the clock"
     }
   }
-}
-
-// A reader takes a pipe too. Bytes that aren't UTF-8 can only pass inside a comment.
-fn read_text(path: Path) -> Text { io.reader(path).read_all().utf8_lossy() }
-
-fn read_period(path: Path) -> Period {
-  claim if succeeds { has_no_repeats(result.values) }
-  claim if succeeds {
-    io.reader(path) returned _
-      and last io.Reader.read_all returned contents
-      and last rule_file.parse_period(text: contents.utf8_lossy()) returned parsed
-      and result == parsed
-  }
-
-  text = read_text(path)
-  rule_file.parse_period(text) catch invalid { fail Refusal.invalid_file("{path}", invalid) }
-}
-
-fn read_periods(files: [Path]) -> List<Period> {
-  claim if succeeds {
-    result.size == files.size and every at, period in result {
-      any read_period(path) returned found { path == files[at] and found == period }
-    }
-  }
-
-  claim if succeeds {
-    every period in result { has_no_repeats(period.values) }
-  }
-
-  files.map(file => read_period(file))
-}
-
-fn read_amendment(path: Path) -> Amendment {
-  claim if succeeds {
-    io.reader(path) returned _
-      and last io.Reader.read_all returned contents
-      and last rule_file.parse_amendment(text: contents.utf8_lossy()) returned parsed
-      and identical(result, parsed)
-  }
-
-  text = read_text(path)
-  rule_file.parse_amendment(text) catch invalid { fail Refusal.invalid_file("{path}", invalid) }
-}
-
-fn read_amendments(files: [Path]) -> List<Amendment> {
-  claim if succeeds {
-    result.size == files.size and every at, amendment in result {
-      any read_amendment(path) returned found { path == files[at] and identical(found, amendment) }
-    }
-  }
-
-  files.map(file => read_amendment(file))
 }
 
 // An init that's cut short may leave an empty folder or none, so both get the same answer.
