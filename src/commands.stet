@@ -7,6 +7,7 @@ import ./history { History, known_on }
 import ./inputs { read_amendments, read_periods }
 import ./order
 import ./place { Place }
+import ./printing
 import ./publication { Publication }
 import ./rule_file
 import ./sources
@@ -78,11 +79,11 @@ pub fn init(place: Place, files: [Path], date: Day?, names_may_vary: Bool) -> Te
   store = Store.open_or_create(place)
   if store.latest() is some(latest) {
     // The same command again, as after a crash that hid whether it had finished.
-    if latest.timeline == timeline { return nothing_to_publish(latest) }
+    if latest.timeline == timeline { return printing.nothing_to_publish(latest) }
     fail Refusal.already_started
   }
 
-  report(store.publish(date else store.today, timeline))
+  printing.published(store.publish(date else store.today, timeline))
 }
 
 spec fn is_latest_amended(files: [Path], rules: Timeline) -> Bool {
@@ -147,24 +148,14 @@ pub fn amend(place: Place, files: [Path], date: Day?, is_dry_run: Bool) -> Text 
   }
 
   if timeline == latest.timeline or is_repeat(store, latest, changes, timeline) {
-    return nothing_to_publish(latest)
+    return printing.nothing_to_publish(latest)
   }
 
   if is_dry_run {
-    return all_periods("would publish", store.prepare(date else store.today, timeline))
+    return printing.all_periods("would publish", store.prepare(date else store.today, timeline))
   }
 
-  report(store.publish(date else store.today, timeline))
-}
-
-fn nothing_to_publish(latest: Publication) -> Text {
-  "nothing to publish: the publication of {days.text(latest.stamp.date)} already says this\n"
-}
-
-fn report(published: Publication) -> Text {
-  var text = "published {days.text(published.stamp.date)}\n"
-  for period in published.timeline.periods { text.add("  {publication.file_name(period.span)}\n") }
-  text
+  printing.published(store.publish(date else store.today, timeline))
 }
 
 // Whether `found` is what was known on `asked` in the store at `place`.
@@ -195,31 +186,20 @@ pub fn show(place: Place, day: Day, known: Day?, with_sources: Bool) -> Text {
   }
 
   store = open_started(place, :reading)
-  published = known_publication(store, known)
-  period = published.timeline.period_on(day)
-  lines = if with_sources {
-    sources.format(period, sources.find(store, published, day))
-  } else {
-    rule_file.format_period(period)
-  }
-
-  "# published {days.text(published.stamp.date)}\n{lines}"
+  shown = known_publication(store, known)
+  if not with_sources { return printing.period_on(shown, day) }
+  printing.period_with_sources(shown, day, sources.find(store, shown, day))
 }
 
 pub fn periods(place: Place, known: Day?) -> Text {
   claim if succeeds {
     last known_publication returned found
       and was_known(place, known, found)
-      and result == all_periods("published", found)
+      and result == printing.all_periods("published", found)
   }
 
-  published = known_publication(open_started(place, :reading), known)
-  all_periods("published", published)
-}
-
-fn all_periods(verb: Str, shown: Publication) -> Text {
-  files = shown.timeline.periods.map(period => rule_file.format_period(period))
-  "# {verb} {days.text(shown.stamp.date)}\n{files.join("\n")}"
+  shown = known_publication(open_started(place, :reading), known)
+  printing.all_periods("published", shown)
 }
 
 fn known_publication(store: Store, asked: Day?) -> Publication {
@@ -293,20 +273,10 @@ fn known_publication(store: Store, asked: Day?) -> Publication {
 }
 
 pub fn recover(place: Place) -> Text {
-  if Store.open(place, :writing).discard_unfinished() {
-    "discarded an unfinished publication\n"
-  } else {
-    "nothing to discard\n"
-  }
+  printing.recovered(Store.open(place, :writing).discard_unfinished())
 }
 
 pub fn verify(place: Place) -> Text {
   store = open_started(place, :reading)
-  var text = ""
-  for date in store.dates {
-    period_count = store.load(date).timeline.periods.size
-    text.add("{days.text(date)} is intact: {period_count.with_noun("period", "periods")}\n")
-  }
-
-  text
+  store.dates.map(date => printing.intact(store.load(date))).join("")
 }
