@@ -3,12 +3,12 @@
 import io
 import ./amendment { Amendment, Misfit }
 import ./days { Day, Span }
-import ./history { History, known_on }
 import ./inputs { read_amendments, read_periods }
 import ./order
 import ./place { Place }
 import ./printing
 import ./publication { Publication }
+import ./questions { known_publication }
 import ./rule_file
 import ./sources
 import ./store { Access, Store }
@@ -19,10 +19,6 @@ pub type Refusal =
   | different_names(Span, Span)
   | already_started
   | no_publications(store: Text)
-  | nothing_known(Day)
-  | not_known_yet(Day)
-  | unsettled(Day, first_day: Day)
-  | wrong_clock(latest: Day, today: Day)
 
 Refusal is Shown {
   fn text(self) -> Text {
@@ -31,10 +27,6 @@ Refusal is Shown {
       :different_names(one, other) => "the periods {one} and {other} don't list the same names in the same order (if the names are meant to differ, give --varying-names)"
       :already_started => "the store already has publications, so it can only be amended"
       :no_publications(store) => "there are no publications in {store}"
-      :nothing_known(day) => "nothing had been published by {days.text(day)}"
-      :not_known_yet(day) => "nobody can say yet what will be known on {days.text(day)}"
-      :unsettled(day, first_day) => "what was known on {days.text(day)} isn't settled until the store's first day, {days.text(first_day)}, has ended"
-      :wrong_clock(latest, today) => "the latest publication is dated {days.text(latest)}, but today is {days.text(today)}: check the clock"
     }
   }
 }
@@ -200,76 +192,6 @@ pub fn periods(place: Place, known: Day?) -> Text {
 
   shown = known_publication(open_started(place, :reading), known)
   printing.all_periods("published", shown)
-}
-
-fn known_publication(store: Store, asked: Day?) -> Publication {
-  claim before Store.as_known_on(opened, _) { identical(opened, store) }
-  claim if succeeds { store.present.has(result.stamp.date) }
-  claim if succeeds {
-    any Store.as_known_on(_, day) returned found {
-      found == result
-        and day == (asked else store.today)
-        and day <= store.today
-        and result.stamp.date == known_on(store.dates, day)
-    }
-  }
-
-  // The harm: no publication that's allowed from now on may change an answer about a day that has
-  // ended.
-  claim if succeeds {
-    any Store.as_known_on(_, day) returned _ {
-      day == store.today
-        or History { dates: store.dates, created: result.stamp.store_created }.is_closed_through(
-          day, store.today,
-        )
-    }
-  }
-
-  // The harm: whatever the clock says, a question with no known date never gets a superseded
-  // figure, nor hears that nothing was published.
-  claim if asked is none and succeeds { result.stamp.date == store.dates.max() }
-  claim if asked is none and fails Refusal.nothing_known(_) { store.dates.is_empty() }
-
-  // It only says that nothing was known if that's so.
-  claim if fails Refusal.nothing_known(day) {
-    any Store.as_known_on(_, _) returned _ {
-      day == (asked else store.today) and known_on(store.dates, day) is none
-    }
-  }
-
-  // It only holds back an answer that's about the future, or could still change.
-  claim if fails Refusal.not_known_yet(day) { day == asked and day > store.today }
-
-  claim if fails Refusal.unsettled(day, created) {
-    any Store.as_known_on(_, _) returned some(found) {
-      day == asked
-        and day < store.today
-        and created == found.stamp.store_created
-        and not History { dates: store.dates, created }.is_closed_through(day, store.today)
-    }
-  }
-
-  claim if fails Refusal.wrong_clock(latest, today) {
-    asked is none and latest == store.dates.max() and today == store.today and latest > today
-  }
-
-  known = asked else store.today
-  if known > store.today { fail Refusal.not_known_yet(known) }
-  answer = store.as_known_on(known)
-  prove answer?.stamp.date == known_on(store.dates, known)
-
-  // This comes second, so that a stray folder is reported as damage and not blamed on the clock.
-  if asked is none and store.dates.max() is some(latest) and latest > store.today {
-    fail Refusal.wrong_clock(latest, store.today)
-  }
-
-  found = answer else fail Refusal.nothing_known(known)
-  created = found.stamp.store_created
-  if History { dates: store.dates, created }.is_unsettled(known, store.today) {
-    fail Refusal.unsettled(known, created)
-  }
-
-  found
 }
 
 pub fn recover(place: Place) -> Text {
