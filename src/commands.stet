@@ -1,7 +1,8 @@
-// What each command does. Each returns its output, so that the store is unlocked before a slow
+// The steps of each command. Each returns its output, so that the store is unlocked before a slow
 // reader gets any of it.
 import io
-import ./amendment { Amendment, Misfit }
+import ./amending { are_a_repeat, change_nothing, new_rules }
+import ./amendment { Misfit }
 import ./days { Day, Span }
 import ./inputs { read_amendments, read_periods }
 import ./order
@@ -78,76 +79,42 @@ pub fn init(place: Place, files: [Path], date: Day?, names_may_vary: Bool) -> Te
   printing.published(store.publish(date else store.today, timeline))
 }
 
-spec fn is_latest_amended(files: [Path], rules: Timeline) -> Bool {
-  last read_amendments(files) returned changes
-    and last Store.latest returned some(latest)
-    and latest.timeline.becomes(changes, rules)
-}
-
-// Whether the amendments make `latest` of the publication before it.
-spec fn was_made_by(latest: Publication, changes: [Amendment]) -> Bool {
-  last Store.load_previous(stamp: latest.stamp) returned some(previous)
-    and previous.timeline.becomes(changes, latest.timeline)
-}
-
-// Whether these amendments, which make `amended` of `latest`, are the ones that made that.
-fn is_repeat(store: Store, latest: Publication, changes: [Amendment], amended: Timeline) -> Bool {
-  claim if succeeds and result {
-    amended.only_reorders(latest.timeline) and was_made_by(latest, changes)
-  }
-
-  // A value's last line decides whether it's in force, and its amount, so a repeat can only change
-  // the order. Other commands don't need the publication before.
-  if not amended.only_reorders(latest.timeline) { return false }
-  previous = store.load_previous(latest.stamp) else return false
-  first_try = previous.timeline.amended_by(changes) catch MisfitInAmendment { .. } { return false }
-  first_try == latest.timeline
-}
-
 // The amendments are applied in order, and only their result has to have rising thresholds.
 pub fn amend(place: Place, files: [Path], date: Day?, is_dry_run: Bool) -> Text {
   // It publishes the latest rules with just these amendments, under the date that was asked for.
   claim before Store.publish(into, dated, rules) {
-    not is_dry_run and dated == (date else into.today) and is_latest_amended(files, rules)
+    not is_dry_run
+      and dated == (date else into.today)
+      and last read_amendments(files) returned changes
+      and last Store.latest returned some(latest)
+      and latest.timeline.becomes(changes, rules)
   }
 
-  // If it succeeds without publishing, it's a dry run, or the amendments change nothing, or they
-  // made the latest publication and would now only move values.
+  // If it succeeds without publishing, there was nothing to publish, or it's a dry run.
   claim if succeeds and not is_dry_run and Store.publish never called {
-    last Store.latest returned some(found)
-      and (is_latest_amended(files, found.timeline)
-        or (last read_amendments(files) returned changes
-          and was_made_by(found, changes)
-          and any is_repeat(_, _, _, rules) returned _ {
-            is_latest_amended(files, rules) and rules.only_reorders(found.timeline)
-          }))
+    last read_amendments(files) returned changes
+      and last Store.latest returned some(latest)
+      and (change_nothing(changes, latest) or are_a_repeat(changes, latest))
   }
 
   claim if succeeds { Store.publish never failed }
-
   claim before Store.open(_, access) { (access == :reading) == is_dry_run }
 
   // The files are read before the store is locked, since one may be a pipe that keeps us waiting.
   changes = read_amendments(files)
   store = open_started(place, if is_dry_run { :reading } else { :writing })
   latest = store.latest() else panic("a started store has a publication")
-
-  timeline = latest.timeline.amended_by(changes) catch MisfitInAmendment {
-    amendment_index,
-    misfit,
-  } {
+  rules = new_rules(store, latest, changes) catch MisfitInAmendment { amendment_index, misfit } {
     fail Refusal.misfit("{files[amendment_index]}", misfit)
   }
 
-  if timeline == latest.timeline or is_repeat(store, latest, changes, timeline) {
-    return printing.nothing_to_publish(latest)
-  }
-
+  timeline = take rules else return printing.nothing_to_publish(latest)
+  dated = date else store.today
   if is_dry_run {
-    return printing.all_periods("would publish", store.prepare(date else store.today, timeline))
+    return printing.all_periods("would publish", store.prepare(dated, timeline))
   }
 
-  printing.published(store.publish(date else store.today, timeline))
+  printing.published(store.publish(dated, timeline))
 }
 
 // Whether `found` is what was known on `asked` in the store at `place`.
