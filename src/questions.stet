@@ -25,7 +25,6 @@ NoAnswer is Shown {
 spec fn is_answer(store: Store, known: Day, found: Publication) -> Bool {
   known <= store.today
     and found.stamp.date == known_on(store.dates, known)
-    and store.present.has(found.stamp.date)
     and any Store.as_known_on(_, day) returned given { day == known and given == found }
 }
 
@@ -53,6 +52,7 @@ spec fn is_justified(reason: NoAnswer, store: Store, asked: Day?) -> Bool {
 // Returns the publication that was known on the day `asked`, or else the latest.
 pub fn known_publication(store: Store, asked: Day?) -> Publication {
   claim before Store.as_known_on(opened, _) { identical(opened, store) }
+  claim if succeeds { store.present.has(result.stamp.date) }
   claim if succeeds { is_answer(store, asked else store.today, result) }
   claim if fails NoAnswer(reason) { is_justified(reason, store, asked) }
 

@@ -19,6 +19,7 @@ pub fn Store.latest(self) -> Publication? {
 // Returns the publication that was the latest at the end of the day `known`.
 pub fn Store.as_known_on(self, known: Day) -> Publication? {
   claim if succeeds { was_loaded(result, known_on(@dates, known)) }
+  claim if succeeds and result is some(found) { @present.has(found.stamp.date) }
 
   // The harm: whichever folders are gone, an earlier publication never answers for one in the
   // ledger.
