@@ -5,7 +5,7 @@ import server/scenarios {
   CommandResult, main_host, move_clock, read_file, remove_file, run_command, write_file,
 }
 import ./model { Outcome }
-import ../turns { Spin }
+import ../waiting { Spin }
 
 // Runs a command that has to succeed.
 pub fn output(arguments: Str) -> Text {
@@ -113,5 +113,5 @@ pub fn publish_until(progress: Progress, command: Str, date: Str) {
 pub data SlowSpin {}
 
 pub SlowSpin is Spin {
-  fn pause(self) -> Duration { 1ms }
+  fn sleep_length(self) -> Duration { 1ms }
 }

@@ -5,7 +5,7 @@ import tasks
 import server/scenarios { main_host, read_file, run_command, start_command }
 import ../main { with_store }
 import ./helpers { SlowSpin, output }
-import ../turns { Spin }
+import ../waiting { Spin }
 
 with Spin = SlowSpin {}
 

@@ -7,7 +7,7 @@ import server/scenarios {
 }
 import ../main { with_old_store, with_store, with_tool }
 import ./helpers { SlowSpin, output }
-import ../turns { Spin }
+import ../waiting { Spin }
 
 with Spin = SlowSpin {}
 
