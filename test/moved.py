@@ -23,27 +23,27 @@ PATHS = [
     ("office/tax/S", "{site}/office/tax/S"),
 ]
 
-# The last of these leaves the store where it was.
-MOVES = [
-    "mv office/tax/S old && cp -a backup/tax/S office/tax/S",
+# Each of these sets the store aside, and puts a copy from the backup in its place.
+RESTORE_STORE = "mv office/tax/S old && cp -a backup/tax/S office/tax/S"
+RESTORES = [
+    RESTORE_STORE,
     "mv office/tax/S office/tax/S.old && cp -a backup/tax/S office/tax/S",
     "mv office/tax old && cp -a backup/tax office/tax",
     "mv office old && cp -a backup office",
+]
+
+# These leave no old copy, or no store in its place.
+OTHER_MOVES = [
     "mv office/tax/S old",
     "mv office/tax/S old && ln -s ../../backup/tax/S office/tax/S",
     "rm -r office && cp -a backup office",
-    "mv office old && mv old office",
 ]
 
-COMMANDS = [
-    "init {store} {first}",
-    "amend {store} {rise}",
-    "amend {store} {rise} --dry-run",
-    "show {store} 2025-01-01",
-    "periods {store}",
-    "verify {store}",
-    "recover {store}",
-]
+THERE_AND_BACK = "mv office old && mv old office"
+
+INIT, AMEND = "init {store} {first}", "amend {store} {rise}"
+COMMANDS_WITH_FILES = [INIT, AMEND, f"{AMEND} --dry-run"]
+COMMANDS = COMMANDS_WITH_FILES + ["show {store} 2025-01-01", "periods {store}", "verify {store}", "recover {store}"]
 
 FIRST, RISE = "rate basic 20%\n", "rate basic 21%\n"
 
@@ -81,17 +81,22 @@ def finish(process):
     return process.returncode, output
 
 
-(TOP / "first").write_text(FIRST)
-(TOP / "rise").write_text(RISE)
-shell('"$PROGRAM" init office/tax/S first --date 2024-03-01 && ln -s S office/tax/link', TOP)
+def set_up():
+    (TOP / "first").write_text(FIRST)
+    (TOP / "rise").write_text(RISE)
+    shell('"$PROGRAM" init office/tax/S first --date 2024-03-01 && ln -s S office/tax/link', TOP)
 
-# Every command waits for the flock.
-for move in MOVES:
+
+def move_while_all_wait(move):
+    """Returns the outcome of each command on each path, and whether any of them changed a file."""
     site = new_site()
     store = site / "office/tax/S"
     lock = os.open(store, os.O_RDONLY)
     fcntl.flock(lock, fcntl.LOCK_EX)
-    waiting = {case: start(case[0], site, *case[1]) for case in itertools.product(COMMANDS, PATHS)}
+    waiting = {
+        (command, folder, path): start(command, site, folder, path)
+        for command, (folder, path) in itertools.product(COMMANDS, PATHS)
+    }
     for process in waiting.values():
         while not has_open(process, store):
             time.sleep(0.001)
@@ -100,18 +105,25 @@ for move in MOVES:
     before = contents(site)
     os.close(lock)
     outcomes = {case: finish(process) for case, process in waiting.items()}
-    if move == MOVES[-1]:
-        # An init is refused if an amend got in before it.
-        assert all(code == 0 for (command, _), (code, _) in outcomes.items() if command != COMMANDS[0]), outcomes
-    else:
-        wrong = {case: outcome for case, outcome in outcomes.items() if outcome != (3, b"")}
-        assert not wrong, f"after `{move}`, {len(wrong)} commands went on: {wrong}"
-        assert contents(site) == before, move
+    return outcomes, contents(site) != before
 
-# A command may also wait for a file that's a pipe. It hasn't opened the store by then, so it goes
-# on if its path leads to a store in the same place. Stet follows a path that has .. in it from where
-# the working folder was at the start.
-for move, command, (folder, path) in itertools.product(MOVES[:4], COMMANDS[:3], PATHS):
+
+def test_move_stops_commands_that_wait_for_the_flock(move):
+    outcomes, is_changed = move_while_all_wait(move)
+    wrong = {case: outcome for case, outcome in outcomes.items() if outcome != (3, b"")}
+    assert not wrong, f"after `{move}`, {len(wrong)} commands went on: {wrong}"
+    assert not is_changed, move
+
+
+def test_move_that_is_undone_stops_nothing():
+    outcomes, _ = move_while_all_wait(THERE_AND_BACK)
+
+    # An init is refused if an amend got in before it.
+    assert all(code == 0 for (command, _, _), (code, _) in outcomes.items() if command != INIT), outcomes
+
+
+def test_restore_while_a_command_waits_for_a_pipe(move, command, folder, path):
+    """It hasn't opened the store by then, so it goes on if its path leads to a store in the same place."""
     site = new_site()
     pipe = site / "pipe"
     os.mkfifo(pipe)
@@ -120,9 +132,11 @@ for move, command, (folder, path) in itertools.product(MOVES[:4], COMMANDS[:3], 
     with pipe.open("w") as file:
         shell(move, site)
         before = contents(site)
+
+        # Stet follows a path that has .. in it from where the working folder was at the start.
         base = site / folder if ".." in path else f"/proc/self/fd/{working}"
         leads_to = pathlib.Path(base, path.format(site=site)).resolve()
-        file.write(FIRST if command.startswith("init") else RISE)
+        file.write(FIRST if command == INIT else RISE)
 
     os.close(working)
     code, output = finish(process)
@@ -132,7 +146,22 @@ for move, command, (folder, path) in itertools.product(MOVES[:4], COMMANDS[:3], 
     else:
         assert (code, output, changed) == (3, b"", set()), (move, command, folder, path, code, changed)
 
-# A command that starts after the move uses the folder that it's in.
-site = new_site()
-shell(MOVES[0], site)
-assert finish(start(COMMANDS[1], site, "old", "."))[1].startswith(b"published")
+
+def test_command_that_starts_after_a_move_uses_the_folder_it_is_in():
+    site = new_site()
+    shell(RESTORE_STORE, site)
+    _, output = finish(start(AMEND, site, "old", "."))
+    assert output.startswith(b"published")
+
+
+def main():
+    set_up()
+    for move in RESTORES + OTHER_MOVES:
+        test_move_stops_commands_that_wait_for_the_flock(move)
+    test_move_that_is_undone_stops_nothing()
+    for move, command, (folder, path) in itertools.product(RESTORES, COMMANDS_WITH_FILES, PATHS):
+        test_restore_while_a_command_waits_for_a_pipe(move, command, folder, path)
+    test_command_that_starts_after_a_move_uses_the_folder_it_is_in()
+
+
+main()

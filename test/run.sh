@@ -48,19 +48,3 @@ timeout 20 "$PROGRAM" show store 2025-01-01 | grep -qx 'rate basic 20%'
 exec 9<&-
 wait "$writer"
 "$PROGRAM" show store 2025-01-01 | grep -qx 'rate basic 22%'
-
-# A writer that's run from inside the store doesn't publish there once a restore has moved it away.
-"$PROGRAM" init S first --date 2024-03-01
-cp -a S backup
-exec 9< S
-flock 9
-(cd S && exec timeout 60 "$PROGRAM" amend . ../waits 9<&-) &
-writer=$!
-sleep 1
-mv S S.old
-cp -a backup S
-exec 9<&-
-code=0
-wait "$writer" || code=$?
-test "$code" = 3
-diff -r backup S.old
