@@ -42,7 +42,7 @@
 - A publication is only answered from or amended if the one before it in the store is the one that its manifest names, so not while that folder is missing. If it's in the ledger, `--sources` may still compare the next publication with it.
 - A question also reads the manifest of the next publication, to notice a missing one, and gets no answer if that manifest is damaged. One that was only swapped doesn't stop an answer from a publication in the ledger.
 - Of two ledgers, the newer is the one whose latest publication is later. A .next-ledger that doesn't count is removed by the next publication, and by `recover`, which says "nothing to discard" if that was all.
-- A damaged ledger stops every command, even `recover`, unless it's a .next-ledger beside an unfinished publication. So does a newer .next-ledger that lacks an entry of .ledger, or that's uncommitted and more than one publication ahead of it. No other damage stops `recover`.
+- A damaged ledger stops every command, even `recover`, unless it's a .next-ledger beside an unfinished publication. So does a newer .next-ledger that lacks an entry of .ledger, or that's uncommitted and more than one publication ahead of it. A lost or swapped folder doesn't stop `recover`.
 
 ### Waiting
 - A command waits for as long as another holds the store's lock. `verify` and a dry run take their turns as questions do.
